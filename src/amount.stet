@@ -1,0 +1,73 @@
+// Arithmetic on numbers that have units.
+import ./fraction { Fraction }
+import ./mistake { Mistake }
+import ./units { Units }
+
+// About 1,200 digits. Without a limit, forty lines that each square the last would fill any memory.
+const max_bits = 4096
+
+// A percentage is a kind of its own, so that "200 + 10%" is an error and not 200.1.
+pub type Kind = measure(Units) | percentage
+
+pub data Amount { number: Fraction, kind: Kind }
+
+pub type Operator = plus | minus | times | over
+
+pub fn Kind.described(self) -> Text {
+  match self {
+    :percentage => "a percentage"
+    :measure(units) if units.is_plain() => "a plain number"
+    :measure(units) => units.written()
+  }
+}
+
+pub fn Kind.units(self) -> Units {
+  match self {
+    :measure(units) => units
+    :percentage => Units {}
+  }
+}
+
+// What multiplying by this amount multiplies by. For 10%, that's 0.1.
+pub fn Amount.factor(self) -> Fraction {
+  match @kind {
+    :measure(_) => @number
+    :percentage => @number.over(Fraction.whole(100)) else panic("100 isn't zero")
+  }
+}
+
+pub fn Amount.apply(self, operator: Operator, other: Amount) -> Amount {
+  claim if succeeds and operator is :plus | :minus { @kind == other.kind and result.kind == @kind }
+  claim (fails Mistake.mixed_units(_, _)) == (operator is :plus | :minus and @kind != other.kind)
+
+  if operator is :plus | :minus and @kind != other.kind {
+    fail Mistake.mixed_units(@kind.described(), other.kind.described())
+  }
+
+  number = match operator {
+    :plus => @number.plus(other.number)
+    :minus => @number.minus(other.number)
+    :times => @factor().times(other.factor())
+    :over => @factor().over(other.factor()) else fail Mistake.divided_by_zero
+  }
+
+  if max(number.top.magnitude.bit_length(), number.bottom.magnitude.bit_length()) > max_bits {
+    fail Mistake.too_many_digits
+  }
+
+  kind: Kind = match operator {
+    :plus | :minus => @kind
+    :times => :measure(@kind.units().times(other.kind.units()))
+    :over => :measure(@kind.units().over(other.kind.units()))
+  }
+
+  Amount { number, kind }
+}
+
+pub fn Amount.written(self) -> Text {
+  match @kind {
+    :percentage => "{@number.written()}%"
+    :measure(units) if units.is_plain() => @number.written()
+    :measure(units) => "{@number.written()} {units.written(is_one: @number == Fraction.whole(1))}"
+  }
+}
