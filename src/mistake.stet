@@ -1,6 +1,8 @@
 // All that can be wrong with a calculation, in the words that the clerk sees.
 
 pub type Mistake =
+  | unexpected(wanted: Text, found: Text?)
+  | too_deep
   | bad_figure(Text)
   | ambiguous_figure(before: Text, after: Text)
   | mixed_units(left: Text, right: Text)
@@ -10,6 +12,9 @@ pub type Mistake =
 
 pub fn Mistake.message(self) -> Text {
   match self {
+    :unexpected(wanted, some(found)) => "expected {wanted} before {quoted(found)}"
+    :unexpected(wanted, none) => "expected {wanted} at the end"
+    :too_deep => "too many brackets inside each other"
     :bad_figure(text) => "can't read {text}: write a number like 1 500 000 or 12.5"
     :ambiguous_figure(before, after) =>
       "write {before} {after} if you mean thousands, or {before}.{after}0 if you mean decimals"
@@ -18,4 +23,11 @@ pub fn Mistake.message(self) -> Text {
     :divided_by_zero => "division by zero"
     :too_many_digits => "the numbers are too long to work out exactly"
   }
+}
+
+// A message goes between braces in the note, and may be printed on a terminal.
+fn quoted(token: Str) -> Text {
+  if token is "\{" | "}" { return "a brace" }
+  if token.chars.any(c => c.is_unsafe_to_print()) { return "an invisible character" }
+  "\"{token}\""
 }
