@@ -19,3 +19,33 @@ test figure {
 }
 
 expect read_figure("9".repeat(6000)) fails :too_many_digits
+
+// The number, and then the count of tokens that it took.
+fn leading(text: Str) -> Text? {
+  leading_number(token.tokenize(text)).map(((number, size)) => "{number.written()}; {size}")
+}
+
+test leading {
+  "forty liters"          => "40; 1"
+  "Forty-five"            => "45; 1"
+  "ninety nine"           => "99; 2"
+  "twenty ten"            => "20; 1"
+  "fifteen hundred"       => "1 500; 2"
+  "two hundred and fifty" => "250; 4"
+  "two hundred and ice"   => "200; 2"
+  "one thousand and six"  => "1 006; 4"
+  "two million forty thousand five hundred and six" => "2 040 506; 8"
+  "three million francs"  => "3 000 000; 2"
+  "1.5 million francs"    => "1 500 000; 2"
+  "forty-ten"             => none
+  "fuel"                  => none
+  ""                      => none
+}
+
+test "each word has its value" {
+  ones = "zero one two three four five six seven eight nine"
+  teens = "ten eleven twelve thirteen fourteen fifteen sixteen seventeen eighteen nineteen"
+  expect "{ones} {teens}".words().filter_map(word_value) == List.filled_by(20, n => n)
+  expect "twenty thirty forty fifty sixty seventy eighty ninety".words().filter_map(word_value)
+    == [20, 30, 40, 50, 60, 70, 80, 90]
+}

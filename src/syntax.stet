@@ -21,7 +21,8 @@ fn is_name_word(token: Token) -> Bool { token.kind == :word and not reserved.has
 
 // A name begins with a word, and may go on with whole numbers too, as in "sale 2".
 fn leading_name_size(tokens: [Token]) -> Size {
-  if not (tokens.first() is some(first) and is_name_word(first)) { return 0 }
+  first = tokens.first() else return 0
+  if not is_name_word(first) or numeral.is_number_word(first.key) { return 0 }
   tokens.find_where(token => not is_name_word(token) and token.key.to_u64() is none)
     else tokens.size
 }
@@ -97,9 +98,8 @@ fn Reader.operand(edit self) -> Formula {
     return if is_rounded { :rounded(inner) } else { inner }
   }
 
-  if @rest.first() is some(token) and token.kind == :figure {
-    number = numeral.read_figure(token.text)
-    @skip(1)
+  if numeral.leading_number(@rest) is some((number, size)) {
+    @skip(size)
     if @eat("%") or @eat("percent") { return :amount(Amount { number, kind: :percentage }) }
     return :amount(Amount { number, kind: :measure(@units()) })
   }

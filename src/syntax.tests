@@ -22,6 +22,9 @@ test answer {
   "40 liters times 990 francs per liter" => "39 600 francs"
   "12 crates of sardinella at 9 000 F CFA per crate" => "108 000 francs"
   "12 crates * 400 F/kg * 25 kg/crate"   => "120 000 francs"
+  "forty liters times the pump price"    => "280 liters"
+  "two crates of twenty kg"              => `incompatible units: this comes out in "kg × crates"`
+  "five six"                             => `expected an operator such as + or × before "six"`
   "5 000 F / 100 F/kg"                   => "50 kg"
   "10% of 250 kg + 2 percent of 50 kg"   => "26 kg"
   "700 F / crate"                        => "700 francs per crate"
@@ -51,6 +54,7 @@ test name_key {
   "The  Pump price" => "pump price"
   "the"             => "the"
   "sale 2"          => "sale 2"
+  "two sales"       => none
   "2 sales"         => none
   "fuel plus ice"   => none
   ""                => none
