@@ -2,6 +2,8 @@
 
 pub type Mistake =
   | unexpected(wanted: Text, found: Text?)
+  | bad_name
+  | second_marker
   | too_deep
   | bad_figure(Text)
   | ambiguous_figure(before: Text, after: Text)
@@ -14,6 +16,8 @@ pub fn Mistake.message(self) -> Text {
   match self {
     :unexpected(wanted, some(found)) => "expected {wanted} before {quoted(found)}"
     :unexpected(wanted, none) => "expected {wanted} at the end"
+    :bad_name => "expected just a name before the equals sign"
+    :second_marker => "a line can have only one calculation"
     :too_deep => "too many brackets inside each other"
     :bad_figure(text) => "can't read {text}: write a number like 1 500 000 or 12.5"
     :ambiguous_figure(before, after) =>
