@@ -7,6 +7,8 @@ pub type Mistake =
   | too_deep
   | bad_figure(Text)
   | ambiguous_figure(before: Text, after: Text)
+  | unknown_name(Text)
+  | defined_twice(name: Text, first_place: Text, second_place: Text)
   | mixed_units(left: Text, right: Text)
   | senseless_units(Text)
   | divided_by_zero
@@ -22,6 +24,9 @@ pub fn Mistake.message(self) -> Text {
     :bad_figure(text) => "can't read {text}: write a number like 1 500 000 or 12.5"
     :ambiguous_figure(before, after) =>
       "write {before} {after} if you mean thousands, or {before}.{after}0 if you mean decimals"
+    :unknown_name(name) => "{quoted(name)} isn't defined"
+    :defined_twice(name, first, second) =>
+      "{quoted(name)} is defined twice, on {first} and {second}"
     :mixed_units(left, right) => "incompatible units: {left} and {right}"
     :senseless_units(units) => "incompatible units: this comes out in \"{units}\""
     :divided_by_zero => "division by zero"
@@ -29,9 +34,14 @@ pub fn Mistake.message(self) -> Text {
   }
 }
 
+// Whether a sentence that was never meant as a calculation could have this mistake.
+pub fn Mistake.may_be_story(self) -> Bool {
+  self is :unexpected(_, _) | :bad_figure(_) | :unknown_name(_) | :defined_twice(_, _, _)
+}
+
 // A message goes between braces in the note, and may be printed on a terminal.
-fn quoted(token: Str) -> Text {
-  if token is "\{" | "}" { return "a brace" }
-  if token.chars.any(c => c.is_unsafe_to_print()) { return "an invisible character" }
-  "\"{token}\""
+fn quoted(text: Str) -> Text {
+  if text is "\{" | "}" { return "a brace" }
+  if text.chars.any(c => c.is_unsafe_to_print()) { return "an invisible character" }
+  "\"{text}\""
 }
