@@ -1,4 +1,4 @@
-// catchnotes NOTE [--print]
+// catchnotes NOTE [--prices FILE] [--print]
 import cli
 import io
 import system
@@ -10,24 +10,27 @@ claim never uses files except [files.read, io.update]
 // Fills in the answer after each => in a trip note.
 data Options {
   note: cli.File,
-  print: Bool,  // print the filled note, and leave the file as it is
+  prices: cli.File?,  // the shared price file, which is only read
+  print: Bool,        // print the filled note, and leave the file as it is
 }
 
-Options is cli.Cli { note as "NOTE", print as "--print" }
+Options is cli.Cli {
+  note as "NOTE", prices as "-p --prices FILE", print as "--print"
+}
 
-fn fill_in_place(path: Path) -> Filled {
+fn fill_in_place(path: Path, prices: Str) -> Filled {
   var filled = Filled { text: "", problems: [] }
   io.update(path, contents => {
     bytes = contents else fail io.error(path, :missing)
-    filled = sheet.fill(bytes.utf8() else fail io.error(path, :not_utf8))
+    filled = sheet.fill(bytes.utf8() else fail io.error(path, :not_utf8), prices)
     copy filled.text.bytes
   })
 
   filled
 }
 
-fn fill_and_print(path: Path) -> Filled {
-  filled = sheet.fill(io.read_text(path))
+fn fill_and_print(path: Path, prices: Str) -> Filled {
+  filled = sheet.fill(io.read_text(path), prices)
   io.write_stdout(filled.text)
   filled
 }
@@ -35,10 +38,11 @@ fn fill_and_print(path: Path) -> Filled {
 fn run(options: Options) -> Filled {
   claim if options.print { io.update never called }
 
+  prices = if options.prices is some(file) { io.read_text(file.path()) } else { "" }
   if options.print {
-    fill_and_print(options.note.path())
+    fill_and_print(options.note.path(), prices)
   } else {
-    fill_in_place(options.note.path())
+    fill_in_place(options.note.path(), prices)
   }
 }
 

@@ -25,6 +25,24 @@ test "the note is filled in place, and follows a changed figure" with scenarios 
   })
 }
 
+test "the price file is read, and never written" with scenarios {
+  with_tool(() => {
+    write_file("prices", "ice price = 100 F/kg =>")
+    write_file("trip", "20 kg * ice price =>")
+    expect run_command("trip --prices prices") == CommandResult {}
+    expect read_file("trip") == `20 kg * ice price => {2 000 francs}`
+    expect read_file("prices") == "ice price = 100 F/kg =>"
+  })
+}
+
+test "nothing is written if the price file can't be read" with scenarios {
+  with_tool(() => {
+    expect run_command("trip -p prices")
+      == CommandResult { exit_code: 2, stderr: "catchnotes: \"prices\": no such file or folder\n" }
+    expect read_file("trip") == trip
+  })
+}
+
 test "--print leaves the file alone" with scenarios {
   with_tool(() => {
     expect run_command("trip --print") == CommandResult { stdout: filled_trip }

@@ -10,13 +10,15 @@ pub data Problem { line: Int, message: Text }
 
 pub data Filled { text: Text, problems: List<Problem> }
 
-pub fn fill(text: Str) -> Filled {
+pub fn fill(text: Str, prices: Str) -> Filled {
   passages = note.cut(text)
-  sheet = Sheet(statement.read_all(passages))
+  sheet =
+    Sheet(statement.read_all(:note, passages) + statement.read_all(:price_file, note.cut(prices)))
   outcomes = sheet.solve()
 
   var answers = List<Answer?>.filled(passages.size, none), problems = List<Problem>()
   for at, statement in sheet.statements {
+    if statement.source != :note { continue }
     answer = sheet.answer(at, outcomes)
     if statement.answer_at is some(passage) { answers[passage] = Answer(answer) }
     if is_reported(statement, outcomes[at]) {
@@ -42,10 +44,13 @@ fn is_reported(statement: Statement, outcome: Outcome<Amount>) -> Bool {
 // `definitions` has, for the key of each name, the statements that define it.
 type Sheet { statements: List<Statement>, definitions: Map<Text, List<Size>> }
 
+// The note's statements have to come first. A name that they define hides the price file's.
 fn Sheet.new(take statements: List<Statement>) -> Sheet {
   var definitions = Map<Text, List<Size>>()
   for at, statement in statements {
-    if statement.name is some(name) { definitions.get_or_insert(name.key, []).push(at) }
+    name = statement.name else continue
+    edit found = definitions.get_or_insert(name.key, [])
+    if found.is_empty() or statements[found[0]].source == statement.source { found.push(at) }
   }
 
   Sheet { statements, definitions }
@@ -60,7 +65,12 @@ fn Sheet.look_up(self, name: Name) -> Size {
   found[0]
 }
 
-fn Sheet.place(self, at: Size) -> Text { "line {@statements[at].line}" }
+fn Sheet.place(self, at: Size) -> Text {
+  match @statements[at].source {
+    :note => "line {@statements[at].line}"
+    :price_file => "line {@statements[at].line} of the price file"
+  }
+}
 
 fn Sheet.names_used(self, at: Size) -> List<Name> {
   match @statements[at].body {

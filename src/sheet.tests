@@ -1,9 +1,9 @@
 // Checks that each answer in `expected` is written afresh, and over a stale one.
-fn expect_filled(expected: Str) {
+fn expect_filled(expected: Str, prices: Str = "") {
   passages = note.cut(expected)
   for before in [none, some(Answer("999 francs"))] {
     answers = passages.map(passage => if passage.old_answer.is_empty() { none } else { before })
-    expect fill(note.join(passages, answers)).text == expected
+    expect fill(note.join(passages, answers), prices).text == expected
   }
 }
 
@@ -55,9 +55,53 @@ test "mistakes on unmarked lines are reported, unless they may be story" {
     debt = debt + 1
     bait =>
     `
-  expect fill(text).problems == [
+  expect fill(text, "").problems == [
     Problem { line: 3, message: "error: incompatible units: crates and kg" },
     Problem { line: 5, message: `error: circular definition: "debt" needs itself` },
     Problem { line: 6, message: `error: "bait" isn't defined` },
   ]
+}
+
+const price_file = `
+  Prices agreed on 3 January
+  pump price = 990 F/L
+  ice price = 100 F/kg => {old}
+  fuel cost = fuel * pump price
+  bait price = 3 kg + 1 F
+  oil price = 1 F
+  oil price = 2 F
+  `
+
+test "a name comes from the price file, unless the note defines it" {
+  expect_filled(
+    `
+      20 kg * ice price => {2 000 francs}
+      fuel cost => {40 000 francs}
+      fuel = 40 L
+      Today: pump price = 1 000 F/L
+      `,
+    price_file,
+  )
+}
+
+test "the price file isn't used in place of a definition that can't be read" {
+  expect_filled(
+    `
+      pump price = 1 000 F/L +
+      40 L * pump price => {error: depends on line 1: expected a number or a name at the end}
+      `,
+    price_file,
+  )
+}
+
+test "a mistake in the price file only matters to the lines that use it" {
+  expect fill("ice price =>", price_file).problems == []
+  expect_filled(
+    `
+      bait price => {error: depends on line 5 of the price file: incompatible units: kg and francs}
+      oil price => {error: "oil price" is defined twice, on line 6 of the price file and line 7 of the price file}
+      fuel = fuel cost => {error: circular definition: "fuel cost" needs itself}
+      `,
+    price_file,
+  )
 }

@@ -7,14 +7,16 @@ import ./token { Token }
 
 const bullets: List<Text> = ["- ", "* ", "• ", "– "]
 
+pub type Source = note | price_file
+
 pub type Body = formula(Formula) | unreadable(Mistake)
 
 // `name` is what it defines. If it has a marker, `answer_at` is the passage that its answer
 // follows.
-pub data Statement { line: Int, name: Name?, body: Body, answer_at: Size? }
+pub data Statement { source: Source, line: Int, name: Name?, body: Body, answer_at: Size? }
 
 // Old answers are never read, so nothing can be worked out from a stale one.
-pub fn read_all(passages: [Passage]) -> List<Statement> {
+pub fn read_all(source: Source, passages: [Passage]) -> List<Statement> {
   var statements = List<Statement>(), line = 1, begins_line = true
   for at, passage in passages {
     has_arrow = passage.text.ends_with(note.marker)
@@ -24,10 +26,16 @@ pub fn read_all(passages: [Passage]) -> List<Statement> {
 
     if begins_line {
       if read_line(line_tokens(passage.text), is_asking) is some((name, body)) {
-        statements.push(Statement { line, name, body, answer_at })
+        statements.push(Statement { source, line, name, body, answer_at })
       }
     } else if is_asking {
-      statements.push(Statement { line, name: none, body: :unreadable(:second_marker), answer_at })
+      statements.push(Statement {
+        source,
+        line,
+        name: none,
+        body: :unreadable(:second_marker),
+        answer_at,
+      })
     }
 
     begins_line = passage.text.ends_with("\n")
