@@ -13,6 +13,12 @@ pub type Mistake =
   | senseless_units(Text)
   | divided_by_zero
   | too_many_digits
+  | party_twice(Text)
+  | bad_share(party: Text)
+  | no_shares
+  | shares_not_whole(total: Text)
+  | not_francs(kind: Text)
+  | not_whole_francs(amount: Text)
 
 pub fn Mistake.message(self) -> Text {
   match self {
@@ -31,6 +37,14 @@ pub fn Mistake.message(self) -> Text {
     :senseless_units(units) => "incompatible units: this comes out in \"{units}\""
     :divided_by_zero => "division by zero"
     :too_many_digits => "the numbers are too long to work out exactly"
+    :party_twice(party) => "{quoted(party)} has two shares in the list"
+    :bad_share(party) =>
+      "the share for {quoted(party)} has to be a plain number or a percentage, and not below 0"
+    :no_shares => "all the shares are 0"
+    :shares_not_whole(total) => "the shares add up to {total}, and not to 100%"
+    :not_francs(kind) => "only francs can be divided, and not {kind}"
+    :not_whole_francs(amount) =>
+      "{amount} can't be divided into whole francs: put round( ) around it"
   }
 }
 
