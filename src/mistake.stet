@@ -3,12 +3,16 @@
 pub type Mistake =
   | unexpected(wanted: Text, found: Text?)
   | bad_name
+  | bad_division
+  | bad_list
   | second_marker
   | too_deep
   | bad_figure(Text)
   | ambiguous_figure(before: Text, after: Text)
   | unknown_name(Text)
   | defined_twice(name: Text, first_place: Text, second_place: Text)
+  | not_an_amount(name: Text)
+  | not_shares(name: Text)
   | mixed_units(left: Text, right: Text)
   | senseless_units(Text)
   | divided_by_zero
@@ -25,6 +29,8 @@ pub fn Mistake.message(self) -> Text {
     :unexpected(wanted, some(found)) => "expected {wanted} before {quoted(found)}"
     :unexpected(wanted, none) => "expected {wanted} at the end"
     :bad_name => "expected just a name before the equals sign"
+    :bad_division => "expected a line like: divide proceeds by agreed shares"
+    :bad_list => "expected shares like: 3 for crew, 1 for boat and 1 for engine"
     :second_marker => "a line can have only one calculation"
     :too_deep => "too many brackets inside each other"
     :bad_figure(text) => "can't read {text}: write a number like 1 500 000 or 12.5"
@@ -33,6 +39,8 @@ pub fn Mistake.message(self) -> Text {
     :unknown_name(name) => "{quoted(name)} isn't defined"
     :defined_twice(name, first, second) =>
       "{quoted(name)} is defined twice, on {first} and {second}"
+    :not_an_amount(name) => "{quoted(name)} is a list of shares, and not an amount"
+    :not_shares(name) => "{quoted(name)} isn't a list of shares, like: 3 for crew, 1 for boat"
     :mixed_units(left, right) => "incompatible units: {left} and {right}"
     :senseless_units(units) => "incompatible units: this comes out in \"{units}\""
     :divided_by_zero => "division by zero"
@@ -50,7 +58,11 @@ pub fn Mistake.message(self) -> Text {
 
 // Whether a sentence that was never meant as a calculation could have this mistake.
 pub fn Mistake.may_be_story(self) -> Bool {
-  self is :unexpected(_, _) | :bad_figure(_) | :unknown_name(_) | :defined_twice(_, _, _)
+  self is :unexpected(_, _)
+    | :bad_list
+    | :bad_figure(_)
+    | :unknown_name(_)
+    | :defined_twice(_, _, _)
 }
 
 // A message goes between braces in the note, and may be printed on a terminal.

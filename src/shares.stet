@@ -87,6 +87,13 @@ pub fn Agreement.divide(self, amount: Amount) -> Payout {
   Payout { total, parties: @parties, francs }
 }
 
+// The name by which other lines use what a party gets, as in "crew pay".
+pub fn pay_key(party: Name) -> Text { "{party.key} pay" }
+
+pub fn Payout.pay(self, key: Str) -> Amount? {
+  in_francs(@francs[try @parties.find_where(party => pay_key(party) == key)])
+}
+
 pub fn Agreement.written(self) -> Text {
   var total = Fraction.whole(0)
   for weight in @weights { total = total.plus(Fraction.whole(weight)) }

@@ -1,14 +1,17 @@
 // Fills in a whole note: follows its names, works out each line, and words the answers.
 import ./amount { Amount }
-import ./formula { Name }
+import ./formula { Formula, Name }
 import ./mistake { Mistake }
 import ./note { Answer }
+import ./shares { Agreement, Payout, Share }
 import ./solver { Outcome }
-import ./statement { Statement }
+import ./statement { Statement, Term }
 
 pub data Problem { line: Int, message: Text }
 
 pub data Filled { text: Text, problems: List<Problem> }
+
+type Value = amount(Amount) | agreement(Agreement) | payout(Payout)
 
 pub fn fill(text: Str, prices: Str) -> Filled {
   passages = note.cut(text)
@@ -31,7 +34,7 @@ pub fn fill(text: Str, prices: Str) -> Filled {
 
 // A line without a marker has no place for its error, but the clerk still has to hear of it, unless
 // the line may well be story, as "Weather = rough" is.
-fn is_reported(statement: Statement, outcome: Outcome<Amount>) -> Bool {
+fn is_reported(statement: Statement, outcome: Outcome<Value>) -> Bool {
   is_marked = statement.answer_at is not none
   match outcome {
     :worked_out(_) => false
@@ -44,16 +47,43 @@ fn is_reported(statement: Statement, outcome: Outcome<Amount>) -> Bool {
 // `definitions` has, for the key of each name, the statements that define it.
 type Sheet { statements: List<Statement>, definitions: Map<Text, List<Size>> }
 
-// The note's statements have to come first. A name that they define hides the price file's.
 fn Sheet.new(take statements: List<Statement>) -> Sheet {
-  var definitions = Map<Text, List<Size>>()
-  for at, statement in statements {
-    name = statement.name else continue
-    edit found = definitions.get_or_insert(name.key, [])
-    if found.is_empty() or statements[found[0]].source == statement.source { found.push(at) }
+  var sheet = Sheet { statements, definitions: Map() }
+  for at in 0..sheet.statements.size {
+    if sheet.statements[at].name is some(name) { sheet.define(name.key, at) }
   }
 
-  Sheet { statements, definitions }
+  // Who is paid may depend on a list of shares that has a name, so this has to come second.
+  paid = List.filled_by(sheet.statements.size, at => sheet.parties_paid(at))
+  for at, parties in paid {
+    for key in Set.of(parties.map(party => shares.pay_key(party))) { sheet.define(key, at) }
+  }
+
+  sheet
+}
+
+// A name that the note defines hides the price file's.
+fn Sheet.define(edit self, key: Str, at: Size) {
+  edit found = @definitions.get_or_insert(key, [])
+  if found.first() is some(first) and @statements[first].source != @statements[at].source {
+    if @statements[at].source == :price_file { return }
+    found.clear()
+  }
+
+  found.push(at)
+}
+
+fn Sheet.parties_paid(self, at: Size) -> List<Name> {
+  match @statements[at].body {
+    :division(_, :listed(terms)) => terms.map(term => term.party)
+    :division(_, :named(name)) => {
+      // If these aren't shares, nobody is paid, and the division's own line says why.
+      list_at = @look_up(name) catch _ { return [] }
+      :shares(terms) = @statements[list_at].body else return []
+      terms.map(term => term.party)
+    }
+    :formula(_) | :shares(_) | :unreadable(_) => []
+  }
 }
 
 fn Sheet.look_up(self, name: Name) -> Size {
@@ -75,6 +105,9 @@ fn Sheet.place(self, at: Size) -> Text {
 fn Sheet.names_used(self, at: Size) -> List<Name> {
   match @statements[at].body {
     :formula(formula) => formula.names()
+    :shares(terms) => terms.flat_map(term => term.size.names())
+    :division(amount, :listed(terms)) => amount.names() + terms.flat_map(term => term.size.names())
+    :division(amount, :named(name)) => amount.names() + [name]
     :unreadable(_) => []
   }
 }
@@ -82,38 +115,65 @@ fn Sheet.names_used(self, at: Size) -> List<Name> {
 // The definition of each name that a statement uses.
 fn Sheet.needs(self, at: Size) -> List<Size> { @names_used(at).map(name => @look_up(name)) }
 
-fn Sheet.solve(self) -> List<Outcome<Amount>> {
-  // A name that can't be looked up is reported by `work_out`, which meets the same mistake.
+fn Sheet.solve(self) -> List<Outcome<Value>> {
+  // If a name can't be looked up, the statement waits for nothing, and fails in its turn.
   needs = List.filled_by(@statements.size, at => @needs(at) catch _ { List<Size>() })
-  solver.solve<Amount>(needs, (at, outcomes) => @work_out(at, outcomes))
+  solver.solve<Value>(needs, (at, outcomes) => {
+    _ = @needs(at)
+    @work_out(at, outcomes)
+  })
 }
 
-fn Sheet.work_out(self, at: Size, outcomes: [Outcome<Amount>]) -> Amount {
-  needs = @needs(at)
-  var known = Map<Text, Amount>()
-  for index, name in @names_used(at) {
-    :worked_out(amount) = outcomes[needs[index]] else panic("what's needed is worked out first")
-    known[name.key] = amount
-  }
-
+fn Sheet.work_out(self, at: Size, outcomes: [Outcome<Value>]) -> Value {
   // Neither of two rival definitions gets an answer.
   if @statements[at].name is some(name) { _ = @look_up(name) }
 
   match @statements[at].body {
-    :formula(formula) => formula.work_out(known)
+    :formula(formula) => :amount(@amount(formula, outcomes))
+    :shares(terms) => :agreement(@agreement(terms, outcomes))
+    :division(formula, :listed(terms)) =>
+      :payout(@agreement(terms, outcomes).divide(@amount(formula, outcomes)))
+    :division(formula, :named(name)) => {
+      :agreement(agreement) = @value(name, outcomes) else fail Mistake.not_shares(name.text)
+      :payout(agreement.divide(@amount(formula, outcomes)))
+    }
     :unreadable(mistake) => fail mistake
   }
 }
 
-fn Sheet.answer(self, at: Size, outcomes: [Outcome<Amount>]) -> Text {
+fn Sheet.value(self, name: Name, outcomes: [Outcome<Value>]) -> read Value {
+  :worked_out(value) = outcomes[@look_up(name)] else panic("what's needed is worked out first")
+  value
+}
+
+fn Sheet.amount(self, formula: Formula, outcomes: [Outcome<Value>]) -> Amount {
+  var known = Map<Text, Amount>()
+  for name in formula.names() {
+    known[name.key] = match @value(name, outcomes) {
+      :amount(amount) => amount
+      :payout(payout) => payout.pay(name.key) else panic("a division only defines its parties' pay")
+      :agreement(_) => fail Mistake.not_an_amount(name.text)
+    }
+  }
+
+  formula.work_out(known)
+}
+
+fn Sheet.agreement(self, terms: [Term], outcomes: [Outcome<Value>]) -> Agreement {
+  Agreement(terms.map(term => Share { party: term.party, size: @amount(term.size, outcomes) }))
+}
+
+fn Sheet.answer(self, at: Size, outcomes: [Outcome<Value>]) -> Text {
   match outcomes[at] {
-    :worked_out(amount) => amount.written()
+    :worked_out(:amount(amount)) => amount.written()
+    :worked_out(:agreement(agreement)) => agreement.written()
+    :worked_out(:payout(payout)) => payout.written()
     :wrong(_) | :circular(_) => "error: {@fault(at, outcomes[at])}"
     :blocked(origin) => "error: depends on {@place(origin)}: {@fault(origin, outcomes[origin])}"
   }
 }
 
-fn Sheet.fault(self, at: Size, outcome: Outcome<Amount>) -> Text {
+fn Sheet.fault(self, at: Size, outcome: Outcome<Value>) -> Text {
   match outcome {
     :wrong(mistake) => mistake.message()
     :circular(through) => "circular definition: \"{@names_used(at)[through].text}\" needs itself"

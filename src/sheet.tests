@@ -105,3 +105,80 @@ test "a mistake in the price file only matters to the lines that use it" {
     price_file,
   )
 }
+
+const agreed = "agreed shares = 60% for the crew, 25% for the boat, and 15% for the engine"
+
+test "proceeds are divided, and each party's pay has a name" {
+  expect_filled(
+    `
+      boat pay + engine pay => {40 000 francs}
+      Divide the proceeds by the agreed shares => {100 001 francs: 60 001 for crew, 25 000 for boat, 15 000 for engine} paid
+      divide crew pay by two shares for Awa and hands - 1 for Ibou => {60 001 francs: 24 000 for Awa, 36 001 for Ibou}
+      proceeds = 100 001 F
+      hands = 4
+      Divide the rest by Friday.
+      `,
+    agreed,
+  )
+}
+
+test "the note may have shares of its own" {
+  expect_filled(
+    `
+      agreed shares = crew share for crew, 1 part for boat => {75% for crew, 25% for boat}
+      crew share = 3
+      divide 200 F divided by 2 by agreed shares => {100 francs: 75 for crew, 25 for boat}
+      engine pay => {error: "engine pay" isn't defined}
+      food for crew = 500 F
+      food for crew + food for crew => {1 000 francs}
+      `,
+    agreed,
+  )
+}
+
+test "nobody's pay outlives an error in the proceeds" {
+  expect_filled(
+    `
+      proceeds = 9 000 F - 40 L
+      divide proceeds by agreed shares => {error: depends on line 1: incompatible units: francs and liters}
+      crew pay => {error: depends on line 1: incompatible units: francs and liters}
+      `,
+    agreed,
+  )
+  expect_filled(
+    `
+      proceeds = 9 000 F - boat pay => {error: circular definition: "boat pay" needs itself}
+      divide proceeds by agreed shares => {error: circular definition: "proceeds" needs itself}
+      `,
+    agreed,
+  )
+}
+
+test "a division that can't be made says why" {
+  expect_filled(
+    `
+      divide 9 F => {error: expected a line like: divide proceeds by agreed shares}
+      divide 9 F by 3 => {error: expected shares like: 3 for crew, 1 for boat and 1 for engine}
+      divide 9 F by 1 for Awa 2 for Ibou => {error: expected shares like: 3 for crew, 1 for boat and 1 for engine}
+      divide 9 F by 1 for Awa, 2 for awa => {error: "awa" has two shares in the list}
+      divide 9 F by hands => {error: "hands" isn't a list of shares, like: 3 for crew, 1 for boat}
+      divide 9 F by custom => {error: "custom" isn't defined}
+      divide hands + bait by agreed shares => {error: "bait" isn't defined}
+      2 * agreed shares => {error: "agreed shares" is a list of shares, and not an amount}
+      hands = 3
+      `,
+    agreed,
+  )
+}
+
+test "a party that's paid twice has no one pay" {
+  expect_filled(
+    `
+      divide 20 F by agreed shares => {20 francs: 12 for crew, 5 for boat, 3 for engine}
+      divide 9 F by 2 for crew, 1 for Awa => {9 francs: 6 for crew, 3 for Awa}
+      crew pay => {error: "crew pay" is defined twice, on line 1 and line 2}
+      Awa pay => {3 francs}
+      `,
+    agreed + "\nAwa pay = 500 F",
+  )
+}

@@ -2,14 +2,24 @@
 import ./formula { Formula, Name }
 import ./mistake { Mistake }
 import ./note { Passage }
+import ./numeral
 import ./syntax
-import ./token { Token }
+import ./token { Token, key_at }
 
 const bullets: List<Text> = ["- ", "* ", "• ", "– "]
 
 pub type Source = note | price_file
 
-pub type Body = formula(Formula) | unreadable(Mistake)
+// One entry in a list of shares, as in "60% for the crew".
+pub data Term { size: Formula, party: Name }
+
+pub type Terms = listed(List<Term>) | named(Name)
+
+pub type Body =
+  | formula(Formula)
+  | shares(List<Term>)
+  | division(amount: Formula, by: Terms)
+  | unreadable(Mistake)
 
 // `name` is what it defines. If it has a marker, `answer_at` is the passage that its answer
 // follows.
@@ -25,7 +35,7 @@ pub fn read_all(source: Source, passages: [Passage]) -> List<Statement> {
     answer_at = if has_arrow { some(Size(at)) } else { none }
 
     if begins_line {
-      if read_line(line_tokens(passage.text), is_asking) is some((name, body)) {
+      if read_line(line_tokens(passage.text), has_arrow, is_asking) is some((name, body)) {
         statements.push(Statement { source, line, name, body, answer_at })
       }
     } else if is_asking {
@@ -56,9 +66,13 @@ fn line_tokens(text: Str) -> List<Token> {
 }
 
 // Returns none for story. An arrow with words after it, as in "Kayar => Dakar", isn't asking for an
-// answer, and only counts as a marker after a definition.
-fn read_line(tokens: [Token], is_asking: Bool) -> (Name?, Body)? {
+// answer, and only counts as a marker after a definition or a division.
+fn read_line(tokens: [Token], has_arrow: Bool, is_asking: Bool) -> (Name?, Body)? {
   if split_definition(tokens) is some((name, rest)) { return (some(name), read_body(rest)) }
+  if has_arrow and key_at(tokens, 0) == "divide" {
+    return (none, read_division(tokens[1..]) catch mistake { :unreadable(mistake) })
+  }
+
   if not is_asking { return none }
   (none, if tokens.any(is_equals) { :unreadable(:bad_name) } else { read_body(tokens) })
 }
@@ -76,5 +90,58 @@ fn split_definition(tokens: [Token]) -> (Name, [Token])? {
 // A definition that can't be read still defines its name, so that a line which uses it shows an
 // error, and doesn't quietly get its amount from somewhere else.
 fn read_body(tokens: [Token]) -> Body {
-  Body.formula(syntax.read_formula(tokens)) catch mistake { :unreadable(mistake) }
+  // A name may have "for" in it too, as in "food for crew", so a formula is tried first.
+  Body.formula(syntax.read_formula(tokens)) catch mistake {
+    if tokens.count(token => token.key == "for") < 2 { return :unreadable(mistake) }
+    Body.shares(read_terms(tokens)) catch in_list { :unreadable(in_list) }
+  }
+}
+
+// Reads what follows "divide", as in "the proceeds by the agreed shares".
+fn read_division(tokens: [Token]) -> Body {
+  for at, token in tokens {
+    if token.key != "by" or key_at(tokens, at - 1) is "divided" | "multiplied" { continue }
+    amount = syntax.read_formula(tokens[..at])
+    rest = tokens[at + 1..]
+    is_list = rest.count(each_token => each_token.key == "for") >= 2
+    if not is_list and syntax.read_name(rest) is some(name) {
+      return :division(amount, :named(name))
+    }
+
+    return :division(amount, :listed(read_terms(rest)))
+  }
+
+  fail Mistake.bad_division
+}
+
+// As in "3 shares for the crew, 1 for the boat and 1 for the engine".
+fn read_terms(tokens: [Token]) -> List<Term> {
+  var terms = List<Term>(), rest = tokens
+  loop {
+    // The size may have an "and" of its own, as in "one hundred and five", but the party may not.
+    first_for = rest.find_where(token => token.key == "for") else fail Mistake.bad_list
+    length = rest[first_for..].find_where(token => token.key is "," | "and") else {
+      terms.push(read_term(rest))
+      return terms
+    }
+
+    end = first_for + length
+    terms.push(read_term(rest[..end]))
+    rest = rest[
+      if rest[end].key == "," and key_at(rest, end + 1) == "and" { end + 2 } else { end + 1 }..
+    ]
+  }
+}
+
+fn read_term(tokens: [Token]) -> Term {
+  at = tokens.find_where(token => token.key == "for") else panic("a term has a `for`")
+  party = syntax.read_name(tokens[at + 1..]) else fail Mistake.bad_list
+
+  // With a comma missing, the next share would be taken for more of this party's name.
+  if tokens[at + 1..].any(token => token.key == "for") { fail Mistake.bad_list }
+
+  has_noun = key_at(tokens, at - 1) is "share" | "shares" | "part" | "parts"
+    and numeral.leading_number(tokens) is some((_, size))
+    and size == at - 1
+  Term { size: syntax.read_formula(tokens[..if has_noun { at - 1 } else { at }]), party }
 }
