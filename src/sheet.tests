@@ -182,3 +182,23 @@ test "a party that's paid twice has no one pay" {
     agreed + "\nAwa pay = 500 F",
   )
 }
+
+const example_trip: Str = embed "../examples/trip.txt"
+const example_prices: Str = embed "../examples/prices.txt"
+const padding = ascii_set(" \{}")
+
+test "the example trip" {
+  filled = fill(example_trip, example_prices)
+  expect filled.problems == []
+  answers = note.cut(filled.text).map(passage => passage.old_answer.trim_chars(padding))
+  expect answers.filter(answer => not answer.is_empty()) == [
+    "39 600 francs",
+    "9 000 francs",
+    "575 kg",
+    "300 625 francs",
+    "246 012 francs",
+    "246 012 francs: 147 607 for crew, 61 503 for boat, 36 902 for engine",
+    "147 607 francs: 73 803 for Moussa, 36 902 for Ibou, 36 902 for Cheikh",
+    "6 013 francs",
+  ]
+}

@@ -35,6 +35,7 @@ test answer {
   "2 crates + 25 kg"                     => "incompatible units: crates and kg"
   "500 F - 20"                           => "incompatible units: francs and a plain number"
   "40 L * 990 F"                         => `incompatible units: this comes out in "francs × liters"`
+  "5 F / (2 - 2)"                        => "division by zero"
   "2 +"                                  => "expected a number or a name at the end"
   "(2 + 3"                               => "expected a closing ) at the end"
   "40 gallons"                           => `expected an operator such as + or × before "gallons"`

@@ -1,0 +1,36 @@
+#!/bin/sh
+# Runs the built program, $PROGRAM, on real files. It starts in an empty folder.
+set -e
+
+expect_exit() {
+  expected=$1
+  shift
+  code=0
+  "$PROGRAM" "$@" > out 2> err || code=$?
+  [ "$code" = "$expected" ] || { echo "$*: expected exit code $expected, got $code"; head err; exit 1; }
+}
+
+# A note keeps its byte order mark, its line endings and its permissions.
+printf 'pump price = 990 F/L\n' > prices
+printf '\357\273\277fuel = 40 L * pump price =>\r\nCalm sea.' > trip
+printf '\357\273\277fuel = 40 L * pump price => {39 600 francs}\r\nCalm sea.' > expected
+chmod 640 trip
+expect_exit 0 trip --prices prices
+cmp trip expected
+ls -l trip | grep -q '^-rw-r-----'
+
+expect_exit 1 trip
+grep -qF "trip:1: error: \"pump price\" isn't defined" err
+expect_exit 2 missing
+expect_exit 2
+
+# 100,000 lines, each of which needs the one below it.
+chain() { awk 'BEGIN { for (i = 0; i < 100000; i++) print "sale " i " = sale " i + 1 " + 10 F =>" }'; }
+{ chain; echo 'sale 100000 = 0 F'; } > long
+expect_exit 0 long
+[ "$(head -n 1 long)" = 'sale 0 = sale 1 + 10 F => {1 000 000 francs}' ]
+
+# Closing that chain into a circle leaves none of its answers.
+sed 's/^sale 100000 = 0 F$/sale 100000 = sale 0/' long > circle
+expect_exit 1 circle
+[ "$(grep -c '=> {error: circular definition' circle)" = 100000 ]
