@@ -63,6 +63,11 @@ fn as_percentage(part: Fraction) -> Text { "{part.times(Fraction.whole(100)).wri
 
 // The odd francs go to those who lost most by rounding, and on a tie to the first named.
 pub fn Agreement.divide(self, amount: Amount) -> Payout {
+  claim succeeds
+    == (amount.kind == francs_kind
+      and amount.number.is_whole()
+      and Int.min_value() <= amount.number.top.value() <= Int.max_value())
+
   // What's paid out is exactly the amount that was given.
   claim if succeeds {
     amount.kind == francs_kind

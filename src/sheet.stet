@@ -14,6 +14,11 @@ pub data Filled { text: Text, problems: List<Problem> }
 type Value = amount(Amount) | agreement(Agreement) | payout(Payout)
 
 pub fn fill(text: Str, prices: Str) -> Filled {
+  // What comes out is the note that came in, with nothing changed but its answers.
+  claim any written: List<Answer?> {
+    written.size == note.cut(text).size and result.text == note.join(note.cut(text), written)
+  }
+
   passages = note.cut(text)
   sheet =
     Sheet(statement.read_all(:note, passages) + statement.read_all(:price_file, note.cut(prices)))
