@@ -15,3 +15,29 @@
 4. A circular definition gives an error, and never a number.
 5. No answer is stale. Each is worked out from today's figures, and a line that depends on an error shows an error.
 6. If the command is cut off, I have the old note or the new one, and never a part.
+
+## Other rules
+Lines
+- An arrow with the clerk's words after it, as in `Kayar => Dakar`, is story, unless its line is a definition or a division. A figure typed there is the clerk's own, and is never updated.
+- A name is all that stands before the first `=` or `equals`, back to a colon, a full stop or the line's start. So `Today: pump price = …` defines `pump price`, and `Today the pump price = …` doesn't.
+- A dash or a star, and then a space, at the start of a line is a bullet and not a minus sign.
+- A second marker on a line gets an error.
+- A division only counts if its line has a marker.
+- A line without a marker is never written to. Its mistake is listed on the terminal and gives exit code 1, unless the line may be story: it can't be read, uses an unknown name or repeats a name. Lines that use it show the error either way.
+
+Names
+- Case and a leading "the" don't matter, but accents do. A hyphen between letters is part of a name, and not a minus sign.
+- A name can't begin with a number, or hold `equals`, `plus`, `minus`, `times`, `x`, `divided` or `multiplied`. After a name, `of`, `at` and `per` are more of that name, so use signs there.
+- A name that's defined twice in one file is an error wherever it's used. That includes the pay of a party to two divisions.
+- The note's definition hides the price file's, even if it can't be read, and the price file's own formulas use it too.
+- A mistake in the price file only shows on the lines that use it. If that file can't be read, the note is left as it is.
+
+Amounts
+- Arithmetic is exact. An answer shows at most two decimals, and says "about" if that hides some. Other lines use the exact value.
+- `round(…)` gives the nearest whole number, and takes a half away from zero.
+- A line's value is a plain number, a percentage, one unit, or one unit per another. Anything else, such as crates times francs per kg, is an error. So is `1/2 crate`, which is written `0.5 crate`.
+- A percentage can only be added to another, so `200 + 10%` is an error.
+- One word after a unit and `of` only describes it, as in `12 crates of sardinella`.
+- `/ crate` after an amount is a unit. `/ crates` and `/ crate weight` divide by a name.
+- If any share is a percentage, or all are below 1, they have to add up to 100%. Otherwise they're proportions. A share may be 0, but not negative.
+- Results of more than about 1,200 digits, and about 200 brackets inside each other, are errors, so that no note can exhaust the memory or the stack.

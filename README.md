@@ -1,3 +1,53 @@
 # catchnotes
 
-Fills in the answers in a fishing cooperative's trip notes, and leaves the written story intact.
+Fills in the answers in a fishing cooperative's trip notes, and leaves the written story intact. End a line with the marker `=>`, run the command, and the answer appears after it in braces:
+
+    Friday 8 January. The Ndèye Fatou left Kayar at 5, on a calm sea.
+
+    Fuel equals forty liters times the pump price => {39 600 francs} paid by Awa
+    proceeds = sales - fuel - ice - dues => {246 012 francs}
+    Divide the proceeds by the agreed shares => {246 012 francs: 147 607 for crew, 61 503 for boat, 36 902 for engine}
+
+Braces directly after a marker belong to the command, which rewrites them on every run. All the rest is yours.
+
+## Running it
+
+    stet build
+    tmp/main examples/trip.txt --prices examples/prices.txt --print
+
+That prints the filled note. Without `--print`, the answers are saved in the note itself, which has to be UTF-8 text. The price file is optional, and is written like a note.
+
+It exits with 0 if all is well, with 1 if some lines have errors, and with 2 if a file can't be read or saved or the command line is wrong. An error takes the place of its line's answer, and is listed on the terminal too.
+
+## Writing a note
+
+Put one calculation on a line. It may use names from above it, from below it or from the price file.
+
+| For | Write |
+|-|-|
+| A name | `pump price = 990 F/L`, or `The pump price equals 990 francs per liter.` It needs no marker. |
+| Arithmetic | `+ - * × x / ÷` and brackets, or `plus`, `minus`, `times` and `divided by` |
+| Numbers | `1 500 000`, `12.5`, `12,5`, `forty-five`, `2 million`. Never `1,500` or `1.500`. |
+| Units | `francs`, `F`, `FCFA`; `kilograms`, `kilos`, `kg`; `liters`, `litres`, `L`; `crates`, `caisses` |
+| A sale | `12 crates of sardinella at 9 000 F per crate =>` |
+| Crates as kilograms | `12 crates × 25 kg per crate =>` |
+| A percentage, rounded | `dues = round(2% of sales) =>` |
+| Shares | `agreed shares = 60% for crew, 25% for boat and 15% for engine`, or `3 for crew, 1 for boat and 1 for engine` |
+| Dividing | `divide proceeds by agreed shares =>`. The list itself may follow `by` too. |
+| What someone got | `crew pay`, as in `divide crew pay by 2 for Moussa and 1 for Ibou =>` |
+| A remark | `ice = 9 000 F  # from Awa's shop`, or any words after the answer |
+
+NOTES.md has the finer rules.
+
+## What's proved, and what's only tested
+
+Proved, for every run that finishes:
+- The filled text is the note's own text, byte for byte and in order, with new answers put in. All that's dropped is braces directly after a marker, with what's in them and the blanks before them. No old answer is carried over.
+- A division succeeds just when its amount is a whole number of francs that fits in 64 bits. The shares are whole francs, add up to exactly that amount, and are each less than a franc from their exact proportion. Turning the written shares into those proportions, and the francs into text, is only tested.
+- Adding or subtracting is refused as incompatible just when the two units differ, and units multiply and divide as they should. Reading the units from a line is only tested.
+- No line gets a value if it's in a circle, or if a line that it needs has none. Finding which lines it needs is only tested.
+- `--print` never saves.
+
+Only tested: reading lines, the arithmetic and how answers are written (also against a slow model, on generated notes), that a second run changes nothing, and that a crash, a power cut or a second run at the same time leaves the old note or the new one.
+
+If an editor saves the note in the instant that the command replaces it, that edit is lost. So save first, then run the command, and then reload the note.
