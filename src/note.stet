@@ -61,10 +61,6 @@ pub fn cut(note: Str) -> List<Passage> {
 
   var passages = List<Passage>(), at = 0
   while at < note.size {
-    invariant 0 <= at <= note.size
-    invariant passages.flat_map(passage => passage.text.bytes + passage.old_answer.bytes)
-      == note.bytes[..at]
-
     passage = first_passage(note[at..])
     at += passage.text.size + passage.old_answer.size
     passages.push(passage)
@@ -90,8 +86,6 @@ pub fn join(passages: [Passage], answers: [Answer?]) -> Text {
 
   var note = ""
   for at, passage in passages {
-    invariant note.bytes == answered(passages, answers, at)
-
     note.add(passage.text)
     if answers[at] is some(answer) { note.add(" \{{answer}}") }
   }

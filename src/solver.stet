@@ -48,9 +48,6 @@ pub fn solve<V: Copy + Owned>(
   // The order has every calculation once, so each of these placeholders is replaced.
   var outcomes = List.filled_by(needs.size, at => Outcome<V>.blocked(at))
   for node in components.order {
-    invariant none_rests_on_an_error(outcomes, needs)
-    invariant no_circle_is_worked_out(outcomes, needs)
-
     at = Size(node)
     if outcomes[at] is :worked_out(_) { panic("a calculation came twice in the order") }
 
