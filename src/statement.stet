@@ -31,7 +31,8 @@ pub fn read_all(source: Source, passages: [Passage]) -> List<Statement> {
   for at, passage in passages {
     has_arrow = passage.text.ends_with(note.marker)
     is_asking = has_arrow
-      and (not passage.old_answer.is_empty() or (passages.get(at + 1)?.text else "").is_blank())
+      and (not passage.old_answer.is_empty()
+        or token.tokenize(passages.get(at + 1)?.text else "").is_empty())
     answer_at = if has_arrow { some(Size(at)) } else { none }
 
     if begins_line {
