@@ -1,7 +1,7 @@
 // Arithmetic on numbers that have units.
 import ./fraction { Fraction }
 import ./mistake { Mistake }
-import ./units { Units }
+import ./units { Unit, Units }
 
 // About 1,200 digits. Without a limit, forty lines that each square the last would fill any memory.
 const max_bits = 4096
@@ -39,6 +39,13 @@ pub fn Amount.factor(self) -> Fraction {
 pub fn Amount.apply(self, operator: Operator, other: Amount) -> Amount {
   claim if succeeds and operator is :plus | :minus { @kind == other.kind and result.kind == @kind }
   claim (fails Mistake.mixed_units(_, _)) == (operator is :plus | :minus and @kind != other.kind)
+  claim if succeeds and operator is :times | :over {
+    every unit: Unit {
+      result.kind.units().power(unit)
+        == @kind.units().power(unit)
+          + other.kind.units().power(unit) * if operator == :times { 1 } else { -1 }
+    }
+  }
 
   if operator is :plus | :minus and @kind != other.kind {
     fail Mistake.mixed_units(@kind.described(), other.kind.described())
