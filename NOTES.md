@@ -1,15 +1,10 @@
 # Notes
 
 ## Open questions about the spec
-- **What is the marker?** The spec names none. It's `=>`, and the answer goes in braces after it, so that it can be told from anything that the clerk typed there.
-- **Who gets the odd franc?** Those who lost most by rounding down, and on a tie whoever is named first. The cooperative may have its own custom.
-- **Is a loss divided too?** Yes, by the same shares, as negative amounts.
-- **What if the amount to divide isn't whole francs?** It's an error, since whole shares couldn't add up to it. The clerk decides, by writing `round(…)`.
-- **How heavy is a crate?** That depends on the fish, so crates never turn into kilograms unless a line multiplies them by a weight per crate.
-- **Is 1,500 or 1.500 a thousand and a half, or one and a half?** French and English writers disagree, so it's an error and never a guess.
+None.
 
 ## Rules that must always hold
-1. My own words and figures never change. Only the answers after the markers do.
+1. My own words and figures never change. Only the answers after the markers do, and a second run changes nothing.
 2. Shares are whole francs and add up exactly to the amount divided, and nobody is a franc or more from their exact share.
 3. Amounts in different units are never added or subtracted. I see an error instead.
 4. A circular definition gives an error, and never a number.
@@ -18,6 +13,7 @@
 
 ## Other rules
 Lines
+- The marker is `=>`, and the answer goes in braces after it, so that it can be told from anything that the clerk typed there.
 - An arrow with the clerk's words after it, as in `Kayar => Dakar`, is story, unless its line is a definition or a division. A figure typed there is the clerk's own, and is never updated.
 - A name is all that stands before the first `=` or `equals`, back to a colon, a full stop or the line's start. So `Today: pump price = …` defines `pump price`, and `Today the pump price = …` doesn't.
 - A dash or a star, and then a space, at the start of a line is a bullet and not a minus sign.
@@ -33,6 +29,8 @@ Names
 - A mistake in the price file only shows on the lines that use it. If that file can't be read, the note is left as it is.
 
 Amounts
+- `1,500` and `1.500` are errors and never a guess, since French and English writers read them differently.
+- Crates never turn into kilograms unless a line multiplies them by a weight per crate, since that depends on the fish.
 - Arithmetic is exact. An answer shows at most two decimals, and says "about" if that hides some. Other lines use the exact value.
 - `round(…)` gives the nearest whole number, and takes a half away from zero.
 - A line's value is a plain number, a percentage, one unit, or one unit per another. Anything else, such as crates times francs per kg, is an error. So is `1/2 crate`, which is written `0.5 crate`.
@@ -40,4 +38,7 @@ Amounts
 - One word after a unit and `of` only describes it, as in `12 crates of sardinella`.
 - `/ crate` after an amount is a unit. `/ crates` and `/ crate weight` divide by a name.
 - If any share is a percentage, or all are below 1, they have to add up to 100%. Otherwise they're proportions. A share may be 0, but not negative.
+- The odd francs of a division go to those who lost most by rounding down, and on a tie to whoever is named first.
+- A loss is divided too, by the same shares, as negative amounts.
+- An amount to divide that isn't whole francs is an error. The clerk decides, by writing `round(…)`.
 - Results of more than about 1,200 digits, and about 200 brackets inside each other, are errors, so that no note can exhaust the memory or the stack.
