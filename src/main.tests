@@ -4,6 +4,7 @@ import server/scenarios {
   CommandResult, check_all_or_nothing, check_concurrent, read_file, read_file_bytes, run_command,
   write_file,
 }
+import ./note
 
 const trip = "Calm sea.\nfuel = 40 L * pump price =>\npump price = 990 F/L\n"
 
@@ -103,4 +104,41 @@ test "an edit during a run is kept, but for one instant" with scenarios {
     endings.dedup()
     expect endings == [some(filled_trip + "More."), some(filled_trip), some(trip + "More.")]
   })
+}
+
+const price_file = `
+  pump price = 990 F/L
+  ice price = 1 500 F per crate
+  full tank = 60 L × pump price
+  agreed shares = 60% for crew, 25% for boat and 15% for engine
+  `
+
+// Starts from `filled` without its answers, and checks the printed note, the saved note and a
+// second run. Each error in the note has to be listed on the terminal too.
+fn expect_run(filled: Str, exit_code: u8 = 0) {
+  var stderr = ""
+  for index, line in filled.lines() {
+    if line.cut_text("\{error: ").1 is some(rest) {
+      stderr.add("trip:{index + 1}: error: {rest.cut('}').0}\n")
+    }
+  }
+
+  with_tool(() => {
+    write_file("prices", price_file)
+    write_file("trip", note.cut(filled).map(passage => passage.text).join(""))
+    expect run_command("trip --prices prices --print")
+      == CommandResult { exit_code, stdout: filled, stderr }
+    for _ in 0..2 {
+      expect run_command("trip --prices prices") == CommandResult { exit_code, stderr }
+      expect read_file("trip") == filled
+    }
+  })
+}
+
+test "a numbered line is read" with scenarios {
+  expect_run(`
+    1) ice price = 2 000 F per crate
+    2) ice = 6 crates at ice price => {12 000 francs}
+    10) divide 112 001 F - ice by agreed shares => {100 001 francs: 60 001 for crew, 25 000 for boat, 15 000 for engine}
+    `)
 }
