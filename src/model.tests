@@ -24,7 +24,10 @@ type Sum =
   | subtract(Operand, Operand)
   | multiply(Operand, Operand)
 
-data Line { label: Label, sum: Sum }
+// A bullet changes how a line is typed, and never what it means.
+type Bullet = bare | dash | star | numbered(u64) | indented(u8)
+
+data Line { bullet: Bullet = :bare, label: Label, sum: Sum }
 type Lines = List<Line> where it.size <= 4
 data Quantity { number: Int, francs: Int, kilograms: Int }
 
@@ -32,6 +35,16 @@ fn Operand.typed(self) -> Text {
   match self {
     :figure(digit, measure) => "{digit}{measure.typed}"
     :label(label) => label.text
+  }
+}
+
+fn Bullet.typed(self) -> Text {
+  match self {
+    :bare => ""
+    :dash => "- "
+    :star => "* "
+    :numbered(number) => "{number}) "
+    :indented(number) => "\t0{number})  "
   }
 }
 
@@ -43,7 +56,7 @@ fn Line.typed(self) -> Text {
     :multiply(a, b) => "{a.typed()} × {b.typed()}"
   }
 
-  "{@label.text} = {sum}"
+  "{@bullet.typed()}{@label.text} = {sum}"
 }
 
 data Model { note: Lines, prices: Lines }
@@ -128,7 +141,7 @@ test "a note over a full price file agrees with the model" (
 const scraps: List<Text> = [
   "\n", "\r\n", " =>\n", " => ", " = ", " ", "fuel", "crew pay", "divide ", " by ", " for crew",
   ", ", " for boat", "12", "1,500", " F", " kg", "%", " + ", " / ", "(", ")", ".", ":", "#", "é",
-  "forty",
+  "forty", "1) ",
 ]
 
 // The clerk has typed no braces here, so whatever is between them is an answer.
