@@ -35,6 +35,7 @@ Put one calculation on a line. It may use names from above it, from below it or 
 | Shares | `agreed shares = 60% for crew, 25% for boat and 15% for engine`, or `3 for crew, 1 for boat and 1 for engine` |
 | Dividing | `divide proceeds by agreed shares =>`. The list itself may follow `by` too. |
 | What someone got | `crew pay`, as in `divide crew pay by 2 for Moussa and 1 for Ibou =>` |
+| A list | `- ice = 9 000 F`, or `1) ice = 9 000 F` |
 | A remark | `ice = 9 000 F  # from Awa's shop`, or any words after the answer |
 
 NOTES.md has the finer rules.

@@ -19,6 +19,14 @@ test "names are followed up and down the note" {
     `)
 }
 
+test "a line's number is no part of its calculation" {
+  expect_filled(`
+    1) 500 F + 2 F => {502 francs}
+    2) - 5 + 3 => {-2}
+    (3) - 5 => {-2}
+    `)
+}
+
 test "incompatible units show on the line, and on all that depend on it" {
   expect_filled(`
     catch = 3 crates + 20 kg => {error: incompatible units: crates and kg}

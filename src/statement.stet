@@ -7,6 +7,7 @@ import ./syntax
 import ./token { Token, key_at }
 
 const bullets: List<Text> = ["- ", "* ", "• ", "– "]
+const digits = ascii_set("0123456789")
 
 pub type Source = note | price_file
 
@@ -56,12 +57,20 @@ pub fn read_all(source: Source, passages: [Passage]) -> List<Statement> {
   statements
 }
 
+// A line's number, as in "1) ", is a bullet too.
+fn without_bullet(line: Str) -> Str {
+  number_end = line.skip(0, digits)
+  if number_end > 0 and line[number_end..].strip_prefix(") ") is some(item) { return item }
+
+  var rest = line
+  for bullet in bullets { rest = rest.trim_prefix(bullet) }
+  rest
+}
+
 // Leaves out a list's bullet, the marker, and the full stop of a sentence.
 fn line_tokens(text: Str) -> List<Token> {
-  var line = text.trim_prefix("\u{feff}").trim_start().trim_suffix(note.marker)
-  for bullet in bullets { line = line.trim_prefix(bullet) }
-
-  var tokens = token.tokenize(line)
+  line = text.trim_prefix("\u{feff}").trim_start().trim_suffix(note.marker)
+  var tokens = token.tokenize(without_bullet(line))
   if tokens.last() is some(last) and last.key == "." { _ = tokens.pop() }
   tokens
 }
