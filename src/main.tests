@@ -142,3 +142,13 @@ test "a numbered line is read" with scenarios {
     10) divide 112 001 F - ice by agreed shares => {100 001 francs: 60 001 for crew, 25 000 for boat, 15 000 for engine}
     `)
 }
+
+test "a calculation with a remark gets its answer" with scenarios {
+  expect_run(`
+    40 L × pump price => {39 600 francs} paid by Awa
+    12 crates of sardinella at 9 000 F per crate => {108 000 francs} 100 000 F paid so far
+    Kayar => Dakar
+    Kayar - Dakar => by truck
+    12 crates of sardinella => Dakar
+    `)
+}
