@@ -29,6 +29,13 @@ type Bullet = bare | dash | star | numbered(u64) | indented(u8)
 
 data Line { bullet: Bullet = :bare, label: Label, sum: Sum }
 type Lines = List<Line> where it.size <= 4
+
+// How a line of the note is put. One that's `remarked` leaves out its label, and has words after
+// its arrow.
+type Wording = named | remarked
+data Entry { wording: Wording, line: Line }
+type Entries = List<Entry> where it.size <= 4
+
 data Quantity { number: Int, francs: Int, kilograms: Int }
 
 fn Operand.typed(self) -> Text {
@@ -48,18 +55,51 @@ fn Bullet.typed(self) -> Text {
   }
 }
 
-fn Line.typed(self) -> Text {
-  sum = match @sum {
+fn Sum.typed(self) -> Text {
+  match self {
     :just(a) => a.typed()
     :add(a, b) => "{a.typed()} plus {b.typed()}"
     :subtract(a, b) => "{a.typed()} - {b.typed()}"
     :multiply(a, b) => "{a.typed()} × {b.typed()}"
   }
-
-  "{@bullet.typed()}{@label.text} = {sum}"
 }
 
-data Model { note: Lines, prices: Lines }
+fn Sum.uses(self, label: Label) -> Bool {
+  match self {
+    :just(a) => a == :label(label)
+    :add(a, b) | :subtract(a, b) | :multiply(a, b) => a == :label(label) or b == :label(label)
+  }
+}
+
+fn Line.typed(self) -> Text { "{@bullet.typed()}{@label.text} = {@sum.typed()}" }
+
+// `answer` has its braces, or is empty.
+fn Entry.typed(self, answer: Str) -> Text {
+  match @wording {
+    :named => "{@line.typed()} =>{answer}"
+    :remarked => "{@line.bullet.typed()}{@line.sum.typed()} =>{answer} 5 F paid by Awa"
+  }
+}
+
+fn named(lines: Lines) -> Entries { lines.map(line => Entry { wording: :named, line }) }
+
+data Model { note: Entries, prices: Lines }
+
+fn Model.definitions(self, label: Label) -> List<Line> {
+  own = @note.filter(entry => entry.wording == :named and entry.line.label == label)
+  if own.is_empty() {
+    @prices.filter(line => line.label == label)
+  } else {
+    own.map(entry => entry.line)
+  }
+}
+
+fn Model.is_story(self, entry: Entry) -> Bool {
+  sum = entry.line.sum
+  entry.wording == :remarked
+    and (sum is :just(_)
+      or Label.all.any(label => sum.uses(label) and @definitions(label).is_empty()))
+}
 
 // None stands for an error. There are four labels, so a deeper search is going in a circle.
 fn Model.value(self, operand: Operand, depth: Int = 0) -> Quantity? {
@@ -74,18 +114,21 @@ fn Model.value(self, operand: Operand, depth: Int = 0) -> Quantity? {
 
   if depth == 4 { return none }
 
-  lines = if @note.any(line => line.label == label) { @note } else { @prices }
-  [line] = lines.filter(line => line.label == label) else return none
-  match line.sum {
-    :just(a) => @value(a, depth + 1)
+  [line] = @definitions(label) else return none
+  @total(line.sum, depth + 1)
+}
+
+fn Model.total(self, sum: Sum, depth: Int = 0) -> Quantity? {
+  match sum {
+    :just(a) => @value(a, depth)
     :add(a, b) | :subtract(a, b) => {
-      (left, right) = (try @value(a, depth + 1), try @value(b, depth + 1))
+      (left, right) = (try @value(a, depth), try @value(b, depth))
       if left.francs != right.francs or left.kilograms != right.kilograms { return none }
-      sign = if line.sum is :add(_, _) { 1 } else { -1 }
+      sign = if sum is :add(_, _) { 1 } else { -1 }
       Quantity { ..left, number: left.number + sign * right.number }
     }
     :multiply(a, b) => {
-      (left, right) = (try @value(a, depth + 1), try @value(b, depth + 1))
+      (left, right) = (try @value(a, depth), try @value(b, depth))
       (francs, kilograms) = (left.francs + right.francs, left.kilograms + right.kilograms)
       if not Measure.all.any(m => m.francs == francs and m.kilograms == kilograms) { return none }
       Quantity { number: left.number * right.number, francs, kilograms }
@@ -105,37 +148,64 @@ fn Quantity.expected(self) -> Text {
   "{@number}".with_commas().replace(",", " ") + units
 }
 
-fn expect_agreement(model: Model) {
-  filled = sheet.fill(
-    model.note.map(line => "{line.typed()} => \{stale}\n").join(""),
-    model.prices.map(line => line.typed()).join("\n"),
-  )
-  lines = filled.text.lines()
-  expect lines.size == model.note.size
-  for at, line in model.note {
-    if model.value(:label(line.label)) is some(quantity) {
-      expect lines[at] == "{line.typed()} => \{{quantity.expected()}}"
-    } else {
-      expect lines[at].starts_with("{line.typed()} => \{error: ")
-    }
-
-    expect filled.problems.any(problem => problem.line == at + 1) == lines[at].contains("error")
+fn Model.answer(self, entry: Entry) -> Quantity? {
+  match entry.wording {
+    :named => @value(:label(entry.line.label))
+    :remarked => @total(entry.line.sum)
   }
 }
 
-test "any note agrees with the model" (model: Model) { expect_agreement(model) }
+fn expect_agreement(model: Model) {
+  // A stale answer would make a marker of any arrow.
+  typed =
+    model.note.map(entry => entry.typed(if entry.wording == :remarked { "" } else { ` {stale}` }))
+  prices = model.prices.map(line => line.typed()).join("\n")
+  filled = sheet.fill(typed.map(line => "{line}\n").join(""), prices)
+  expect sheet.fill(filled.text, prices) == filled
 
-// Generated notes are mostly errors, so this one has a figure in the price file for every label.
+  lines = filled.text.lines()
+  expect lines.size == model.note.size
+  for at, entry in model.note {
+    problem = filled.problems.first_where(problem => problem.line == at + 1)
+    if model.is_story(entry) {
+      expect lines[at] == typed[at]
+    } else if model.answer(entry) is some(quantity) {
+      expect lines[at] == entry.typed(" \{{quantity.expected()}}")
+    } else {
+      message = problem?.message else "nothing reported"
+      expect message.starts_with("error: ")
+      expect lines[at] == entry.typed(" \{{message}}")
+    }
+
+    expect (problem is not none) == lines[at].contains("error")
+  }
+}
+
+test "any note agrees with the model" (note: Lines, prices: Lines) {
+  expect_agreement(Model { note: named(note), prices })
+}
+
+// Generated notes are mostly errors, so this price file has a figure for every label.
+fn full_prices(figures: [(Digit, Measure); 4]) -> Lines {
+  Label.all.map(label => {
+    (digit, measure) = figures[Int(label)]
+    Line { label, sum: :just(:figure(digit, measure)) }
+  })
+}
+
 test "a note over a full price file agrees with the model" (
   note: Lines,
   figures: [(Digit, Measure); 4],
 ) {
-  prices = Label.all.map(label => {
-    (digit, measure) = figures[Int(label)]
-    Line { label, sum: :just(:figure(digit, measure)) }
-  })
+  expect_agreement(Model { note: named(note), prices: full_prices(figures) })
+}
 
-  expect_agreement(Model { note, prices })
+test "a note agrees with the model however its lines are worded" (
+  model: Model,
+  figures: [(Digit, Measure); 4],
+) {
+  expect_agreement(model)
+  expect_agreement(Model { ..model, prices: full_prices(figures) })
 }
 
 const scraps: List<Text> = [
