@@ -14,7 +14,7 @@ None.
 ## Other rules
 Lines
 - The marker is `=>`, and the answer goes in braces after it, so that it can be told from anything that the clerk typed there.
-- An arrow with the clerk's words after it, as in `Kayar => Dakar`, is story, unless its line is a definition or a division. A figure typed there is the clerk's own, and is never updated.
+- An arrow with the clerk's words after it, as in `Kayar => Dakar`, is story, unless it already has an answer, or follows a definition, a division, or a calculation that can be read, joins two or more amounts and uses only defined names. A list of shares isn't such a calculation. A figure typed after an arrow is the clerk's own, and is never updated.
 - A name is all that stands before the first `=` or `equals`, back to a colon, a full stop or the line's start. So `Today: pump price = …` defines `pump price`, and `Today the pump price = …` doesn't.
 - A dash or a star, and then a space, at the start of a line is a bullet and not a minus sign. Digits, a `)` and a space there are a bullet too, and a dash after those is a minus sign.
 - A second marker on a line gets an error.

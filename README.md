@@ -38,6 +38,8 @@ Put one calculation on a line. It may use names from above it, from below it or 
 | A list | `- ice = 9 000 F`, or `1) ice = 9 000 F` |
 | A remark | `ice = 9 000 F  # from Awa's shop`, or any words after the answer |
 
+An arrow with words after it is a marker if it follows a definition, a division, or a calculation that joins two or more amounts and whose names are all defined. So `40 L × pump price => paid by Awa` gets an answer, and `Kayar - Dakar => by truck` is story.
+
 NOTES.md has the finer rules.
 
 ## What's proved, and what's only tested

@@ -24,6 +24,14 @@ pub fn Formula.names(self) -> List<Name> {
   }
 }
 
+pub fn Formula.joins_amounts(self) -> Bool {
+  match self {
+    :amount(_) | :name(_) => false
+    :negated(inner) | :rounded(inner) => inner.joins_amounts()
+    :chain(_, _) => true
+  }
+}
+
 // `known` has an amount for the key of each of the formula's names.
 pub fn Formula.work_out(self, known: Map<Text, Amount>) -> Amount {
   claim if succeeds { result.kind.units().makes_sense() }

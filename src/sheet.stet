@@ -26,7 +26,7 @@ pub fn fill(text: Str, prices: Str) -> Filled {
 
   var answers = List<Answer?>.filled(passages.size, none), problems = List<Problem>()
   for at, statement in sheet.statements {
-    if statement.source != :note { continue }
+    if statement.source != :note or sheet.is_story(at) { continue }
     answer = sheet.answer(at, outcomes)
     if statement.answer_at is some(passage) { answers[passage] = Answer(answer) }
     if is_reported(statement, outcomes[at]) {
@@ -115,6 +115,11 @@ fn Sheet.names_used(self, at: Size) -> List<Name> {
     :division(amount, :named(name)) => amount.names() + [name]
     :unreadable(_) => []
   }
+}
+
+// "Kayar - Dakar => by truck" reads as a calculation, and only its names show that it isn't one.
+fn Sheet.is_story(self, at: Size) -> Bool {
+  @statements[at].is_tentative and @names_used(at).any(name => not @definitions.has(name.key))
 }
 
 // The definition of each name that a statement uses.

@@ -191,6 +191,30 @@ test "a party that's paid twice has no one pay" {
   )
 }
 
+test "an arrow with words after it is a marker after amounts that are joined" {
+  expect_filled(
+    `
+      crew pay / 4 => {15 francs} each
+      divide 100 F by agreed shares => {100 francs: 60 for crew, 25 for boat, 15 for engine}
+      round(10 F / 3) => {3 francs} or so
+      -(2 + 3) => {-5} 5
+      3 kg + 4 L => {error: incompatible units: kg and liters} in the hold
+      crew pay => in cash
+      -round((crew pay)) => in cash
+      crew pay - advance => in cash
+      2 crates for Awa and 3 crates for Ibou => Dakar
+      2 + 2
+      `,
+    agreed,
+  )
+}
+
+test "an answer before a remark gives way to an error if one of its names is lost" {
+  expect_filled(`ice price - 1 F/kg => {99 francs per kg} for Awa`, price_file)
+  expect fill(`ice price - 1 F/kg => {99 francs per kg} for Awa`, "").text
+    == `ice price - 1 F/kg => {error: "ice price" isn't defined} for Awa`
+}
+
 const example_trip: Str = embed "../examples/trip.txt"
 const example_prices: Str = embed "../examples/prices.txt"
 const padding = ascii_set(" \{}")

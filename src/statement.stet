@@ -23,8 +23,15 @@ pub type Body =
   | unreadable(Mistake)
 
 // `name` is what it defines. If it has a marker, `answer_at` is the passage that its answer
-// follows.
-pub data Statement { source: Source, line: Int, name: Name?, body: Body, answer_at: Size? }
+// follows. One that `is_tentative` is story after all, unless every name in it is defined.
+pub data Statement {
+  source: Source,
+  line: Int,
+  name: Name?,
+  body: Body,
+  answer_at: Size?,
+  is_tentative: Bool = false,
+}
 
 // Old answers are never read, so nothing can be worked out from a stale one.
 pub fn read_all(source: Source, passages: [Passage]) -> List<Statement> {
@@ -38,7 +45,8 @@ pub fn read_all(source: Source, passages: [Passage]) -> List<Statement> {
 
     if begins_line {
       if read_line(line_tokens(passage.text), has_arrow, is_asking) is some((name, body)) {
-        statements.push(Statement { source, line, name, body, answer_at })
+        is_tentative = not is_asking and name is none and body is :formula(_)
+        statements.push(Statement { source, line, name, body, answer_at, is_tentative })
       }
     } else if is_asking {
       statements.push(Statement {
@@ -76,14 +84,20 @@ fn line_tokens(text: Str) -> List<Token> {
 }
 
 // Returns none for story. An arrow with words after it, as in "Kayar => Dakar", isn't asking for an
-// answer, and only counts as a marker after a definition or a division.
+// answer, and only counts as a marker after a definition, a division or a formula that joins
+// amounts.
 fn read_line(tokens: [Token], has_arrow: Bool, is_asking: Bool) -> (Name?, Body)? {
   if split_definition(tokens) is some((name, rest)) { return (some(name), read_body(rest)) }
-  if has_arrow and key_at(tokens, 0) == "divide" {
+  if not has_arrow { return none }
+  if key_at(tokens, 0) == "divide" {
     return (none, read_division(tokens[1..]) catch mistake { :unreadable(mistake) })
   }
 
-  if not is_asking { return none }
+  if not is_asking {
+    formula = syntax.read_formula(tokens) catch _ { return none }
+    return if formula.joins_amounts() { (none, :formula(formula)) } else { none }
+  }
+
   (none, if tokens.any(is_equals) { :unreadable(:bad_name) } else { read_body(tokens) })
 }
 
