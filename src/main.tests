@@ -152,3 +152,48 @@ test "a calculation with a remark gets its answer" with scenarios {
     12 crates of sardinella => Dakar
     `)
 }
+
+test "a price that the note may be setting is refused" with scenarios {
+  expect_run(
+    `
+      Today the pump price equals 1 050 francs per liter.
+      Fuel equals forty liters times the pump price => {error: line 1 may be setting "pump price": put just that name before its equals sign}
+      ice = 6 crates at ice price => {9 000 francs}
+      Divide 200 000 F - fuel - ice by the agreed shares => {error: depends on line 2: line 1 may be setting "pump price": put just that name before its equals sign}
+      `,
+    exit_code: 1,
+  )
+}
+
+test "a doubt names its first line, and reaches through the price file's formulas" with scenarios {
+  expect_run(
+    `
+      ice = 6 crates at ice price => {error: line 3 may be setting "ice price": put just that name before its equals sign}
+      fuel = full tank => {error: depends on line 3 of the price file: line 4 may be setting "pump price": put just that name before its equals sign}
+      ice price today = 2 000 F per crate
+      pump price (Kayar) = 1 050 F/L
+      pump price (Mbour) = 1 020 F/L
+      `,
+    exit_code: 1,
+  )
+}
+
+test "a doubt changes nothing if the note defines the name, or nothing uses it" with scenarios {
+  expect_run(`
+    Yesterday the pump price = 1 000 F/L
+    Today: pump price = 1 050 F/L
+    Today the ice price = 2 000 F per crate
+    fuel = 40 L × pump price => {42 000 francs}
+    `)
+}
+
+test "a line that plainly means something else raises no doubt" with scenarios {
+  expect_run(`
+    Mbour pump price = 1 050 F/L
+    # last year the pump price = 900 F/L
+    Awa says the pump price was 1 100 in Dakar.
+    rice price = 400 F/kg
+    fuel = 40 L × pump price + 10 L × Mbour pump price => {50 100 francs}
+    total ice price = 6 crates × ice price => {9 000 francs}
+    `)
+}
