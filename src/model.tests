@@ -6,6 +6,11 @@ table Label | text: Str {
   ice       | "ice"
   sales     | "net sales"
   tax       | "tax"
+  fuel_tax  | "fuel tax"
+}
+
+fn Label.has(self, part: Label) -> Bool {
+  self == part or (self == :fuel_tax and part is :fuel | :tax)
 }
 
 table Measure | typed: Str | francs: Int | kilograms: Int {
@@ -28,11 +33,27 @@ type Sum =
 type Bullet = bare | dash | star | numbered(u64) | indented(u8)
 
 data Line { bullet: Bullet = :bare, label: Label, sum: Sum }
-type Lines = List<Line> where it.size <= 4
+type Lines = List<Line> where it.size <= 5
 
-// How a line of the note is put. One that's `remarked` leaves out its label, and has words after
-// its arrow.
-type Wording = named | remarked
+// What stands in the place of a line's name. A line that has `nothing` there leaves out its label,
+// and has words after its arrow.
+type Head = label | longer_name | no_name | remark | nothing
+
+// How a line of the note is put, with what's typed before and after its label.
+table Wording | before: Str        | after: Str | head: Head {
+  named       | ""                 | ""         | :label
+  after_colon | "On fuel: the "    | ""         | :label
+  after_stop  | "No ice. "         | ""         | :label
+  today_first | "Today the "       | ""         | :longer_name
+  today_last  | ""                 | " today"   | :longer_name
+  with_rice   | "Rice and "        | ""         | :longer_name
+  with_place  | ""                 | " (Kayar)" | :no_name
+  with_date   | "8 January, "      | ""         | :no_name
+  after_arrow | "Kayar => Dakar: " | ""         | :no_name
+  commented   | "# "               | ""         | :remark
+  remarked    | ""                 | ""         | :nothing
+}
+
 data Entry { wording: Wording, line: Line }
 type Entries = List<Entry> where it.size <= 4
 
@@ -75,18 +96,19 @@ fn Line.typed(self) -> Text { "{@bullet.typed()}{@label.text} = {@sum.typed()}" 
 
 // `answer` has its braces, or is empty.
 fn Entry.typed(self, answer: Str) -> Text {
-  match @wording {
-    :named => "{@line.typed()} =>{answer}"
-    :remarked => "{@line.bullet.typed()}{@line.sum.typed()} =>{answer} 5 F paid by Awa"
-  }
+  (bullet, sum) = (@line.bullet.typed(), @line.sum.typed())
+  if @wording == :remarked { return "{bullet}{sum} =>{answer} 5 F paid by Awa" }
+  "{bullet}{@wording.before}{@line.label.text}{@wording.after} = {sum} =>{answer}"
 }
+
+fn Entry.defines(self, label: Label) -> Bool { @wording.head == :label and @line.label == label }
 
 fn named(lines: Lines) -> Entries { lines.map(line => Entry { wording: :named, line }) }
 
 data Model { note: Entries, prices: Lines }
 
 fn Model.definitions(self, label: Label) -> List<Line> {
-  own = @note.filter(entry => entry.wording == :named and entry.line.label == label)
+  own = @note.filter(entry => entry.defines(label))
   if own.is_empty() {
     @prices.filter(line => line.label == label)
   } else {
@@ -101,7 +123,43 @@ fn Model.is_story(self, entry: Entry) -> Bool {
       or Label.all.any(label => sum.uses(label) and @definitions(label).is_empty()))
 }
 
-// None stands for an error. There are four labels, so a deeper search is going in a circle.
+fn Model.is_user(self, entry: Entry, label: Label) -> Bool {
+  entry.line.sum.uses(label)
+    and entry.wording.head is not :no_name | :remark
+    and not @is_story(entry)
+}
+
+fn Model.is_used_elsewhere(self, at: Int) -> Bool {
+  label = @note[at].line.label
+  @note[at].defines(label)
+    and ((@note[..at] + @note[at + 1..]).any(entry => @is_user(entry, label))
+      or @prices.any(line => line.sum.uses(label)))
+}
+
+// The first line that puts a price in doubt.
+fn Model.doubt(self, label: Label) -> Int? {
+  if @note.any(entry => entry.defines(label)) or @definitions(label).is_empty() { return none }
+  for at, entry in @note {
+    is_in_head = entry.wording.head is not :remark | :nothing and entry.line.label.has(label)
+    if is_in_head and not entry.line.sum.uses(label) and not @is_used_elsewhere(at) {
+      return at + 1
+    }
+  }
+
+  none
+}
+
+// One for each price in doubt that a line uses.
+fn Model.refusals(self, entry: Entry) -> List<Text> {
+  Label.all.filter(label => @is_user(entry, label)).filter_map(label => {
+    line = try @doubt(label)
+    some(
+      "error: line {line} may be setting \"{label.text}\": put just that name before its equals sign"
+    )
+  })
+}
+
+// None stands for an error. There are five labels, so a deeper search is going in a circle.
 fn Model.value(self, operand: Operand, depth: Int = 0) -> Quantity? {
   label = match operand {
     :figure(number, measure) => return Quantity {
@@ -112,7 +170,7 @@ fn Model.value(self, operand: Operand, depth: Int = 0) -> Quantity? {
     :label(label) => label
   }
 
-  if depth == 4 { return none }
+  if depth == 5 or @doubt(label) is not none { return none }
 
   [line] = @definitions(label) else return none
   @total(line.sum, depth + 1)
@@ -149,9 +207,16 @@ fn Quantity.expected(self) -> Text {
 }
 
 fn Model.answer(self, entry: Entry) -> Quantity? {
-  match entry.wording {
-    :named => @value(:label(entry.line.label))
-    :remarked => @total(entry.line.sum)
+  match entry.wording.head {
+    :label => @value(:label(entry.line.label))
+    :longer_name => {
+      rivals = @note.count(
+        other => other.wording == entry.wording and other.line.label == entry.line.label
+      )
+      if rivals == 1 { @total(entry.line.sum) } else { none }
+    }
+    :no_name | :remark => none
+    :nothing => @total(entry.line.sum)
   }
 }
 
@@ -175,6 +240,12 @@ fn expect_agreement(model: Model) {
       message = problem?.message else "nothing reported"
       expect message.starts_with("error: ")
       expect lines[at] == entry.typed(" \{{message}}")
+      refusals = model.refusals(entry)
+      expect if refusals.is_empty() {
+        not message.starts_with("error: line")
+      } else {
+        refusals.has(message)
+      }
     }
 
     expect (problem is not none) == lines[at].contains("error")
@@ -186,7 +257,7 @@ test "any note agrees with the model" (note: Lines, prices: Lines) {
 }
 
 // Generated notes are mostly errors, so this price file has a figure for every label.
-fn full_prices(figures: [(Digit, Measure); 4]) -> Lines {
+fn full_prices(figures: [(Digit, Measure); 5]) -> Lines {
   Label.all.map(label => {
     (digit, measure) = figures[Int(label)]
     Line { label, sum: :just(:figure(digit, measure)) }
@@ -195,17 +266,70 @@ fn full_prices(figures: [(Digit, Measure); 4]) -> Lines {
 
 test "a note over a full price file agrees with the model" (
   note: Lines,
-  figures: [(Digit, Measure); 4],
+  figures: [(Digit, Measure); 5],
 ) {
   expect_agreement(Model { note: named(note), prices: full_prices(figures) })
 }
 
 test "a note agrees with the model however its lines are worded" (
   model: Model,
-  figures: [(Digit, Measure); 4],
+  figures: [(Digit, Measure); 5],
 ) {
   expect_agreement(model)
   expect_agreement(Model { ..model, prices: full_prices(figures) })
+}
+
+// Anything may surround the name but a colon, a full stop or a #, which would part it from its
+// equals sign.
+const fillers: List<Text> = [
+  "Today",
+  "the",
+  "new",
+  "(",
+  ")",
+  "Kayar",
+  ",",
+  "-",
+  "*",
+  "1)",
+  "a)",
+  "8",
+  "1,500",
+  "two",
+  "times",
+  "per liter",
+  "in F/L",
+  "divide",
+  "by",
+  "for",
+  "=>",
+  "?",
+  "é",
+  "\"",
+  "\u{a0}",
+]
+
+fn filler(picks: [u8]) -> Text {
+  picks.map(pick => fillers[Int(pick) % fillers.size]).join(" ")
+}
+
+test "however the clerk sets a price, nobody is paid on the old one" (
+  before: List<u8>,
+  after: List<u8>,
+  is_in_words: Bool,
+  is_first: Bool,
+) {
+  equals = if is_in_words { "equals" } else { "=" }
+  setting = "{filler(before)} Pump  price {filler(after)} {equals} 100 F/L\n"
+  sums =
+    "1 L × pump price => paid\ncan =>\ndivide can by 1 for crew and 0 for boat =>\ncrew pay =>\n"
+  filled = sheet.fill(
+    if is_first { setting + sums } else { sums + setting },
+    "pump price = 777 F/L\ncan = 1 L × pump price",
+  )
+  for line in filled.text.lines().filter(line => not line.contains("Pump")) {
+    expect line.contains("\{100 francs") or line.contains("may be setting")
+  }
 }
 
 const scraps: List<Text> = [
@@ -222,7 +346,9 @@ fn without_answers(text: Str) -> Text {
 
 test "whatever is typed is kept, and a second run changes nothing" (picks: List<u8>) {
   text = picks.map(pick => scraps[Int(pick) % scraps.size]).join("")
-  filled = sheet.fill(text, "")
-  expect without_answers(filled.text) == text
-  expect sheet.fill(filled.text, "") == filled
+  for prices in ["", "fuel = 2 F\ncrew pay = 3 × fuel\nname = 1"] {
+    filled = sheet.fill(text, prices)
+    expect without_answers(filled.text) == text
+    expect sheet.fill(filled.text, prices) == filled
+  }
 }
