@@ -10,12 +10,13 @@ None.
 4. A circular definition gives an error, and never a number.
 5. No answer is stale. Each is worked out from today's figures, and a line that depends on an error shows an error.
 6. If the command is cut off, I have the old note or the new one, and never a part.
+7. No answer is worked out from a price that's in doubt, even by way of another formula in the price file.
 
 ## Other rules
 Lines
 - The marker is `=>`, and the answer goes in braces after it, so that it can be told from anything that the clerk typed there.
 - An arrow with the clerk's words after it, as in `Kayar => Dakar`, is story, unless it already has an answer, or follows a definition, a division, or a calculation that can be read, joins two or more amounts and uses only defined names. A list of shares isn't such a calculation. A figure typed after an arrow is the clerk's own, and is never updated.
-- A name is all that stands before the first `=` or `equals`, back to a colon, a full stop or the line's start. So `Today: pump price = …` defines `pump price`, and `Today the pump price = …` doesn't.
+- A name is all that stands before the first `=` or `equals`, back to a colon, a full stop or the line's start. So `Today: pump price = …` defines `pump price`, and `Today the pump price = …` only puts it in doubt, as README.md says.
 - A dash or a star, and then a space, at the start of a line is a bullet and not a minus sign. Digits, a `)` and a space there are a bullet too, and a dash after those is a minus sign.
 - A second marker on a line gets an error.
 - A division only counts if its line has a marker.
@@ -27,6 +28,12 @@ Names
 - A name that's defined twice in one file is an error wherever it's used. That includes the pay of a party to two divisions.
 - The note's definition hides the price file's, even if it can't be read, and the price file's own formulas use it too.
 - A mistake in the price file only shows on the lines that use it. If that file can't be read, the note is left as it is.
+
+Doubts
+- The `=` of an arrow isn't an equals sign. So `The pump price rose => we rowed` raises no doubt, and `Kayar => Dakar: pump price = …`, which defines nothing, does.
+- A calculation only uses the names that are written in it, and none if it can't be read.
+- The other line that uses a longer name may be in the price file. Story doesn't count.
+- A line that uses a name in doubt shows that before any other mistake, for the first such name, spelled as on that line. It's listed on the terminal even if it has no marker.
 
 Amounts
 - `1,500` and `1.500` are errors and never a guess, since French and English writers read them differently.

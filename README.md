@@ -42,6 +42,20 @@ An arrow with words after it is a marker if it follows a definition, a division,
 
 NOTES.md has the finer rules.
 
+## Setting today's price
+
+To replace a price from the price file, put just its name before the equals sign: `pump price = 1 050 F/L`, or `Today: pump price = 1 050 F/L`. With `Today the pump price = …` or `pump price (Kayar) = …` you might mean that price or another, so the command refuses to guess:
+
+    Today the pump price equals 1 050 francs per liter.
+    fuel = 40 L × pump price => {error: line 1 may be setting "pump price": put just that name before its equals sign}
+
+A name from the price file is in doubt when the note doesn't define it, but has it, as whole words, where a line's name stands: before the first `=` or `equals`, back to a colon, a full stop or the line's start. Each line that uses it gets that error, and so does all that depends on those lines. If nothing uses it, nothing changes. No doubt is raised by:
+- a line whose own calculation uses that name, as `total ice price = 6 crates × ice price` does
+- a line that defines a longer name, such as `Mbour pump price`, which another line uses
+- a `#` remark
+
+**A sentence with no `=` or `equals`, such as "the pump price was 1 050", is story.** It changes no price, and gets no warning.
+
 ## What's proved, and what's only tested
 
 Proved, for every run that finishes:

@@ -11,6 +11,7 @@ pub type Mistake =
   | ambiguous_figure(before: Text, after: Text)
   | unknown_name(Text)
   | defined_twice(name: Text, first_place: Text, second_place: Text)
+  | in_doubt(name: Text, line: Int)
   | not_an_amount(name: Text)
   | not_shares(name: Text)
   | mixed_units(left: Text, right: Text)
@@ -39,6 +40,8 @@ pub fn Mistake.message(self) -> Text {
     :unknown_name(name) => "{quoted(name)} isn't defined"
     :defined_twice(name, first, second) =>
       "{quoted(name)} is defined twice, on {first} and {second}"
+    :in_doubt(name, line) =>
+      "line {line} may be setting {quoted(name)}: put just that name before its equals sign"
     :not_an_amount(name) => "{quoted(name)} is a list of shares, and not an amount"
     :not_shares(name) => "{quoted(name)} isn't a list of shares, like: 3 for crew, 1 for boat"
     :mixed_units(left, right) => "incompatible units: {left} and {right}"

@@ -55,7 +55,7 @@ table Wording | before: Str        | after: Str | head: Head {
 }
 
 data Entry { wording: Wording, line: Line }
-type Entries = List<Entry> where it.size <= 4
+type Entries = List<Entry> where it.size <= 5
 
 data Quantity { number: Int, francs: Int, kilograms: Int }
 

@@ -1,8 +1,9 @@
 // Fills in a whole note: follows its names, works out each line, and words the answers.
 import ./amount { Amount }
+import ./doubt
 import ./formula { Formula, Name }
 import ./mistake { Mistake }
-import ./note { Answer }
+import ./note { Answer, Passage }
 import ./shares { Agreement, Payout, Share }
 import ./solver { Outcome }
 import ./statement { Statement, Term }
@@ -20,13 +21,12 @@ pub fn fill(text: Str, prices: Str) -> Filled {
   }
 
   passages = note.cut(text)
-  sheet =
-    Sheet(statement.read_all(:note, passages) + statement.read_all(:price_file, note.cut(prices)))
+  sheet = Sheet(passages, note.cut(prices))
   outcomes = sheet.solve()
 
   var answers = List<Answer?>.filled(passages.size, none), problems = List<Problem>()
   for at, statement in sheet.statements {
-    if statement.source != :note or sheet.is_story(at) { continue }
+    if statement.source != :note or sheet.is_story(statement) { continue }
     answer = sheet.answer(at, outcomes)
     if statement.answer_at is some(passage) { answers[passage] = Answer(answer) }
     if is_reported(statement, outcomes[at]) {
@@ -49,11 +49,17 @@ fn is_reported(statement: Statement, outcome: Outcome<Value>) -> Bool {
   }
 }
 
-// `definitions` has, for the key of each name, the statements that define it.
-type Sheet { statements: List<Statement>, definitions: Map<Text, List<Size>> }
+// `definitions` has, for the key of each name, the statements that define it. If the name is in
+// doubt, `doubts` has the line that may be setting it.
+type Sheet {
+  statements: List<Statement>,
+  definitions: Map<Text, List<Size>>,
+  doubts: Map<Text, Int>,
+}
 
-fn Sheet.new(take statements: List<Statement>) -> Sheet {
-  var sheet = Sheet { statements, definitions: Map() }
+fn Sheet.new(passages: [Passage], prices: [Passage]) -> Sheet {
+  statements = statement.read_all(:note, passages) + statement.read_all(:price_file, prices)
+  var sheet = Sheet { statements, definitions: Map(), doubts: Map() }
   for at in 0..sheet.statements.size {
     if sheet.statements[at].name is some(name) { sheet.define(name.key, at) }
   }
@@ -64,7 +70,18 @@ fn Sheet.new(take statements: List<Statement>) -> Sheet {
     for key in Set.of(parties.map(party => shares.pay_key(party))) { sheet.define(key, at) }
   }
 
+  sheet.doubts = sheet.find_doubts(passages)
   sheet
+}
+
+fn Sheet.find_doubts(self, passages: [Passage]) -> Map<Text, Int> {
+  var prices = Set<Text>()
+  for key, found in @definitions {
+    if @statements[found[0]].source == :price_file { prices.add(key) }
+  }
+
+  if prices.is_empty() { return Map() }
+  doubt.find(passages, @statements.filter(statement => not @is_story(statement)), prices)
 }
 
 // A name that the note defines hides the price file's.
@@ -107,23 +124,22 @@ fn Sheet.place(self, at: Size) -> Text {
   }
 }
 
-fn Sheet.names_used(self, at: Size) -> List<Name> {
-  match @statements[at].body {
-    :formula(formula) => formula.names()
-    :shares(terms) => terms.flat_map(term => term.size.names())
-    :division(amount, :listed(terms)) => amount.names() + terms.flat_map(term => term.size.names())
-    :division(amount, :named(name)) => amount.names() + [name]
-    :unreadable(_) => []
-  }
-}
+fn Sheet.names_used(self, at: Size) -> List<Name> { @statements[at].body.names() }
 
 // "Kayar - Dakar => by truck" reads as a calculation, and only its names show that it isn't one.
-fn Sheet.is_story(self, at: Size) -> Bool {
-  @statements[at].is_tentative and @names_used(at).any(name => not @definitions.has(name.key))
+fn Sheet.is_story(self, statement: Statement) -> Bool {
+  statement.is_tentative and statement.body.names().any(name => not @definitions.has(name.key))
 }
 
-// The definition of each name that a statement uses.
-fn Sheet.needs(self, at: Size) -> List<Size> { @names_used(at).map(name => @look_up(name)) }
+// The definition of each name that a statement uses. A doubt is told before any other mistake.
+fn Sheet.needs(self, at: Size) -> List<Size> {
+  names = @names_used(at)
+  for name in names {
+    if @doubts.get(name.key) is some(line) { fail Mistake.in_doubt(name.text, line) }
+  }
+
+  names.map(name => @look_up(name))
+}
 
 fn Sheet.solve(self) -> List<Outcome<Value>> {
   // If a name can't be looked up, the statement waits for nothing, and fails in its turn.

@@ -215,6 +215,40 @@ test "an answer before a remark gives way to an error if one of its names is los
     == `ice price - 1 F/kg => {error: "ice price" isn't defined} for Awa`
 }
 
+test "nobody is paid by shares that are in doubt" {
+  expect_filled(
+    `
+      New agreed shares = 1 for crew, 1 for boat
+      divide 100 F by agreed shares => {error: line 1 may be setting "agreed shares": put just that name before its equals sign}
+      crew pay / 4 => {error: depends on line 2: line 1 may be setting "agreed shares": put just that name before its equals sign} each
+      `,
+    agreed,
+  )
+}
+
+test "pay from the note's own division is never in doubt" {
+  expect_filled(
+    `
+      Last week's crew pay = 50 F
+      divide 100 F by agreed shares => {100 francs: 60 for crew, 25 for boat, 15 for engine}
+      crew pay => {60 francs}
+      `,
+    agreed + "\ncrew pay = 500 F",
+  )
+}
+
+test "a doubt is reported without a marker, and before a line's other mistakes" {
+  text = `
+    new pump price = 1 050 F/L
+    fuel = 40 L × pump price
+    bait + pump price =>
+    pump price - Dakar => by truck
+    `
+  message = `error: line 1 may be setting "pump price": put just that name before its equals sign`
+  expect fill(text, price_file).problems
+    == [Problem { line: 2, message }, Problem { line: 3, message }]
+}
+
 const example_trip: Str = embed "../examples/trip.txt"
 const example_prices: Str = embed "../examples/prices.txt"
 const padding = ascii_set(" \{}")

@@ -22,6 +22,16 @@ pub type Body =
   | division(amount: Formula, by: Terms)
   | unreadable(Mistake)
 
+pub fn Body.names(self) -> List<Name> {
+  match self {
+    :formula(formula) => formula.names()
+    :shares(terms) => terms.flat_map(term => term.size.names())
+    :division(amount, :listed(terms)) => amount.names() + terms.flat_map(term => term.size.names())
+    :division(amount, :named(name)) => amount.names() + [name]
+    :unreadable(_) => []
+  }
+}
+
 // `name` is what it defines. If it has a marker, `answer_at` is the passage that its answer
 // follows. One that `is_tentative` is story after all, unless every name in it is defined.
 pub data Statement {
@@ -65,6 +75,45 @@ pub fn read_all(source: Source, passages: [Passage]) -> List<Statement> {
   statements
 }
 
+// A line with an equals sign, even one that's story. `head` has the keys of what stands in the
+// place of its name, with spaces between them, and `names` has those that its own calculation uses.
+pub data Equation { line: Int, head: Text, is_definition: Bool, names: List<Name> }
+
+pub fn Equation.uses(self, key: Str) -> Bool { @names.any(name => name.key == key) }
+
+// `passages` are the note's, and `statements` has what was read from them.
+pub fn read_equations(passages: [Passage], statements: [Statement]) -> List<Equation> {
+  var first_on_line = Map<Int, Size>()
+  for at, statement in reverse statements {
+    if statement.source == :note { first_on_line[statement.line] = at }
+  }
+
+  own_text = passages.map(passage => passage.text).join("")
+  var equations = List<Equation>()
+  for index, text in own_text.lines() {
+    line = index + 1
+    at = first_on_line.get(line)
+    names = if at is some(found) { statements[found].body.names() } else { List<Name>() }
+    if at is some(found) and statements[found].name is some(name) {
+      equations.push(Equation { line, head: name.key, is_definition: true, names })
+    } else if read_sides(text) is some((head, body)) {
+      equations.push(Equation { line, head, is_definition: false, names: names + body.names() })
+    }
+  }
+
+  equations
+}
+
+// Reads a whole line that isn't a definition. Its equals sign may come after an arrow, whose own
+// "=" doesn't count.
+fn read_sides(line: Str) -> (Text, Body)? {
+  arrow = "⇒"
+  tokens = token.tokenize(line.replace(note.marker, arrow))
+  (head, rest) = try split_at_equals(tokens)
+  end = rest.find_where(token => token.key == arrow) else rest.size
+  (head.map(token => token.key).join(" "), read_body(without_full_stop(rest[..end])))
+}
+
 // A line's number, as in "1) ", is a bullet too.
 fn without_bullet(line: Str) -> Str {
   number_end = line.skip(0, digits)
@@ -79,15 +128,22 @@ fn without_bullet(line: Str) -> Str {
 fn line_tokens(text: Str) -> List<Token> {
   line = text.trim_prefix("\u{feff}").trim_start().trim_suffix(note.marker)
   var tokens = token.tokenize(without_bullet(line))
-  if tokens.last() is some(last) and last.key == "." { _ = tokens.pop() }
+  tokens.truncate(without_full_stop(tokens).size)
   tokens
+}
+
+fn without_full_stop(tokens: [Token]) -> [Token] {
+  if key_at(tokens, tokens.size - 1) == "." { tokens[..tokens.size - 1] } else { tokens }
 }
 
 // Returns none for story. An arrow with words after it, as in "Kayar => Dakar", isn't asking for an
 // answer, and only counts as a marker after a definition, a division or a formula that joins
 // amounts.
 fn read_line(tokens: [Token], has_arrow: Bool, is_asking: Bool) -> (Name?, Body)? {
-  if split_definition(tokens) is some((name, rest)) { return (some(name), read_body(rest)) }
+  if split_at_equals(tokens) is some((head, rest)) and syntax.read_name(head) is some(name) {
+    return (some(name), read_body(rest))
+  }
+
   if not has_arrow { return none }
   if key_at(tokens, 0) == "divide" {
     return (none, read_division(tokens[1..]) catch mistake { :unreadable(mistake) })
@@ -103,12 +159,13 @@ fn read_line(tokens: [Token], has_arrow: Bool, is_asking: Bool) -> (Name?, Body)
 
 fn is_equals(token: Token) -> Bool { token.key is "=" | "equals" }
 
-// Story may lead up to the name, if it ends with a colon or a full stop.
-fn split_definition(tokens: [Token]) -> (Name, [Token])? {
+// Returns what stands in the place of a name, and what follows its equals sign. Story may lead up
+// to the name, if it ends with a colon or a full stop.
+fn split_at_equals(tokens: [Token]) -> ([Token], [Token])? {
   equals = try tokens.find_where(is_equals)
   lead_in = tokens[..equals].find_last_where(token => token.key is ":" | ".")
   start = if lead_in is some(end) { end + 1 } else { 0 }
-  (try syntax.read_name(tokens[start..equals]), tokens[equals + 1..])
+  (tokens[start..equals], tokens[equals + 1..])
 }
 
 // A definition that can't be read still defines its name, so that a line which uses it shows an

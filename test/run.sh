@@ -34,3 +34,13 @@ expect_exit 0 long
 sed 's/^sale 100000 = 0 F$/sale 100000 = sale 0/' long > circle
 expect_exit 1 circle
 [ "$(grep -c '=> {error: circular definition' circle)" = 100000 ]
+
+# The same chain as a price file: a doubt about its last price reaches the first, from the end of a
+# long note whose other lines mention prices too.
+{ chain; echo 'sale 100000 = 0 F'; } > prices
+{
+  awk 'BEGIN { for (i = 0; i < 100000; i++) print "tax on sale " i " = 2% of sale " i " =>" }'
+  echo 'Today sale 100000 = 5 F'
+} > doubted
+expect_exit 1 doubted --prices prices
+[ "$(grep -c 'line 100001 may be setting "sale 100000"' doubted)" = 100000 ]

@@ -1,0 +1,43 @@
+// Finds the prices that a note may be setting, as "Today the pump price = …" may, though it doesn't
+// define them.
+import ./note { Passage }
+import ./statement { Equation, Statement }
+
+// Returns the first line that raises each doubt, by the key of its name. `prices` has the keys that
+// only the price file defines, and `statements` has the calculations of both files.
+pub fn find(passages: [Passage], statements: [Statement], prices: Set<Text>) -> Map<Text, Int> {
+  var user_counts = Map<Text, Int>()
+  for statement in statements {
+    for key in Set.of(statement.body.names().map(name => name.key)) { user_counts.increment(key) }
+  }
+
+  word_counts = Set.of(prices.map(key => key.words().count()))
+  var doubts = Map<Text, Int>()
+  for equation in statement.read_equations(passages, statements) {
+    if is_used_elsewhere(equation, user_counts) { continue }
+    for key in phrases(equation.head, word_counts) {
+      if prices.has(key) and not equation.uses(key) and not doubts.has(key) {
+        doubts[key] = equation.line
+      }
+    }
+  }
+
+  doubts
+}
+
+// If another line uses the name that this one defines, the clerk meant it as a name of its own.
+fn is_used_elsewhere(equation: Equation, user_counts: Map<Text, Int>) -> Bool {
+  own_count = if equation.uses(equation.head) { 1 } else { 0 }
+  equation.is_definition and user_counts.get(equation.head) is some(count) and count > own_count
+}
+
+// Each run of whole words in `text` that has one of these lengths.
+fn phrases(text: Str, word_counts: Set<Int>) -> List<Text> {
+  words = text.words().list()
+  var found = List<Text>()
+  for count in word_counts {
+    for end in count..=words.size { found.push(words[end - count..end].join(" ")) }
+  }
+
+  found
+}

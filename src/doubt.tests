@@ -1,0 +1,53 @@
+import ./sheet
+
+const price_file = `
+  pump price = 990 F/L
+  ice price = 1 500 F per crate
+  Mbour tank = 60 L × Mbour pump price
+  `
+
+// The line of `text` that puts the pump price in doubt.
+fn doubting_line(text: Str) -> Int? {
+  lines = sheet.fill("{text}\npump price =>", price_file).text
+  rest = try lines.cut_text("\npump price => \{error: line ").1
+  rest.cut(' ').0.to_int() else panic("a doubt names its line")
+}
+
+test doubting_line {
+  "Calm.\r\nThe PUMP  PRICE today EQUALS 5."                 => 2
+  "pump price (Kayar) = 5\npump price today = 5"             => 1
+  "a) pump price = 5"                                        => 1
+  "At 5:30 pump price = 5"                                   => 1
+  "Today the pump price ="                                   => 1
+
+  // Only whole words count, and only in the place of a name.
+  "pump prices = 5\nfuel-pump price = 5\npump, price = 5"    => none
+  "On the pump price: fuel = 5\nAsk the pump price. Oil = 5" => none
+  "fuel = 5, and the pump price = 6"                         => none
+  "fuel # pump price = 5\n# Kayar => pump price = 5"         => none
+
+  // An arrow isn't an equals sign, and an old answer isn't the clerk's text.
+  "The pump price rose => we rowed"                          => none
+  "Kayar => Dakar: pump price = 5"                           => 1
+  "The pump price rose. => crew = 5"                         => none
+  "pump => price = 5"                                        => none
+  `2 + 2 => {pump price equals}`                             => none
+
+  // The line's own calculation uses the name.
+  "new pump price = pump price + 1 F/L"                      => none
+  "pump price (Kayar) = pump price + 1 F/L. => or so"        => none
+  "40 L × pump price => paid, so the debt = 0"               => none
+  "pump price and ice price = ice price"                     => 1
+  "new pump price = 5 F/L # not the pump price"              => 1
+  "new pump price = 5 F/L => pump price"                     => 1
+  "new pump price = 5 F/L, and not the pump price"           => 1
+  "Kayar - pump price => today = 5"                          => 1
+
+  // Another line uses the longer name.
+  "new pump price × 2 => paid\nnew pump price = 5"           => none
+  "Mbour pump price = 5 F/L"                                 => none
+  "new pump price = new pump price + new pump price"         => 1
+  "new pump price = 5\nnew pump price - Dakar => by truck"   => 1
+  "new pump price = 5\n# new pump price =>"                  => 1
+  "Kayar => Dakar: new pump price = 5\nnew pump price =>"    => 1
+}
