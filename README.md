@@ -63,6 +63,7 @@ Proved, for every run that finishes:
 - A division succeeds just when its amount is a whole number of francs that fits in 64 bits. The shares are whole francs, add up to exactly that amount, and are each less than a franc from their exact proportion. Turning the written shares into those proportions, and the francs into text, is only tested.
 - Adding or subtracting is refused as incompatible just when the two units differ, and units multiply and divide as they should. Reading the units from a line is only tested.
 - No line gets a value if it's in a circle, or if a line that it needs has none. Finding which lines it needs is only tested.
+- No line gets a value from a name that was found to be in doubt, even by way of other lines or the price file's formulas. Finding the doubts, and the names that a line uses, is only tested.
 - `--print` never saves.
 
 Only tested: reading lines, the arithmetic and how answers are written (also against a slow model, on generated notes), that a second run changes nothing, and that a crash, a power cut or a second run at the same time leaves the old note or the new one.

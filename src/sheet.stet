@@ -131,23 +131,63 @@ fn Sheet.is_story(self, statement: Statement) -> Bool {
   statement.is_tentative and statement.body.names().any(name => not @definitions.has(name.key))
 }
 
+// No name that the statement uses is in doubt, and `needs` has the one definition of each.
+spec fn Sheet.is_sure_of(self, at: Size, needs: [Size]) -> Bool {
+  every name in @names_used(at) {
+    not @doubts.has(name.key) and @definitions.get(name.key) is some([only]) and needs.has(only)
+  }
+}
+
 // The definition of each name that a statement uses. A doubt is told before any other mistake.
 fn Sheet.needs(self, at: Size) -> List<Size> {
+  claim if succeeds { @is_sure_of(at, result) }
+
   names = @names_used(at)
   for name in names {
     if @doubts.get(name.key) is some(line) { fail Mistake.in_doubt(name.text, line) }
   }
 
-  names.map(name => @look_up(name))
+  var needs = List<Size>()
+  for done, name in names {
+    invariant every seen in names[..done] {
+      @definitions.get(seen.key) is some([only]) and needs.has(only)
+    }
+
+    needs.push(@look_up(name))
+  }
+
+  needs
 }
 
 fn Sheet.solve(self) -> List<Outcome<Value>> {
-  // If a name can't be looked up, the statement waits for nothing, and fails in its turn.
-  needs = List.filled_by(@statements.size, at => @needs(at) catch _ { List<Size>() })
-  solver.solve<Value>(needs, (at, outcomes) => {
-    _ = @needs(at)
-    @work_out(at, outcomes)
-  })
+  // A statement with a value uses no name in doubt, and the definitions that it uses have values
+  // too. So no chain of formulas leads from a doubt to an answer.
+  claim result.size == @statements.size
+  claim every at in 0..result.size {
+    if result[at] is :worked_out(_) {
+      every name in @names_used(at) {
+        not @doubts.has(name.key)
+          and @definitions.get(name.key) is some([only])
+          and result.get(only) is some(:worked_out(_))
+      }
+    }
+  }
+
+  // If a name can't be looked up, the statement waits for nothing, and is refused in its turn.
+  var needs = List<List<Size>>(), refusals = Map<Size, Mistake>()
+  for at in 0..@statements.size {
+    invariant needs.size == at
+    invariant every done in 0..at { refusals.has(done) or @is_sure_of(done, needs[done]) }
+
+    found = @needs(at) catch mistake {
+      refusals[at] = mistake
+      List<Size>()
+    }
+
+    needs.push(found)
+  }
+
+  solver.solve<Value>(needs, refusals, (at, outcomes) => @work_out(at, outcomes))
 }
 
 fn Sheet.work_out(self, at: Size, outcomes: [Outcome<Value>]) -> Value {

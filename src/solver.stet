@@ -33,13 +33,18 @@ spec fn no_circle_is_worked_out<V>(outcomes: [Outcome<V>], needs: [List<Size>]) 
 }
 
 // `work_out` is called at most once for each calculation, when all that it needs is worked out.
+// `refusals` has the mistakes that are known beforehand.
 pub fn solve<V: Copy + Owned>(
   needs: [List<Size>],
+  refusals: Map<Size, Mistake>,
   work_out: fn(Size, [Outcome<V>]) -> V fails Mistake,
 ) -> List<Outcome<V>> {
   require needs.all(list => list.all(need => need < needs.size))
   claim none_rests_on_an_error(result, needs)
   claim no_circle_is_worked_out(result, needs)
+  claim every at in 0..result.size {
+    if refusals.has(at) { result[at] is not :worked_out(_) }
+  }
 
   components = graph.Graph
     .of(needs, (edges, list) => for need in list { edges.add(need) })
@@ -53,7 +58,9 @@ pub fn solve<V: Copy + Owned>(
 
     circle = needs[at].find_where(need => components.labels[need] == components.labels[at])
     failed = needs[at].first_where(need => outcomes[need] is not :worked_out(_))
-    outcomes[at] = if circle is some(through) {
+    outcomes[at] = if refusals.get(at) is some(refusal) {
+      :wrong(refusal)
+    } else if circle is some(through) {
       :circular(through)
     } else if failed is some(need) {
       :blocked(if outcomes[need] is :blocked(origin) { origin } else { need })

@@ -1,6 +1,6 @@
 // Each calculation is 1 more than the sum of what it needs, except that `wrong` is a mistake.
 fn solve_sums(needs: [List<Size>], wrong: Int = -1) -> List<Outcome<Int>> {
-  solve<Int>(needs, (at, outcomes) => {
+  solve<Int>(needs, Map(), (at, outcomes) => {
     if at == wrong { fail Mistake.divided_by_zero }
     1 + needs[at].sum(need => if outcomes[need] is :worked_out(n) { n } else { panic("too soon") })
   })
