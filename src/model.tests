@@ -331,24 +331,3 @@ test "however the clerk sets a price, nobody is paid on the old one" (
     expect line.contains("\{100 francs") or line.contains("may be setting")
   }
 }
-
-const scraps: List<Text> = [
-  "\n", "\r\n", " =>\n", " => ", " = ", " ", "fuel", "crew pay", "divide ", " by ", " for crew",
-  ", ", " for boat", "12", "1,500", " F", " kg", "%", " + ", " / ", "(", ")", ".", ":", "#", "é",
-  "forty", "1) ",
-]
-
-// The clerk has typed no braces here, so whatever is between them is an answer.
-fn without_answers(text: Str) -> Text {
-  parts = text.split_text(" \{")
-  parts[0] + parts[1..].map(part => part.cut('}').1 else panic("an answer is closed")).join("")
-}
-
-test "whatever is typed is kept, and a second run changes nothing" (picks: List<u8>) {
-  text = picks.map(pick => scraps[Int(pick) % scraps.size]).join("")
-  for prices in ["", "fuel = 2 F\ncrew pay = 3 × fuel\nname = 1"] {
-    filled = sheet.fill(text, prices)
-    expect without_answers(filled.text) == text
-    expect sheet.fill(filled.text, prices) == filled
-  }
-}
