@@ -26,6 +26,7 @@ Lines
 Names
 - Case and a leading "the" don't matter, but accents do. A hyphen between letters is part of a name, and not a minus sign.
 - A name can't begin with a number, or hold `equals`, `plus`, `minus`, `times`, `x`, `divided` or `multiplied`. After a name, `of`, `at` and `per` are more of that name, so use signs there.
+- A name may hold `for` and `and`, so `hands for crew and 1 for boat` reads both as a name and as a list of shares. Such a line is a list, unless all its names that hold `for` are defined.
 - A name that's defined twice in one file is an error wherever it's used. That includes the pay of a party to two divisions.
 - The note's definition hides the price file's, even if it can't be read, and the price file's own formulas use it too.
 - A mistake in the price file only shows on the lines that use it. If that file can't be read, the note is left as it is.

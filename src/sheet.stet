@@ -64,7 +64,16 @@ fn Sheet.new(passages: [Passage], prices: [Passage]) -> Sheet {
     if sheet.statements[at].name is some(name) { sheet.define(name.key, at) }
   }
 
-  // Who is paid may depend on a list of shares that has a name, so this has to come second.
+  // A line that reads both ways is a list of shares, unless its names with "for" are all defined.
+  for edit statement in sheet.statements {
+    if statement.body is :formula_or_shares(formula, terms)
+        and formula.names()
+          .any(name => name.key.contains(" for ") and not sheet.definitions.has(name.key)) {
+      statement.body = :shares(terms)
+    }
+  }
+
+  // Who is paid may depend on a list of shares that has a name, so this has to come after both.
   paid = List.filled_by(sheet.statements.size, at => sheet.parties_paid(at))
   for at, parties in paid {
     for key in Set.of(parties.map(party => shares.pay_key(party))) { sheet.define(key, at) }
@@ -104,7 +113,7 @@ fn Sheet.parties_paid(self, at: Size) -> List<Name> {
       :shares(terms) = @statements[list_at].body else return []
       terms.map(term => term.party)
     }
-    :formula(_) | :shares(_) | :unreadable(_) => []
+    :formula(_) | :shares(_) | :formula_or_shares(_, _) | :unreadable(_) => []
   }
 }
 
@@ -195,7 +204,7 @@ fn Sheet.work_out(self, at: Size, outcomes: [Outcome<Value>]) -> Value {
   if @statements[at].name is some(name) { _ = @look_up(name) }
 
   match @statements[at].body {
-    :formula(formula) => :amount(@amount(formula, outcomes))
+    :formula(formula) | :formula_or_shares(formula, _) => :amount(@amount(formula, outcomes))
     :shares(terms) => :agreement(@agreement(terms, outcomes))
     :division(formula, :listed(terms)) =>
       :payout(@agreement(terms, outcomes).divide(@amount(formula, outcomes)))

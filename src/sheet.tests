@@ -144,6 +144,18 @@ test "the note may have shares of its own" {
   )
 }
 
+test "shares that are names may be joined by just an and" {
+  expect_filled(`
+    custom = hands for crew and 1 for boat => {75% for crew, 25% for boat}
+    divide 100 F by custom => {100 francs: 75 for crew, 25 for boat}
+    hands = 3
+    tea for crew and boat = 200 F
+    tea for crew and boat + Awa pay + ice for fish => {509 francs}
+    ice for fish = 300 F
+    divide 9 F by 1 for Awa => {9 francs: 9 for Awa}
+    `)
+}
+
 test "nobody's pay outlives an error in the proceeds" {
   expect_filled(
     `

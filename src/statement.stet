@@ -19,12 +19,13 @@ pub type Terms = listed(List<Term>) | named(Name)
 pub type Body =
   | formula(Formula)
   | shares(List<Term>)
+  | formula_or_shares(Formula, List<Term>)  // "hands for crew and 1 for boat" may be one name.
   | division(amount: Formula, by: Terms)
   | unreadable(Mistake)
 
 pub fn Body.names(self) -> List<Name> {
   match self {
-    :formula(formula) => formula.names()
+    :formula(formula) | :formula_or_shares(formula, _) => formula.names()
     :shares(terms) => terms.flat_map(term => term.size.names())
     :division(amount, :listed(terms)) => amount.names() + terms.flat_map(term => term.size.names())
     :division(amount, :named(name)) => amount.names() + [name]
@@ -172,10 +173,15 @@ fn split_at_equals(tokens: [Token]) -> ([Token], [Token])? {
 // error, and doesn't quietly get its amount from somewhere else.
 fn read_body(tokens: [Token]) -> Body {
   // A name may have "for" in it too, as in "food for crew", so a formula is tried first.
-  Body.formula(syntax.read_formula(tokens)) catch mistake {
-    if tokens.count(token => token.key == "for") < 2 { return :unreadable(mistake) }
-    Body.shares(read_terms(tokens)) catch in_list { :unreadable(in_list) }
+  may_be_list = tokens.count(token => token.key == "for") >= 2
+  formula = syntax.read_formula(tokens) catch mistake {
+    if not may_be_list { return :unreadable(mistake) }
+    return Body.shares(read_terms(tokens)) catch in_list { :unreadable(in_list) }
   }
+
+  if not may_be_list { return :formula(formula) }
+  terms = read_terms(tokens) catch _ { return :formula(formula) }
+  :formula_or_shares(formula, terms)
 }
 
 // Reads what follows "divide", as in "the proceeds by the agreed shares".
