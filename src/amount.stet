@@ -28,8 +28,17 @@ pub fn Kind.units(self) -> Units {
   }
 }
 
+// As a factor, an amount is worth `top() / bottom()`.
+pub spec fn Amount.top(self) -> Int { @number.top.value() }
+
+pub spec fn Amount.bottom(self) -> Int {
+  @number.bottom.value() * if @kind == :percentage { 100 } else { 1 }
+}
+
 // What multiplying by this amount multiplies by. For 10%, that's 0.1.
 pub fn Amount.factor(self) -> Fraction {
+  claim result.equals(@top(), @bottom())
+
   match @kind {
     :measure(_) => @number
     :percentage => @number.over(Fraction.whole(100)) else panic("100 isn't zero")
@@ -47,6 +56,18 @@ pub fn Amount.apply(self, operator: Operator, other: Amount) -> Amount {
     }
   }
 
+  // The arithmetic is exact.
+  claim (fails Mistake.divided_by_zero) == (operator == :over and other.top() == 0)
+  claim if succeeds {
+    (a, b, c, d) = (@top(), @bottom(), other.top(), other.bottom())
+    match operator {
+      :plus => result.top() * (b * d) == (a * d + c * b) * result.bottom()
+      :minus => result.top() * (b * d) == (a * d - c * b) * result.bottom()
+      :times => result.top() * (b * d) == (a * c) * result.bottom()
+      :over => c != 0 and result.top() * (b * c) == (a * d) * result.bottom()
+    }
+  }
+
   if operator is :plus | :minus and @kind != other.kind {
     fail Mistake.mixed_units(@kind.described(), other.kind.described())
   }
@@ -57,6 +78,8 @@ pub fn Amount.apply(self, operator: Operator, other: Amount) -> Amount {
     :times => @factor().times(other.factor())
     :over => @factor().over(other.factor()) else fail Mistake.divided_by_zero
   }
+
+  proof if operator == :over { quotient_is_exact(self, other, number) }
 
   if max(number.top.magnitude.bit_length(), number.bottom.magnitude.bit_length()) > max_bits {
     fail Mistake.too_many_digits
@@ -69,6 +92,20 @@ pub fn Amount.apply(self, operator: Operator, other: Amount) -> Amount {
   }
 
   Amount { number, kind }
+}
+
+proof fn quotient_is_exact(left: Amount, right: Amount, ratio: Fraction) {
+  require left.factor().over(right.factor()) == ratio
+  claim ratio.equals(left.top() * right.bottom(), left.bottom() * right.top())
+
+  (a, b, c, d) = (left.top(), left.bottom(), right.top(), right.bottom())
+  (left_top, left_bottom) = (left.factor().top.value(), left.factor().bottom.value())
+  (right_top, right_bottom) = (right.factor().top.value(), right.factor().bottom.value())
+  (top, bottom) = (ratio.top.value(), ratio.bottom.value())
+  prove left_bottom > 0 and right_bottom > 0
+  prove top * (left_bottom * right_top) * (b * d) == (left_top * right_bottom) * bottom * (b * d)
+  prove top * (b * c) * (left_bottom * right_bottom)
+    == (a * d) * bottom * (left_bottom * right_bottom)
 }
 
 pub fn Amount.written(self) -> Text {

@@ -7,7 +7,14 @@ pub type Fraction { pub readonly top: Integer, pub readonly bottom: Integer }
 
 pub Fraction is Equal
 
+// It's worth `top / bottom`.
+pub spec fn Fraction.equals(self, top: Int, bottom: Int) -> Bool {
+  bottom != 0 and @top.value() * bottom == top * @bottom.value()
+}
+
 pub fn Fraction.whole(n: Int) -> Fraction {
+  claim result.top.value() == n and result.bottom.value() == 1
+
   Fraction { top: Integer.from_int(n), bottom: Integer.from_int(1) }
 }
 
@@ -19,38 +26,81 @@ pub fn Fraction.from_digits(whole: Str, decimals: Str) -> Fraction? {
 
 fn reduced(top: Integer, bottom: Integer) -> Fraction {
   require not bottom.is_zero()
+  claim result.equals(top.value(), bottom.value())
 
   common = Integer.from_sign_and_magnitude(bottom.negative, top.magnitude.gcd(bottom.magnitude))
   Fraction { top: quotient(top, common), bottom: quotient(bottom, common) }
 }
 
-fn quotient(top: Integer, bottom: Integer) -> Integer {
-  top.div_rounded(bottom, :half_up) else panic("the divisor isn't zero")
+// Nothing is proved of the library's `gcd`, so this checks that it leaves no remainder.
+fn quotient(number: Integer, divisor: Integer) -> Integer {
+  claim result.value() * divisor.value() == number.value()
+
+  division = number.div_rem_truncated(divisor) else panic("the divisor isn't zero")
+  if not division.remainder.is_zero() { panic("a common divisor leaves no remainder") }
+  division.quotient
 }
 
 pub fn Fraction.plus(self, other: Fraction) -> Fraction {
+  claim result.equals(
+    @top.value() * other.bottom.value() + other.top.value() * @bottom.value(),
+    @bottom.value() * other.bottom.value(),
+  )
+
   reduced(@top.mul(other.bottom).add(other.top.mul(@bottom)), @bottom.mul(other.bottom))
 }
 
-pub fn Fraction.negated(self) -> Fraction { Fraction { top: @top.neg(), bottom: @bottom } }
+pub fn Fraction.negated(self) -> Fraction {
+  claim result.top.value() == -@top.value() and result.bottom.value() == @bottom.value()
 
-pub fn Fraction.minus(self, other: Fraction) -> Fraction { @plus(other.negated()) }
+  Fraction { top: @top.neg(), bottom: @bottom }
+}
+
+pub fn Fraction.minus(self, other: Fraction) -> Fraction {
+  claim result.equals(
+    @top.value() * other.bottom.value() - other.top.value() * @bottom.value(),
+    @bottom.value() * other.bottom.value(),
+  )
+
+  @plus(other.negated())
+}
 
 pub fn Fraction.times(self, other: Fraction) -> Fraction {
+  claim result.equals(@top.value() * other.top.value(), @bottom.value() * other.bottom.value())
+
   reduced(@top.mul(other.top), @bottom.mul(other.bottom))
 }
 
 // Returns none for a division by zero.
 pub fn Fraction.over(self, other: Fraction) -> Fraction? {
+  claim (result is none) == (other.top.value() == 0)
+  claim if result is some(ratio) {
+    ratio.equals(@top.value() * other.bottom.value(), @bottom.value() * other.top.value())
+  }
+
   if other.top.is_zero() { return none }
   reduced(@top.mul(other.bottom), @bottom.mul(other.top))
 }
 
-pub fn Fraction.is_whole(self) -> Bool { @bottom == Integer.from_int(1) }
+pub fn Fraction.is_whole(self) -> Bool {
+  claim result == (@bottom.value() == 1)
+
+  proof @bottom.equals_by_value(Integer.from_int(1))
+  @bottom == Integer.from_int(1)
+}
 
 // The nearest whole number. A half goes away from zero.
 pub fn Fraction.rounded(self) -> Fraction {
-  Fraction { top: quotient(@top, @bottom), bottom: Integer.from_int(1) }
+  spec twice_the_gain = 2 * (result.top.value() * @bottom.value() - @top.value())
+  claim result.bottom.value() == 1
+  claim if @top.value() >= 0 {
+    -@bottom.value() < twice_the_gain <= @bottom.value()
+  } else {
+    -@bottom.value() <= twice_the_gain < @bottom.value()
+  }
+
+  top = @top.div_rounded(@bottom, :half_up) else panic("the bottom isn't zero")
+  Fraction { top, bottom: Integer.from_int(1) }
 }
 
 // Writes the number with spaces between its thousands, and at most two decimals. If that takes
