@@ -18,7 +18,27 @@ pub type Payout { total: Int, parties: List<Name>, francs: List<Int> }
 
 const francs_kind: Kind = :measure(Units { francs: 1 })
 
+// Each weight is its party's share, as it was written, times `scale`.
+spec fn are_scaled(weights: [Int], shares: [Share], scale: Int) -> Bool {
+  scale > 0 and weights.size == shares.size and every i in 0..shares.size {
+    weights[i] * shares[i].size.bottom() == shares[i].size.top() * scale
+  }
+}
+
+spec fn are_parts_of_one(shares: [Share]) -> Bool {
+  (any share in shares { share.size.kind == :percentage })
+    or every share in shares { share.size.top() < share.size.bottom() }
+}
+
 pub fn Agreement.new(shares: [Share]) -> Agreement {
+  // The weights have the written proportions, and a party that was promised 60% has just that.
+  claim if succeeds {
+    result.parties == shares.map(share => share.party) and any scale: Int {
+      are_scaled(result.weights, shares, scale)
+        and if are_parts_of_one(shares) { result.weights.sum() == scale }
+    }
+  }
+
   var named = Set<Text>()
   for share in shares {
     if not named.add(share.party.key) { fail Mistake.party_twice(share.party.text) }
@@ -27,39 +47,71 @@ pub fn Agreement.new(shares: [Share]) -> Agreement {
     }
   }
 
-  sizes = shares.map(share => share.size.factor())
-  if sizes.all(size => size.top.is_zero()) { fail Mistake.no_shares }
-  weights = as_whole_numbers(sizes)
+  if shares.all(share => share.size.number.top.is_zero()) { fail Mistake.no_shares }
+  (weights, scale) = as_whole_numbers(shares)
 
   // Percentages and fractions are parts of one whole, so any other total is a slip. Going by their
   // proportions would quietly give everyone something other than what was written.
-  var total = Fraction.whole(0)
-  for size in sizes { total = total.plus(size) }
-  are_parts = shares.any(share => share.size.kind == :percentage)
-    or sizes.all(size => size.top.compare(size.bottom) < 0)
-  if are_parts and total != Fraction.whole(1) {
-    fail Mistake.shares_not_whole(as_percentage(total))
+  are_parts =
+    shares.any(share => share.size.kind == :percentage) or weights.all(weight => weight < scale)
+  if are_parts and weights.sum(weight => i128(weight)) != scale {
+    fail Mistake.shares_not_whole(as_percentage(total_of(weights), Fraction.whole(scale)))
   }
 
   Agreement { parties: shares.map(share => share.party), weights }
 }
 
-// Multiplies all the sizes by the least number that makes them whole.
-fn as_whole_numbers(sizes: [Fraction]) -> List<Int> {
-  claim if succeeds { result.size == sizes.size }
+// Multiplies all the shares by the least number that makes them whole, and returns that too.
+fn as_whole_numbers(shares: [Share]) -> (List<Int>, Int) {
+  claim if succeeds { are_scaled(result.0, shares, result.1) }
 
-  var scale = 1
-  for size in sizes {
-    missing = size.times(Fraction.whole(scale)).bottom
-    scale = missing.mul_int(scale).to_int() else fail Mistake.too_many_digits
+  var weights = List<Int>(), scale = 1
+  for at, share in shares {
+    invariant are_scaled(weights, shares[..at], scale)
+
+    scaled = share.size.factor().times(Fraction.whole(scale))
+    missing = scaled.bottom.to_int() else fail Mistake.too_many_digits
+    proof scales_exactly(share.size, scale, scaled)
+    spec before = weights
+    spec old_scale = scale
+    if missing > 1 {
+      scale = scale.checked_mul(missing) else fail Mistake.too_many_digits
+      weights = weights.map(weight => weight.checked_mul(missing) else fail Mistake.too_many_digits)
+    }
+
+    prove missing >= 1 and scale == old_scale * missing
+    prove every i in 0..at { weights[i] == before[i] * missing }
+    prove every i in 0..at {
+      weights[i] * shares[i].size.bottom() == shares[i].size.top() * scale
+    }
+
+    prove scaled.top.value() * share.size.bottom() == share.size.top() * scale
+    weights.push(scaled.top.to_int() else fail Mistake.too_many_digits)
   }
 
-  sizes.map(
-    size => size.times(Fraction.whole(scale)).top.to_int() else fail Mistake.too_many_digits
-  )
+  (weights, scale)
 }
 
-fn as_percentage(part: Fraction) -> Text { "{part.times(Fraction.whole(100)).written()}%" }
+proof fn scales_exactly(size: Amount, scale: Int, scaled: Fraction) {
+  require scaled.equals(size.factor().top.value() * scale, size.factor().bottom.value())
+  claim scaled.equals(size.top() * scale, size.bottom())
+
+  (top, bottom) = (size.factor().top.value(), size.factor().bottom.value())
+  prove bottom > 0 and top * size.bottom() == size.top() * bottom
+  prove scaled.top.value() * size.bottom() * bottom
+    == size.top() * scale * scaled.bottom.value() * bottom
+}
+
+fn total_of(weights: [Int]) -> Fraction {
+  var total = Fraction.whole(0)
+  for weight in weights { total = total.plus(Fraction.whole(weight)) }
+  total
+}
+
+fn as_percentage(part: Fraction, whole: Fraction) -> Text {
+  ratio = part.over(whole) else panic("the whole is above 0")
+  "{ratio.times(Fraction.whole(100)).written()}%"
+}
 
 // The odd francs go to those who lost most by rounding, and on a tie to the first named.
 pub fn Agreement.divide(self, amount: Amount) -> Payout {
@@ -100,11 +152,8 @@ pub fn Payout.pay(self, key: Str) -> Amount? {
 }
 
 pub fn Agreement.written(self) -> Text {
-  var total = Fraction.whole(0)
-  for weight in @weights { total = total.plus(Fraction.whole(weight)) }
-  listed(@parties, at => {
-    as_percentage(Fraction.whole(@weights[at]).over(total) else panic("one share is positive"))
-  })
+  total = total_of(@weights)
+  listed(@parties, at => as_percentage(Fraction.whole(@weights[at]), total))
 }
 
 pub fn Payout.written(self) -> Text {
