@@ -1,9 +1,9 @@
 // Divides money by the agreed shares, in whole francs.
-import decimal
 import ./amount { Amount, Kind }
 import ./formula { Name }
 import ./fraction { Fraction }
 import ./mistake { Mistake }
+import ./odd_francs
 import ./units { Units }
 
 pub data Share { party: Name, size: Amount }
@@ -11,6 +11,7 @@ pub data Share { party: Name, size: Amount }
 // `weights` are the parties' shares, scaled up to whole numbers.
 pub type Agreement { parties: List<Name>, weights: List<Int> }
   claim @parties.size == @weights.size
+  claim @weights.sum() > 0 and every weight in @weights { weight >= 0 }
 
 // `francs` has what each party gets.
 pub type Payout { total: Int, parties: List<Name>, francs: List<Int> }
@@ -49,6 +50,13 @@ pub fn Agreement.new(shares: [Share]) -> Agreement {
 
   if shares.all(share => share.size.number.top.is_zero()) { fail Mistake.no_shares }
   (weights, scale) = as_whole_numbers(shares)
+  prove every i in 0..shares.size { shares[i].size.top() >= 0 and shares[i].size.bottom() > 0 }
+  prove every i in 0..shares.size {
+    weights[i] >= 0 and (weights[i] > 0) == (shares[i].size.top() > 0)
+  }
+
+  prove any i in 0..weights.size { weights[i] > 0 }
+  prove weights.sum() > 0
 
   // Percentages and fractions are parts of one whole, so any other total is a slip. Going by their
   // proportions would quietly give everyone something other than what was written.
@@ -113,7 +121,6 @@ fn as_percentage(part: Fraction, whole: Fraction) -> Text {
   "{ratio.times(Fraction.whole(100)).written()}%"
 }
 
-// The odd francs go to those who lost most by rounding, and on a tie to the first named.
 pub fn Agreement.divide(self, amount: Amount) -> Payout {
   claim succeeds
     == (amount.kind == francs_kind
@@ -136,11 +143,15 @@ pub fn Agreement.divide(self, amount: Amount) -> Payout {
     }
   }
 
+  // The odd francs go to those who lost most by rounding, and on a tie to the first named.
+  claim if succeeds {
+    odd_francs.are_by_the_rule(result.francs, result.total, @weights)
+  }
+
   if amount.kind != francs_kind { fail Mistake.not_francs(amount.kind.described()) }
   if not amount.number.is_whole() { fail Mistake.not_whole_francs(amount.written()) }
   total = amount.number.top.to_int() else fail Mistake.too_many_digits
-  francs = decimal.split_by_weights(total, @weights)
-    else panic("no agreed share is negative, and one is positive")
+  francs = odd_francs.split(total, @weights)
   Payout { total, parties: @parties, francs }
 }
 
