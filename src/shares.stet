@@ -10,12 +10,18 @@ pub data Share { party: Name, size: Amount }
 
 // `weights` are the parties' shares, scaled up to whole numbers.
 pub type Agreement { parties: List<Name>, weights: List<Int> }
-  claim @parties.size == @weights.size
+  claim @parties.size == @weights.size and are_distinct(@parties)
   claim @weights.sum() > 0 and every weight in @weights { weight >= 0 }
 
 // `francs` has what each party gets.
 pub type Payout { total: Int, parties: List<Name>, francs: List<Int> }
-  claim @parties.size == @francs.size and @francs.sum() == @total
+  claim @parties.size == @francs.size and @francs.sum() == @total and are_distinct(@parties)
+
+spec fn are_distinct(parties: [Name]) -> Bool {
+  every i in 0..parties.size {
+    every j in 0..i { parties[j].key != parties[i].key }
+  }
+}
 
 const francs_kind: Kind = :measure(Units { francs: 1 })
 
@@ -41,7 +47,12 @@ pub fn Agreement.new(shares: [Share]) -> Agreement {
   }
 
   var named = Set<Text>()
-  for share in shares {
+  for at, share in shares {
+    invariant every i in 0..at { named.has(shares[i].party.key) }
+    invariant every i in 0..at {
+      every j in 0..i { shares[j].party.key != shares[i].party.key }
+    }
+
     if not named.add(share.party.key) { fail Mistake.party_twice(share.party.text) }
     if not share.size.kind.units().is_plain() or share.size.number.top.negative {
       fail Mistake.bad_share(share.party.text)
@@ -158,7 +169,19 @@ pub fn Agreement.divide(self, amount: Amount) -> Payout {
 // The name by which other lines use what a party gets, as in "crew pay".
 pub fn pay_key(party: Name) -> Text { "{party.key} pay" }
 
+// A party's name and then "pay" stands for that party's own francs, and no other name stands for
+// any.
+pub spec fn Payout.is_pay_of(self, key: Str, pay: Amount?) -> Bool {
+  (every i in 0..@parties.size {
+    if key.bytes == @parties[i].key.bytes + " pay".bytes {
+      pay is some(amount) and amount.kind == francs_kind and amount.number.equals(@francs[i], 1)
+    }
+  }) and (pay is none or any party in @parties { key.bytes == party.key.bytes + " pay".bytes })
+}
+
 pub fn Payout.pay(self, key: Str) -> Amount? {
+  claim @is_pay_of(key, result)
+
   in_francs(@francs[try @parties.find_where(party => pay_key(party) == key)])
 }
 
