@@ -186,7 +186,10 @@ fn Sheet.solve(self) -> List<Outcome<Value>> {
   var needs = List<List<Size>>(), refusals = Map<Size, Mistake>()
   for at in 0..@statements.size {
     invariant needs.size == at
-    invariant every done in 0..at { refusals.has(done) or @is_sure_of(done, needs[done]) }
+    invariant every later in at..@statements.size { not refusals.has(later) }
+    invariant every done in 0..at {
+      if refusals.has(done) { needs[done].is_empty() } else { @is_sure_of(done, needs[done]) }
+    }
 
     found = @needs(at) catch mistake {
       refusals[at] = mistake
