@@ -140,16 +140,22 @@ fn Sheet.is_story(self, statement: Statement) -> Bool {
   statement.is_tentative and statement.body.names().any(name => not @definitions.has(name.key))
 }
 
-// No name that the statement uses is in doubt, and `needs` has the one definition of each.
-spec fn Sheet.is_sure_of(self, at: Size, needs: [Size]) -> Bool {
-  every name in @names_used(at) {
-    not @doubts.has(name.key) and @definitions.get(name.key) is some([only]) and needs.has(only)
+// The name isn't in doubt, and is defined just once.
+spec fn Sheet.is_sure_of(self, name: Name) -> Bool {
+  not @doubts.has(name.key) and @definitions.get(name.key) is some([_])
+}
+
+// `needs` has the definition of each name that the statement uses, and none of those is in doubt.
+spec fn Sheet.are_needs_of(self, at: Size, needs: [Size]) -> Bool {
+  needs.size == @names_used(at).size and every i, name in @names_used(at) {
+    not @doubts.has(name.key) and @definitions.get(name.key) is some([only]) and needs[i] == only
   }
 }
 
 // The definition of each name that a statement uses. A doubt is told before any other mistake.
 fn Sheet.needs(self, at: Size) -> List<Size> {
-  claim if succeeds { @is_sure_of(at, result) }
+  claim succeeds == every name in @names_used(at) { @is_sure_of(name) }
+  claim if succeeds { @are_needs_of(at, result) }
 
   names = @names_used(at)
   for name in names {
@@ -158,14 +164,28 @@ fn Sheet.needs(self, at: Size) -> List<Size> {
 
   var needs = List<Size>()
   for done, name in names {
-    invariant every seen in names[..done] {
-      @definitions.get(seen.key) is some([only]) and needs.has(only)
+    invariant needs.size == done
+    invariant every i in 0..done {
+      @definitions.get(names[i].key) is some([only]) and needs[i] == only
     }
 
     needs.push(@look_up(name))
   }
 
   needs
+}
+
+// The outcome of a name's one definition.
+spec fn Sheet.outcome_of(self, name: Name, outcomes: [Outcome<Value>]) -> Outcome<Value>? {
+  if @definitions.get(name.key) is some([only]) { outcomes.get(only) } else { none }
+}
+
+// Each name that the statement uses has a value, and `seen` has the same one.
+spec fn Sheet.is_ready(self, at: Size, seen: [Outcome<Value>], outcomes: [Outcome<Value>]) -> Bool {
+  every name in @names_used(at) {
+    @outcome_of(name, outcomes) is some(:worked_out(_))
+      and identical(@outcome_of(name, seen), @outcome_of(name, outcomes))
+  }
 }
 
 fn Sheet.solve(self) -> List<Outcome<Value>> {
@@ -182,13 +202,36 @@ fn Sheet.solve(self) -> List<Outcome<Value>> {
     }
   }
 
+  // Each value is worked out from the final values of its names, and each error has a cause.
+  claim every at in 0..result.size {
+    match result[at] {
+      :worked_out(value) => any seen: List<Outcome<Value>> {
+        @is_ready(at, seen, result)
+          and @work_out(at, seen) returns found
+          and identical(found, value)
+      }
+      :wrong(mistake) => (any name in @names_used(at) { not @is_sure_of(name) })
+        or any seen: List<Outcome<Value>> {
+          @is_ready(at, seen, result) and @work_out(at, seen) fails found and found == mistake
+        }
+      :circular(through) => @names_used(at).get(through) is some(name)
+        and @outcome_of(name, result) is some(:circular(_))
+      :blocked(origin) => result.get(origin) is some(:wrong(_) | :circular(_))
+        and any name in @names_used(at) { @outcome_of(name, result) is not some(:worked_out(_)) }
+    }
+  }
+
   // If a name can't be looked up, the statement waits for nothing, and is refused in its turn.
   var needs = List<List<Size>>(), refusals = Map<Size, Mistake>()
   for at in 0..@statements.size {
     invariant needs.size == at
     invariant every later in at..@statements.size { not refusals.has(later) }
     invariant every done in 0..at {
-      if refusals.has(done) { needs[done].is_empty() } else { @is_sure_of(done, needs[done]) }
+      if refusals.has(done) {
+        needs[done].is_empty() and any name in @names_used(done) { not @is_sure_of(name) }
+      } else {
+        @are_needs_of(done, needs[done])
+      }
     }
 
     found = @needs(at) catch mistake {
@@ -224,16 +267,24 @@ fn Sheet.value(self, name: Name, outcomes: [Outcome<Value>]) -> read Value {
   value
 }
 
-fn Sheet.amount(self, formula: Formula, outcomes: [Outcome<Value>]) -> Amount {
-  var known = Map<Text, Amount>()
-  for name in formula.names() {
-    known[name.key] = match @value(name, outcomes) {
-      :amount(amount) => amount
-      :payout(payout) => payout.pay(name.key) else panic("a division only defines its parties' pay")
-      :agreement(_) => fail Mistake.not_an_amount(name.text)
-    }
+// A name stands for the amount that its definition came to, or for a party's own francs.
+fn Sheet.amount_named(self, name: Name, outcomes: [Outcome<Value>]) -> Amount {
+  claim match @outcome_of(name, outcomes) {
+    some(:worked_out(:amount(amount))) => succeeds and identical(result, amount)
+    some(:worked_out(:payout(payout))) => succeeds and payout.is_pay_of(name.key, result)
+    else => fails
   }
 
+  match @value(name, outcomes) {
+    :amount(amount) => amount
+    :payout(payout) => payout.pay(name.key) else panic("a division only defines its parties' pay")
+    :agreement(_) => fail Mistake.not_an_amount(name.text)
+  }
+}
+
+fn Sheet.amount(self, formula: Formula, outcomes: [Outcome<Value>]) -> Amount {
+  var known = Map<Text, Amount>()
+  for name in formula.names() { known[name.key] = @amount_named(name, outcomes) }
   formula.work_out(known)
 }
 
