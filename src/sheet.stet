@@ -58,6 +58,13 @@ type Sheet {
 }
 
 fn Sheet.new(passages: [Passage], prices: [Passage]) -> Sheet {
+  claim statement.are_in_place(result.statements, passages)
+  claim every at in 0..passages.size {
+    if statement.asks_for_answer(passages, at) returns true {
+      statement.has_answer_at(result.statements, at)
+    }
+  }
+
   statements = statement.read_all(:note, passages) + statement.read_all(:price_file, prices)
   var sheet = Sheet { statements, definitions: Map(), doubts: Map() }
   for at in 0..sheet.statements.size {

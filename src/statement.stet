@@ -44,14 +44,63 @@ pub data Statement {
   is_tentative: Bool = false,
 }
 
+// Whether a passage ends in a marker that has an old answer, or no words, after it.
+pub fn asks_for_answer(passages: [Passage], at: Size) -> Bool {
+  claim if passages[at].text.ends_with("=>") and not passages[at].old_answer.is_empty() { result }
+
+  passages[at].text.ends_with(note.marker)
+    and (not passages[at].old_answer.is_empty()
+      or token.tokenize(passages.get(at + 1)?.text else "").is_empty())
+}
+
+// Each statement's answer goes after a marker on its own line, and no two share a marker.
+pub spec fn are_in_place(statements: [Statement], passages: [Passage]) -> Bool {
+  every i, statement in statements {
+    if statement.source == :note and statement.answer_at is some(at) {
+      at < passages.size
+        and passages[at].text.ends_with("=>")
+        and statement.line == 1 + passages[..at].count(passage => passage.text.ends_with("\n"))
+        and every j in 0..i {
+          statements[j].source != :note or statements[j].answer_at != at
+        }
+    }
+  }
+}
+
+// One of the note's statements is sure to be answered after this passage.
+pub spec fn has_answer_at(statements: [Statement], at: Int) -> Bool {
+  any statement in statements {
+    statement.source == :note
+      and statement.answer_at is some(own)
+      and own == at
+      and not statement.is_tentative
+  }
+}
+
 // Old answers are never read, so nothing can be worked out from a stale one.
 pub fn read_all(source: Source, passages: [Passage]) -> List<Statement> {
+  claim every statement in result { statement.source == source }
+  claim are_in_place(result, passages)
+  claim every at in 0..passages.size {
+    if source == :note and asks_for_answer(passages, at) returns true { has_answer_at(result, at) }
+  }
+
   var statements = List<Statement>(), line = 1, begins_line = true
   for at, passage in passages {
+    invariant line == 1 + passages[..at].count(done => done.text.ends_with("\n"))
+    invariant every statement in statements {
+      statement.source == source and if statement.answer_at is some(own) { own < at }
+    }
+
+    invariant are_in_place(statements, passages)
+    invariant every done in 0..at {
+      if source == :note and asks_for_answer(passages, done) returns true {
+        has_answer_at(statements, done)
+      }
+    }
+
     has_arrow = passage.text.ends_with(note.marker)
-    is_asking = has_arrow
-      and (not passage.old_answer.is_empty()
-        or token.tokenize(passages.get(at + 1)?.text else "").is_empty())
+    is_asking = asks_for_answer(passages, at)
     answer_at = if has_arrow { some(Size(at)) } else { none }
 
     if begins_line {
@@ -141,6 +190,8 @@ fn without_full_stop(tokens: [Token]) -> [Token] {
 // answer, and only counts as a marker after a definition, a division or a formula that joins
 // amounts.
 fn read_line(tokens: [Token], has_arrow: Bool, is_asking: Bool) -> (Name?, Body)? {
+  claim if has_arrow and is_asking { result is not none }
+
   if split_at_equals(tokens) is some((head, rest)) and syntax.read_name(head) is some(name) {
     return (some(name), read_body(rest))
   }
