@@ -1,4 +1,6 @@
 // Fills in a whole note: follows its names, works out each line, and words the answers.
+part answers
+
 import ./amount { Amount }
 import ./doubt
 import ./formula { Formula, Name }
@@ -20,33 +22,22 @@ pub fn fill(text: Str, prices: Str) -> Filled {
     written.size == note.cut(text).size and result.text == note.join(note.cut(text), written)
   }
 
+  // Those answers, and the problems, are the ones for today's outcomes.
+  spec own = note.cut(text)
+  spec read = Sheet(own, note.cut(prices))
+  claim result.text == note.join(own, read.answers(own, read.solve()))
+  claim result.problems == read.problems(read.solve())
+
+  // No old answer is just dropped, and no bare marker is passed over.
+  claim every at, answer in read.answers(own, read.solve()) {
+    if statement.asks_for_answer(own, at) returns true { answer is not none }
+  }
+
   passages = note.cut(text)
   sheet = Sheet(passages, note.cut(prices))
   outcomes = sheet.solve()
-
-  var answers = List<Answer?>.filled(passages.size, none), problems = List<Problem>()
-  for at, statement in sheet.statements {
-    if statement.source != :note or sheet.is_story(statement) { continue }
-    answer = sheet.answer(at, outcomes)
-    if statement.answer_at is some(passage) { answers[passage] = Answer(answer) }
-    if is_reported(statement, outcomes[at]) {
-      problems.push(Problem { line: statement.line, message: answer })
-    }
-  }
-
-  Filled { text: note.join(passages, answers), problems }
-}
-
-// A line without a marker has no place for its error, but the clerk still has to hear of it, unless
-// the line may well be story, as "Weather = rough" is.
-fn is_reported(statement: Statement, outcome: Outcome<Value>) -> Bool {
-  is_marked = statement.answer_at is not none
-  match outcome {
-    :worked_out(_) => false
-    :wrong(mistake) => is_marked or not mistake.may_be_story()
-    :circular(_) => true
-    :blocked(_) => is_marked
-  }
+  answers = sheet.answers(passages, outcomes)
+  Filled { text: note.join(passages, answers), problems: sheet.problems(outcomes) }
 }
 
 // `definitions` has, for the key of each name, the statements that define it. If the name is in
@@ -297,22 +288,4 @@ fn Sheet.amount(self, formula: Formula, outcomes: [Outcome<Value>]) -> Amount {
 
 fn Sheet.agreement(self, terms: [Term], outcomes: [Outcome<Value>]) -> Agreement {
   Agreement(terms.map(term => Share { party: term.party, size: @amount(term.size, outcomes) }))
-}
-
-fn Sheet.answer(self, at: Size, outcomes: [Outcome<Value>]) -> Text {
-  match outcomes[at] {
-    :worked_out(:amount(amount)) => amount.written()
-    :worked_out(:agreement(agreement)) => agreement.written()
-    :worked_out(:payout(payout)) => payout.written()
-    :wrong(_) | :circular(_) => "error: {@fault(at, outcomes[at])}"
-    :blocked(origin) => "error: depends on {@place(origin)}: {@fault(origin, outcomes[origin])}"
-  }
-}
-
-fn Sheet.fault(self, at: Size, outcome: Outcome<Value>) -> Text {
-  match outcome {
-    :wrong(mistake) => mistake.message()
-    :circular(through) => "circular definition: \"{@names_used(at)[through].text}\" needs itself"
-    :worked_out(_) | :blocked(_) => panic("an error begins at a line that's wrong or circular")
-  }
 }
