@@ -19,8 +19,18 @@ Options is cli.Cli {
 }
 
 fn fill_in_place(path: Path, prices: Str) -> Filled {
+  claim if sheet.fill called and succeeds { last sheet.fill returned filling and filling == result }
+
   var filled = Filled { text: "", problems: [] }
   io.update(path, contents => {
+    // What's saved is the filling of what was read, and has the problems that will be reported.
+    claim if succeeds {
+      contents is some(bytes)
+        and bytes.utf8() is some(text)
+        and filled == sheet.fill(text, prices)
+        and result == filled.text.bytes
+    }
+
     bytes = contents else fail io.error(path, :missing)
     filled = sheet.fill(bytes.utf8() else fail io.error(path, :not_utf8), prices)
     copy filled.text.bytes
@@ -30,6 +40,12 @@ fn fill_in_place(path: Path, prices: Str) -> Filled {
 }
 
 fn fill_and_print(path: Path, prices: Str) -> Filled {
+  claim if succeeds {
+    io.printed() == result.text.bytes and any io.read_text(from, _) returned text {
+      from == path and result == sheet.fill(text, prices)
+    }
+  }
+
   filled = sheet.fill(io.read_text(path), prices)
   io.write_stdout(filled.text)
   filled
@@ -37,6 +53,11 @@ fn fill_and_print(path: Path, prices: Str) -> Filled {
 
 fn run(options: Options) -> Filled {
   claim if options.print { io.update never called }
+  claim every fill_and_print returned filled { succeeds and result == filled }
+  claim every fill_in_place returned filled { succeeds and result == filled }
+  claim if succeeds {
+    if options.print { fill_and_print returned _ } else { fill_in_place returned _ }
+  }
 
   prices = if options.prices is some(file) { io.read_text(file.path()) } else { "" }
   if options.print {
@@ -47,9 +68,17 @@ fn run(options: Options) -> Filled {
 }
 
 fn main() -> u8 {
+  claim if run failed _ { result == 2 }
+  claim every run returned filled {
+    result == (if filled.problems.is_empty() { 0 } else { 1 })
+      and io.print_error.calls.size == filled.problems.size
+  }
+
   options = cli.read<Options>("catchnotes") catch e { return cli.report(e) }
   filled = run(options) catch e { return io.report(2, "catchnotes: {e}") }
-  for problem in filled.problems {
+  for count, problem in filled.problems {
+    invariant io.print_error.calls.size == count
+
     io.print_error("{options.note.text()}:{problem.line}: {problem.message}")
   }
 
