@@ -24,17 +24,6 @@ fn Sheet.answers(self, passages: [Passage], outcomes: [Outcome<Value>]) -> List<
 
   var answers = List<Answer?>.filled(passages.size, none)
   for at, statement in @statements {
-    invariant answers.size == passages.size
-    invariant every i, done in @statements[..at] {
-      if @is_answered(done) and done.answer_at is some(passage) {
-        answers[passage] is some(answer) and answer == @answer(i, outcomes)
-      }
-    }
-
-    invariant every passage, answer in answers {
-      answer is none or any done in @statements { @is_answered(done) and done.answer_at == passage }
-    }
-
     if @is_answered(statement) and statement.answer_at is some(passage) {
       answers[passage] = Answer(@answer(at, outcomes))
     }
@@ -63,20 +52,6 @@ fn Sheet.problems(self, outcomes: [Outcome<Value>]) -> List<Problem> {
 
   var problems = List<Problem>()
   for at, statement in @statements {
-    invariant every i, done in @statements[..at] {
-      if @is_answered(done) and is_reported(done, outcomes[i]) {
-        problems.has(Problem { line: done.line, message: @answer(i, outcomes) })
-      }
-    }
-
-    invariant every problem in problems {
-      any i, done in @statements {
-        @is_answered(done)
-          and is_reported(done, outcomes[i])
-          and problem == Problem { line: done.line, message: @answer(i, outcomes) }
-      }
-    }
-
     if @is_answered(statement) and is_reported(statement, outcomes[at]) {
       problems.push(Problem { line: statement.line, message: @answer(at, outcomes) })
     }

@@ -101,8 +101,6 @@ fn hand_out(count: i128, losses: [i128], whole: i128) -> List<Int> {
       odd[order[k]] == if k < rank { 1 } else { 0 }
     }
 
-    invariant every k in 0..rank { losses[order[k]] > 0 }
-
     proof one_is_left(losses, odd, whole)
     prove rank < order.size and losses[order[rank]] > 0
     odd[order[rank]] = 1

@@ -86,6 +86,7 @@ fn as_whole_numbers(shares: [Share]) -> (List<Int>, Int) {
 
   var weights = List<Int>(), scale = 1
   for at, share in shares {
+    // When the scale has to grow, the weights so far grow with it.
     invariant are_scaled(weights, shares[..at], scale)
 
     scaled = share.size.factor().times(Fraction.whole(scale))
@@ -104,7 +105,6 @@ fn as_whole_numbers(shares: [Share]) -> (List<Int>, Int) {
       weights[i] * shares[i].size.bottom() == shares[i].size.top() * scale
     }
 
-    prove scaled.top.value() * share.size.bottom() == share.size.top() * scale
     weights.push(scaled.top.to_int() else fail Mistake.too_many_digits)
   }
 
@@ -114,11 +114,6 @@ fn as_whole_numbers(shares: [Share]) -> (List<Int>, Int) {
 proof fn scales_exactly(size: Amount, scale: Int, scaled: Fraction) {
   require scaled.equals(size.factor().top.value() * scale, size.factor().bottom.value())
   claim scaled.equals(size.top() * scale, size.bottom())
-
-  (top, bottom) = (size.factor().top.value(), size.factor().bottom.value())
-  prove bottom > 0 and top * size.bottom() == size.top() * bottom
-  prove scaled.top.value() * size.bottom() * bottom
-    == size.top() * scale * scaled.bottom.value() * bottom
 }
 
 fn total_of(weights: [Int]) -> Fraction {

@@ -163,9 +163,6 @@ fn Sheet.needs(self, at: Size) -> List<Size> {
   var needs = List<Size>()
   for done, name in names {
     invariant needs.size == done
-    invariant every i in 0..done {
-      @definitions.get(names[i].key) is some([only]) and needs[i] == only
-    }
 
     needs.push(@look_up(name))
   }

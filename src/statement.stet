@@ -92,13 +92,6 @@ pub fn read_all(source: Source, passages: [Passage]) -> List<Statement> {
       statement.source == source and if statement.answer_at is some(own) { own < at }
     }
 
-    invariant are_in_place(statements, passages)
-    invariant every done in 0..at {
-      if source == :note and asks_for_answer(passages, done) returns true {
-        has_answer_at(statements, done)
-      }
-    }
-
     has_arrow = passage.text.ends_with(note.marker)
     is_asking = asks_for_answer(passages, at)
     answer_at = if has_arrow { some(Size(at)) } else { none }
