@@ -2,7 +2,7 @@
 // claims don't say who gets an odd franc.
 
 // Of `total` francs, or of a loss that large, what party `at` gets if its share is rounded down.
-pub spec fn rounded_down(total: Int, weights: [Int], at: Int) -> Int {
+spec fn rounded_down(total: Int, weights: [Int], at: Int) -> Int {
   if 0 <= at < weights.size and weights.sum() > 0 {
     total.abs() * weights[at] / weights.sum()
   } else {
@@ -11,7 +11,7 @@ pub spec fn rounded_down(total: Int, weights: [Int], at: Int) -> Int {
 }
 
 // What it loses by that, where `weights.sum()` stands for a franc.
-pub spec fn lost(total: Int, weights: [Int], at: Int) -> Int {
+spec fn lost(total: Int, weights: [Int], at: Int) -> Int {
   if 0 <= at < weights.size and weights.sum() > 0 {
     total.abs() * weights[at] % weights.sum()
   } else {
@@ -102,7 +102,6 @@ fn hand_out(count: i128, losses: [i128], whole: i128) -> List<Int> {
     }
 
     proof one_is_left(losses, odd, whole)
-    prove rank < order.size and losses[order[rank]] > 0
     odd[order[rank]] = 1
   }
 

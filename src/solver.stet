@@ -49,7 +49,7 @@ spec fn is_complete(members: [Size], needs: [List<Size>]) -> Bool {
 }
 
 // All that calculation `at` needs has a value, and `seen` has the same values.
-pub spec fn is_ready<V>(
+spec fn is_ready<V>(
   at: Int,
   seen: [Outcome<V>],
   outcomes: [Outcome<V>],
