@@ -44,3 +44,13 @@ expect_exit 1 circle
 } > doubted
 expect_exit 1 doubted --prices prices
 [ "$(grep -c 'line 100001 may be setting "sale 100000"' doubted)" = 100000 ]
+
+# 100,000 equal shares, with odd francs for the first three.
+awk 'BEGIN {
+  printf "divide 700 003 F by 1.5 for hand 0"
+  for (i = 1; i < 100000; i++) printf ", 1.5 for hand %d", i
+  print " =>\nhand 2 pay =>\nhand 3 pay =>"
+}' > crowd
+expect_exit 0 crowd
+grep -qxF 'hand 2 pay => {8 francs}' crowd
+grep -qxF 'hand 3 pay => {7 francs}' crowd
