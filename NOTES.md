@@ -3,6 +3,7 @@
 ## Open questions about the spec
 - **Should a colon or a full stop between a price's name and its equals sign hide the doubt?** By the rule it does, so `pump price (St. Louis) = …` and `pump price at 5:30 = …` leave the price file's price in use, with no warning.
 - **Is a date before an arrow a calculation?** By the rule it is, so `8/1/2027 => Dakar` gets an answer.
+- **Should a division that has gone wrong hide the price file's pay names?** If it can't be read, or its shares can't be found, it shows an error and defines no pay. So if the price file has a `crew pay` of its own, other lines use that.
 
 ## Rules that must always hold
 1. My own words and figures never change. Only the answers after the markers do, and a second run changes nothing.
