@@ -19,6 +19,7 @@ Options is cli.Cli {
 }
 
 fn fill_in_place(path: Path, prices: Str) -> Filled {
+  claim if succeeds { io.update returned _ }
   claim if sheet.fill called and succeeds { last sheet.fill returned filling and filling == result }
 
   var filled = Filled { text: "", problems: [] }
@@ -68,6 +69,8 @@ fn run(options: Options) -> Filled {
 }
 
 fn main() -> u8 {
+  claim cli.read<Options> called
+  claim after cli.read<Options>(_, _, _, _, _) returned _ { run called }
   claim if run failed _ { result == 2 }
   claim every run returned filled {
     result == (if filled.problems.is_empty() { 0 } else { 1 })

@@ -47,6 +47,10 @@ pub data Statement {
 // Whether a passage ends in a marker that has an old answer, or no words, after it.
 pub fn asks_for_answer(passages: [Passage], at: Size) -> Bool {
   claim if passages[at].text.ends_with("=>") and not passages[at].old_answer.is_empty() { result }
+  claim if passages[at].text.ends_with("=>")
+      and token.tokenize(passages.get(at + 1)?.text else "").is_empty() {
+    result
+  }
 
   passages[at].text.ends_with(note.marker)
     and (not passages[at].old_answer.is_empty()
