@@ -37,6 +37,7 @@ test doubting_line {
   "new pump price = pump price + 1 F/L"                      => none
   "pump price (Kayar) = pump price + 1 F/L. => or so"        => none
   "40 L × pump price => paid, so the debt = 0"               => none
+  "two - Pump  price => = 100 F/L"                           => none
   "pump price and ice price = ice price"                     => 1
   "new pump price = 5 F/L # not the pump price"              => 1
   "new pump price = 5 F/L => pump price"                     => 1

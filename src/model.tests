@@ -313,6 +313,16 @@ fn filler(picks: [u8]) -> Text {
   picks.map(pick => fillers[Int(pick) % fillers.size]).join(" ")
 }
 
+const old_prices = "pump price = 777 F/L\ncan = 1 L × pump price"
+
+// Whether the line begins with a calculation that uses the price, as "2 × pump price => so = 5"
+// does. By the owner's rule, such a line isn't setting it.
+fn begins_by_using_price(line: Str) -> Bool {
+  (calculation, some(_)) = line.cut_text("=>") else return false
+  sheet.fill("new pump price = 1\n{calculation} => paid", old_prices).text
+    .contains("may be setting")
+}
+
 test "however the clerk sets a price, nobody is paid on the old one" (
   before: List<u8>,
   after: List<u8>,
@@ -323,11 +333,12 @@ test "however the clerk sets a price, nobody is paid on the old one" (
   setting = "{filler(before)} Pump  price {filler(after)} {equals} 100 F/L\n"
   sums =
     "1 L × pump price => paid\ncan =>\ndivide can by 1 for crew and 0 for boat =>\ncrew pay =>\n"
-  filled = sheet.fill(
-    if is_first { setting + sums } else { sums + setting },
-    "pump price = 777 F/L\ncan = 1 L × pump price",
-  )
+  filled = sheet.fill(if is_first { setting + sums } else { sums + setting }, old_prices)
   for line in filled.text.lines().filter(line => not line.contains("Pump")) {
-    expect line.contains("\{100 francs") or line.contains("may be setting")
+    if begins_by_using_price(setting) {
+      expect line.contains("\{777 francs")
+    } else {
+      expect line.contains("\{100 francs") or line.contains("may be setting")
+    }
   }
 }
