@@ -143,6 +143,17 @@ test "a numbered line is read" with scenarios {
     `)
 }
 
+test "a list that's pasted from a word processor keeps its signs" with scenarios {
+  expect_run("""
+    -\t500 F + 200 F => \{700 francs}
+    -\u{a0}500 F + 200 F => \{700 francs}
+    \u{a0}- 500 F + 200 F => \{700 francs}
+    - – 500 F + 200 F => \{-300 francs}
+    1)\tice price = 2 000 F per crate
+    •\tice = 6 crates at ice price => \{12 000 francs}
+    """)
+}
+
 test "a calculation with a remark gets its answer" with scenarios {
   expect_run(`
     40 L × pump price => {39 600 francs} paid by Awa
