@@ -1,4 +1,5 @@
 // Finds the calculations among the lines of a story.
+import unicode
 import ./formula { Formula, Name }
 import ./mistake { Mistake }
 import ./note { Passage }
@@ -6,7 +7,7 @@ import ./numeral
 import ./syntax
 import ./token { Token, key_at }
 
-const bullets: List<Text> = ["- ", "* ", "• ", "– "]
+const bullets: List<Text> = ["-", "*", "•", "–"]
 const digits = ascii_set("0123456789")
 
 pub type Source = note | price_file
@@ -161,19 +162,21 @@ fn read_sides(line: Str) -> (Text, Body)? {
   (head.map(token => token.key).join(" "), read_body(without_full_stop(rest[..end])))
 }
 
-// A line's number, as in "1) ", is a bullet too.
-fn without_bullet(line: Str) -> Str {
-  number_end = line.skip(0, digits)
-  if number_end > 0 and line[number_end..].strip_prefix(") ") is some(item) { return item }
+// A line's number, as in "1)", is a bullet too.
+fn is_bullet(word: Str) -> Bool {
+  number_end = word.skip(0, digits)
+  bullets.has(word) or (number_end > 0 and word[number_end..] == ")")
+}
 
-  var rest = line
-  for bullet in bullets { rest = rest.trim_prefix(bullet) }
-  rest
+// Only a line's first word can be a bullet, so a dash after it is a minus sign.
+fn without_bullet(line: Str) -> Str {
+  (first_word, rest) = unicode.split_prefix_where(unicode.trim(line), c => not c.is_space())
+  if is_bullet(first_word) { rest } else { line }
 }
 
 // Leaves out a list's bullet, the marker, and the full stop of a sentence.
 fn line_tokens(text: Str) -> List<Token> {
-  line = text.trim_prefix("\u{feff}").trim_start().trim_suffix(note.marker)
+  line = text.trim_prefix("\u{feff}").trim_suffix(note.marker)
   var tokens = token.tokenize(without_bullet(line))
   tokens.truncate(without_full_stop(tokens).size)
   tokens
