@@ -154,6 +154,14 @@ test "a list that's pasted from a word processor keeps its signs" with scenarios
     """)
 }
 
+test "a soft hyphen or a direction mark in pasted text changes no answer" with scenarios {
+  expect_run("""
+    pump pri\u{ad}ce = 1 050 F/L
+    fuel = 40 L × pump price => \{42 000 francs}
+    \u{200e}- 500 F + 200 F => \{700 francs}
+    """)
+}
+
 test "a calculation with a remark gets its answer" with scenarios {
   expect_run(`
     40 L × pump price => {39 600 francs} paid by Awa
