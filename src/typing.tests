@@ -1,11 +1,14 @@
 // The ways of typing a note that mean the same to its reader give the same answers.
+import unicode
 import ./note
 import ./sheet
 
+fn first_chars(count: Int) -> List<Char> {
+  List.filled_by(count, code => u32(code)).filter_map(code => Char.of(code))
+}
+
 // Every space that Unicode has, but the one that ends a line.
-const spaces: List<Char> = List
-  .filled_by(0x3001, code => Char.of(u32(code)) else 'a')
-  .filter(c => c.is_space() and c != '\n')
+const spaces: List<Char> = first_chars(0x3001).filter(c => c.is_space() and c != '\n')
 
 const bullets: List<Text> = ["-", "*", "•", "–", "1)", "25)"]
 
@@ -37,5 +40,33 @@ test "a bullet changes no answer, however it's spaced" (indent: List<u8>, gap: u
 test "a dash with no space after it is a minus sign" (indent: List<u8>) {
   for dash in ["-", "–"] {
     expect answers("{spacing(indent)}{dash}5 F + 2 F =>", "") == [`{-3 francs}`]
+  }
+}
+
+// Such as a soft hyphen, a direction mark or a byte order mark.
+const invisibles: List<Char> = first_chars(0x1_0000).filter(c => unicode.is_default_ignorable(c))
+
+const trip = `
+  - Today: pump price = 1 050 F/L
+  1) fuel equals forty-five liters times the pump price => paid by Awa
+  - 12.5 kg × 4 500 F/kg =>
+  -500 F + 200 F =>
+  1,500 F =>
+  Kayar - Dakar => by truck
+  new ice price = 2 000 F per crate
+  6 crates at ice price =>
+  divide 100 001 F - fuel by 60% for crew and 40% for boat => # on Friday
+  crew pay =>
+  `
+
+test "what can't be seen changes no answer" (pick: u16, count: u8) {
+  prices = "pump price = 990 F/L\nice price = 1 500 F per crate"
+  expected = answers(trip, prices)
+  expect expected.size == 7
+
+  unseen = "{invisibles[Int(pick) % invisibles.size]}".repeat(1 + Int(count) % 2)
+  for at, _ in unicode.char_indices(trip) {
+    if trip[at] == '>' { continue }  // A marker is just its two characters.
+    expect answers("{trip[..at]}{unseen}{trip[at..]}", prices) == expected
   }
 }
