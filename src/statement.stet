@@ -176,7 +176,7 @@ fn without_bullet(line: Str) -> Str {
 
 // Leaves out a list's bullet, the marker, and the full stop of a sentence.
 fn line_tokens(text: Str) -> List<Token> {
-  line = text.trim_prefix("\u{feff}").trim_suffix(note.marker)
+  line = token.visible(text.trim_suffix(note.marker))
   var tokens = token.tokenize(without_bullet(line))
   tokens.truncate(without_full_stop(tokens).size)
   tokens

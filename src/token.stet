@@ -6,7 +6,15 @@ pub type TokenKind = word | figure | sign
 // `text` is as the clerk typed it, and `key` is what's compared.
 pub data Token { kind: TokenKind, text: Text, key: Text }
 
-fn is_gap(c: Char) -> Bool { c.is_space() or unicode.is_default_ignorable(c) }
+// Leaves out what the clerk can't see, such as a soft hyphen or a byte order mark.
+pub fn visible(line: Str) -> Text {
+  var text = ""
+  for c in line.chars {
+    if not unicode.is_default_ignorable(c) { text.push_char(c) }
+  }
+
+  text
+}
 
 // An accent may be typed as a character of its own, after its letter.
 fn is_in_word(c: Char) -> Bool {
@@ -32,16 +40,16 @@ fn run_end(
 
 // A # begins a remark, which has no tokens.
 pub fn tokenize(line: Str) -> List<Token> {
-  chars = line.char_list()
+  chars = visible(line).char_list()
   var tokens = List<Token>(), at = 0
   while chars.get(at) is some(first) and first != '#' {
-    if is_gap(first) {
+    if first.is_space() {
       at += 1
       continue
     }
 
     (kind, end) = if first.is_digit() {
-      (TokenKind.figure, run_end(chars, at, c => c.is_digit(), c => c is '.' | ',' or is_gap(c)))
+      (TokenKind.figure, run_end(chars, at, c => c.is_digit(), c => c is '.' | ',' or c.is_space()))
     } else if is_in_word(first) {
       (TokenKind.word, run_end(chars, at, is_in_word, c => c is '-' | '\'' | '’'))
     } else {
@@ -50,7 +58,7 @@ pub fn tokenize(line: Str) -> List<Token> {
 
     var text = ""
     for c in chars[at..end] {
-      text.push_char(if is_gap(c) { ' ' } else { c })
+      text.push_char(if c.is_space() { ' ' } else { c })
     }
 
     tokens.push(Token { kind, text, key: unicode.name_key(text).replace("’", "'") })

@@ -65,8 +65,8 @@ test "what can't be seen changes no answer" (pick: u16, count: u8) {
   expect expected.size == 7
 
   unseen = "{invisibles[Int(pick) % invisibles.size]}".repeat(1 + Int(count) % 2)
-  for at, _ in unicode.char_indices(trip) {
-    if trip[at] == '>' { continue }  // A marker is just its two characters.
+  for (at, next) in unicode.char_indices(trip) {
+    if next == '>' { continue }  // A marker is just its two characters.
     expect answers("{trip[..at]}{unseen}{trip[at..]}", prices) == expected
   }
 }
