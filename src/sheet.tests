@@ -249,6 +249,55 @@ test "pay from the note's own division is never in doubt" {
   )
 }
 
+const standing_pay = agreed + "\ncrew pay = 500 F\ncook pay = 50 F\nrepay = 7 F"
+
+test "the price file's pay doesn't stand in for a division that has gone wrong" {
+  expect_filled(
+    `
+      divide 100 F by agred shares => {error: "agred shares" isn't defined}
+      crew pay => {error: line 1 may be setting "crew pay": "agred shares" isn't defined}
+      repay => {7 francs}
+      `,
+    standing_pay,
+  )
+  expect_filled(
+    `
+      crew pay / 2 => {error: line 2 may be setting "crew pay": expected a closing ) at the end} each
+      divide (100 F by agreed shares => {error: expected a closing ) at the end}
+      `,
+    standing_pay,
+  )
+  expect_filled(
+    `
+      New agreed shares = 3 for crew, 1 for cook
+      divide 100 F by agreed shares => {error: line 1 may be setting "agreed shares": put just that name before its equals sign}
+      cook pay => {error: line 2 may be setting "cook pay": line 1 may be setting "agreed shares": put just that name before its equals sign}
+      `,
+    standing_pay,
+  )
+}
+
+test "a division's mistake still shows if its amount uses a pay that it puts in doubt" {
+  expect_filled(
+    `
+      proceeds = 150 F - cook pay
+      divide proceeds by repay => {error: depends on line 1: line 2 may be setting "cook pay": "repay" isn't a list of shares, like: 3 for crew, 1 for boat}
+      `,
+    standing_pay,
+  )
+}
+
+test "a division whose parties are known leaves the price file's other pay in use" {
+  expect_filled(
+    `
+      divide 100 kg by agreed shares => {error: only francs can be divided, and not kg}
+      crew pay => {error: depends on line 1: only francs can be divided, and not kg}
+      cook pay => {50 francs}
+      `,
+    standing_pay,
+  )
+}
+
 test "a doubt is reported without a marker, and before a line's other mistakes" {
   text = `
     new pump price = 1 050 F/L
