@@ -26,6 +26,7 @@ type Line =
   | shares(Label, Split)
   | divide_by_name(Sum, Label)
   | divide_by_list(Sum, Split)
+  | garbled_division(Sum)
   | ask(Sum)
 
 type Lines = List<Line> where it.size <= 6
@@ -42,6 +43,7 @@ fn Line.typed(self) -> Text {
     :shares(label, split) => "{label.text} = {split.typed()} =>"
     :divide_by_name(sum, label) => "divide {sum.typed()} by the {label.text} =>"
     :divide_by_list(sum, split) => "Divide {sum.typed()} by {split.typed()} =>"
+    :garbled_division(sum) => "divide {sum.typed()} among the crew =>"
     :ask(sum) => "{sum.typed()} =>"
   }
 }
@@ -107,15 +109,26 @@ fn Trip.pays(self, line: Line, label: Label) -> Bool {
       [:shares(_, named)] = @chosen(other => other.is_named(name)) else return false
       copy named
     }
-    :amount(_, _) | :shares(_, _) | :ask(_) => return false
+    :amount(_, _) | :shares(_, _) | :garbled_division(_) | :ask(_) => return false
   }
 
   split.portions.any(portion => portion.party.pay == label)
 }
 
+fn Trip.may_pay_anyone(self, line: Line) -> Bool {
+  :divide_by_name(_, name) = line else return line is :garbled_division(_)
+  @chosen(other => other.is_named(name) or @pays(other, name)) is not [:shares(_, _)]
+}
+
+fn Trip.is_in_doubt(self, label: Label) -> Bool {
+  Party.all.any(party => party.pay == label)
+    and @note.any(line => @may_pay_anyone(line))
+    and not @note.any(line => line.is_named(label) or @pays(line, label))
+}
+
 // None stands for an error. `waiting` has the labels that this one is being worked out for.
 fn Trip.worth(self, label: Label, waiting: [Label]) -> Worth? {
-  if waiting.has(label) { return none }
+  if waiting.has(label) or @is_in_doubt(label) { return none }
   [line] = @chosen(line => line.is_named(label) or @pays(line, label)) else return none
   worth = try @worked_out(line, waiting + [label])
   :paid(_, parts) = worth else return worth
@@ -164,6 +177,7 @@ fn Trip.worked_out(self, line: Line, waiting: [Label]) -> Worth? {
       :shares(parts) = try @worth(label, waiting) else return none
       paid(try @amount(sum, waiting), parts)
     }
+    :garbled_division(_) => none
   }
 }
 
@@ -255,6 +269,25 @@ test "a trip's pay agrees with the model" (
     hands = Line.amount(:hands, :figure(:three, :plain))
     for division in [Line.divide_by_name(proceeds, :agreed), :divide_by_list(proceeds, split)] {
       expect_agreement(Trip { note: asked + [division, :shares(:agreed, split)], prices: [hands] })
+    }
+  }
+}
+
+// This knows nothing of the rule. Each note gets one slip, at every place after its first word.
+test "whatever slip breaks a division, the crew's pay shows an error too" {
+  shares = "60% for crew, 25% for boat and 15% for engine"
+  (start, rest) = each(
+    ("divide ", "1 000 F - 100 F by agreed shares"),
+    ("divide ", "round(1 000 F) by {shares}"),
+    ("divide 1 000 F by custom =>\n", "custom = {shares}"),
+  )
+  prices = "agreed shares = {shares}\n" + each("crew pay = 7 F", "divide 7 F by agreed shares =>")
+  for at in 0..rest.size {
+    for slip in ["", "q", "0", " ", ",", ".", "(", "=", " for "] {
+      for after in [rest[at..], rest[at + 1..]] {
+        lines = sheet.fill("crew pay =>\n{start}{rest[..at]}{slip}{after} =>", prices).text.lines()
+        if lines[1].contains("\{error: ") { expect lines[0].contains("\{error: ") }
+      }
     }
   }
 }
