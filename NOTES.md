@@ -3,7 +3,6 @@
 ## Open questions about the spec
 - **Should a colon or a full stop between a price's name and its equals sign hide the doubt?** By the rule it does, so `pump price (St. Louis) = …` and `pump price at 5:30 = …` leave the price file's price in use, with no warning.
 - **Is a date before an arrow a calculation?** By the rule it is, so `8/1/2027 => Dakar` gets an answer.
-- **Should a division that has gone wrong hide the price file's pay names?** If it can't be read, or its shares can't be found, it shows an error and defines no pay. So if the price file has a `crew pay` of its own, other lines use that.
 
 ## Rules that must always hold
 1. My own words and figures never change. Only the answers after the markers do, and a second run changes nothing.
@@ -22,7 +21,7 @@ Lines
 - A dash or a star, and then a space, at the start of a line is a bullet and not a minus sign. Digits, a `)` and a space there are a bullet too. A tab or a no-break space counts as a space. A line has only one bullet, so a dash after it is a minus sign.
 - Invisible characters, such as soft hyphens and direction marks, are kept in the note, and are passed over in reading a calculation.
 - A second marker on a line gets an error.
-- A division only counts if its line has a marker.
+- A division only counts if its line has a marker, and begins with `divide` after any bullet.
 - A line without a marker is never written to. Its mistake is listed on the terminal and gives exit code 1, unless the line may be story: it can't be read, uses an unknown name or repeats a name. Lines that use it show the error either way.
 
 Names
@@ -37,6 +36,7 @@ Doubts
 - The `=` of an arrow isn't an equals sign. So `The pump price rose => we rowed` raises no doubt, and `Kayar => Dakar: pump price = …`, which defines nothing, does.
 - A calculation only uses the names that are written in it, and none if it can't be read.
 - The other line that uses a longer name may be in the price file. Story doesn't count.
+- While a division in the note can't be read, or its shares can't be found or are in doubt, it may be meant to pay anyone. So each name that ends in `pay`, and that only the price file defines, is in doubt. Its error gives the first such division's mistake.
 - A line that uses a name in doubt shows that before any other mistake, for the first such name, spelled as on that line. It's listed on the terminal even if it has no marker.
 
 Amounts

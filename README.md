@@ -54,6 +54,8 @@ A name from the price file is in doubt when the note doesn't define it, but has 
 - a line that defines a longer name, such as `Mbour pump price`, which another line uses
 - a `#` remark
 
+A division whose parties can't be found puts the price file's pay names, such as `crew pay`, in doubt too, until it's mended.
+
 **A sentence with no `=` or `equals`, such as "the pump price was 1 050", is story.** It changes no price, and gets no warning.
 
 ## What's proved, and what's only tested

@@ -1,23 +1,24 @@
 // Finds the prices that a note may be setting, as "Today the pump price = …" may, though it doesn't
 // define them.
+import ./mistake { Doubt }
 import ./note { Passage }
 import ./statement { Equation, Statement }
 
 // Returns the first line that raises each doubt, by the key of its name. `prices` has the keys that
 // only the price file defines, and `statements` has the calculations of both files.
-pub fn find(passages: [Passage], statements: [Statement], prices: Set<Text>) -> Map<Text, Int> {
+pub fn find(passages: [Passage], statements: [Statement], prices: Set<Text>) -> Map<Text, Doubt> {
   var user_counts = Map<Text, Int>()
   for statement in statements {
     for key in Set.of(statement.body.names().map(name => name.key)) { user_counts.increment(key) }
   }
 
   word_counts = Set.of(prices.map(key => key.words().count()))
-  var doubts = Map<Text, Int>()
+  var doubts = Map<Text, Doubt>()
   for equation in statement.read_equations(passages, statements) {
     if is_used_elsewhere(equation, user_counts) { continue }
     for key in phrases(equation.head, word_counts) {
       if prices.has(key) and not equation.uses(key) and not doubts.has(key) {
-        doubts[key] = equation.line
+        doubts[key] = :equation(equation.line)
       }
     }
   }

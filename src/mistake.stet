@@ -11,7 +11,7 @@ pub type Mistake =
   | ambiguous_figure(before: Text, after: Text)
   | unknown_name(Text)
   | defined_twice(name: Text, first_place: Text, second_place: Text)
-  | in_doubt(name: Text, line: Int)
+  | in_doubt(name: Text, Doubt)
   | not_an_amount(name: Text)
   | not_shares(name: Text)
   | mixed_units(left: Text, right: Text)
@@ -24,6 +24,11 @@ pub type Mistake =
   | shares_not_whole(total: Text)
   | not_francs(kind: Text)
   | not_whole_francs(amount: Text)
+
+// How a line of the note may be setting a name from the price file.
+pub type Doubt =
+  | equation(line: Int)               // The name is among the words before its equals sign.
+  | division(line: Int, fault: Text)  // It's a pay name, and the line's parties can't be found.
 
 pub fn Mistake.message(self) -> Text {
   match self {
@@ -40,8 +45,9 @@ pub fn Mistake.message(self) -> Text {
     :unknown_name(name) => "{quoted(name)} isn't defined"
     :defined_twice(name, first, second) =>
       "{quoted(name)} is defined twice, on {first} and {second}"
-    :in_doubt(name, line) =>
+    :in_doubt(name, :equation(line)) =>
       "line {line} may be setting {quoted(name)}: put just that name before its equals sign"
+    :in_doubt(name, :division(line, fault)) => "line {line} may be setting {quoted(name)}: {fault}"
     :not_an_amount(name) => "{quoted(name)} is a list of shares, and not an amount"
     :not_shares(name) => "{quoted(name)} isn't a list of shares, like: 3 for crew, 1 for boat"
     :mixed_units(left, right) => "incompatible units: {left} and {right}"

@@ -164,6 +164,8 @@ pub fn Agreement.divide(self, amount: Amount) -> Payout {
 // The name by which other lines use what a party gets, as in "crew pay".
 pub fn pay_key(party: Name) -> Text { "{party.key} pay" }
 
+pub fn is_pay_key(key: Str) -> Bool { key.ends_with(" pay") }
+
 // A party's name and then "pay" stands for that party's own francs, and no other name stands for
 // any.
 pub spec fn Payout.is_pay_of(self, key: Str, pay: Amount?) -> Bool {

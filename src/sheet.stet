@@ -4,7 +4,7 @@ part answers
 import ./amount { Amount }
 import ./doubt
 import ./formula { Formula, Name }
-import ./mistake { Mistake }
+import ./mistake { Doubt, Mistake }
 import ./note { Answer, Passage }
 import ./shares { Agreement, Payout, Share }
 import ./solver { Outcome }
@@ -45,7 +45,7 @@ pub fn fill(text: Str, prices: Str) -> Filled {
 type Sheet {
   statements: List<Statement>,
   definitions: Map<Text, List<Size>>,
-  doubts: Map<Text, Int>,
+  doubts: Map<Text, Doubt>,
 }
 
 fn Sheet.new(passages: [Passage], prices: [Passage]) -> Sheet {
@@ -72,23 +72,40 @@ fn Sheet.new(passages: [Passage], prices: [Passage]) -> Sheet {
   }
 
   // Who is paid may depend on a list of shares that has a name, so this has to come after both.
-  paid = List.filled_by(sheet.statements.size, at => sheet.parties_paid(at))
+  paid =
+    List.filled_by(sheet.statements.size, at => sheet.parties_paid(at) catch _ { List<Name>() })
   for at, parties in paid {
     for key in Set.of(parties.map(party => shares.pay_key(party))) { sheet.define(key, at) }
   }
 
-  sheet.doubts = sheet.find_doubts(passages)
+  sheet.find_doubts(passages)
   sheet
 }
 
-fn Sheet.find_doubts(self, passages: [Passage]) -> Map<Text, Int> {
+fn Sheet.find_doubts(edit self, passages: [Passage]) {
   var prices = Set<Text>()
   for key, found in @definitions {
     if @statements[found[0]].source == :price_file { prices.add(key) }
   }
 
-  if prices.is_empty() { return Map() }
-  doubt.find(passages, @statements.filter(statement => not @is_story(statement)), prices)
+  if prices.is_empty() { return }
+  @doubts = doubt.find(passages, @statements.filter(statement => not @is_story(statement)), prices)
+
+  // A division's shares may be in doubt themselves, so this has to come second.
+  division = @first_with_unknown_parties() else return
+  for key in prices {
+    if shares.is_pay_key(key) and not @doubts.has(key) { @doubts[key] = division }
+  }
+}
+
+// Such a division of the note's may be meant to pay anyone.
+fn Sheet.first_with_unknown_parties(self) -> Doubt? {
+  for at, statement in @statements {
+    if statement.source != :note { continue }
+    _ = @parties_paid(at) catch mistake { return :division(statement.line, mistake.message()) }
+  }
+
+  none
 }
 
 // A name that the note defines hides the price file's.
@@ -102,15 +119,16 @@ fn Sheet.define(edit self, key: Str, at: Size) {
   found.push(at)
 }
 
+// Fails for a division whose parties can't be found.
 fn Sheet.parties_paid(self, at: Size) -> List<Name> {
   match @statements[at].body {
     :division(_, :listed(terms)) => terms.map(term => term.party)
     :division(_, :named(name)) => {
-      // If these aren't shares, nobody is paid, and the division's own line says why.
-      list_at = @look_up(name) catch _ { return [] }
-      :shares(terms) = @statements[list_at].body else return []
+      if @doubts.get(name.key) is some(why) { fail Mistake.in_doubt(name.text, why) }
+      :shares(terms) = @statements[@look_up(name)].body else fail Mistake.not_shares(name.text)
       terms.map(term => term.party)
     }
+    :unreadable_division(mistake) => fail mistake
     :formula(_) | :shares(_) | :formula_or_shares(_, _) | :unreadable(_) => []
   }
 }
@@ -157,7 +175,7 @@ fn Sheet.needs(self, at: Size) -> List<Size> {
 
   names = @names_used(at)
   for name in names {
-    if @doubts.get(name.key) is some(line) { fail Mistake.in_doubt(name.text, line) }
+    if @doubts.get(name.key) is some(why) { fail Mistake.in_doubt(name.text, why) }
   }
 
   var needs = List<Size>()
@@ -253,7 +271,7 @@ fn Sheet.work_out(self, at: Size, outcomes: [Outcome<Value>]) -> Value {
       :agreement(agreement) = @value(name, outcomes) else fail Mistake.not_shares(name.text)
       :payout(agreement.divide(@amount(formula, outcomes)))
     }
-    :unreadable(mistake) => fail mistake
+    :unreadable_division(mistake) | :unreadable(mistake) => fail mistake
   }
 }
 

@@ -22,6 +22,7 @@ pub type Body =
   | shares(List<Term>)
   | formula_or_shares(Formula, List<Term>)  // "hands for crew and 1 for boat" may be one name.
   | division(amount: Formula, by: Terms)
+  | unreadable_division(Mistake)
   | unreadable(Mistake)
 
 pub fn Body.names(self) -> List<Name> {
@@ -30,7 +31,7 @@ pub fn Body.names(self) -> List<Name> {
     :shares(terms) => terms.flat_map(term => term.size.names())
     :division(amount, :listed(terms)) => amount.names() + terms.flat_map(term => term.size.names())
     :division(amount, :named(name)) => amount.names() + [name]
-    :unreadable(_) => []
+    :unreadable_division(_) | :unreadable(_) => []
   }
 }
 
@@ -192,13 +193,21 @@ fn without_full_stop(tokens: [Token]) -> [Token] {
 fn read_line(tokens: [Token], has_arrow: Bool, is_asking: Bool) -> (Name?, Body)? {
   claim if has_arrow and is_asking { result is not none }
 
+  may_be_division = has_arrow and key_at(tokens, 0) == "divide"
   if split_at_equals(tokens) is some((head, rest)) and syntax.read_name(head) is some(name) {
-    return (some(name), read_body(rest))
+    body = read_body(rest)
+
+    // As in "divide proceeds = 900 F by agreed shares".
+    if may_be_division and body is :unreadable(mistake) {
+      return (some(name), :unreadable_division(mistake))
+    }
+
+    return (some(name), body)
   }
 
   if not has_arrow { return none }
-  if key_at(tokens, 0) == "divide" {
-    return (none, read_division(tokens[1..]) catch mistake { :unreadable(mistake) })
+  if may_be_division {
+    return (none, read_division(tokens[1..]) catch mistake { :unreadable_division(mistake) })
   }
 
   if not is_asking {
