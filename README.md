@@ -69,7 +69,7 @@ Proved, for every run that finishes:
 - **Today's figures.** A line is worked out when all its names have their final values. A name stands for its definition's amount, and `crew pay` for the crew's own francs. Putting those amounts into the line's formula is only tested.
 - **Arithmetic.** Each sum, difference, product, quotient and `round` is exact. Adding or subtracting is refused as incompatible just when the two units differ, and units multiply and divide as they should. Reading the numbers and units, and taking a formula's steps in order, are only tested.
 - **Shares.** Once a list of shares is accepted, a division succeeds just when its amount is a whole number of francs that fits in 64 bits. The shares are whole francs, add up to exactly that amount, and are each less than a franc from the proportion that was written. Percentages, and shares that are all below 1, are only accepted if they add up to 100%. The odd francs go to those who lost most by rounding down, and on a tie to the first named. Reading a list, and accepting every good one, are only tested.
-- **The file.** What's printed, or handed over to be saved, is the filling of the text that was read. `--print` never saves. That the files are the ones on the command line is only tested.
+- **The file.** What's printed, or handed over to be saved, is the filling of the text that was read. It's the named note that's read and saved, and only once the named price file has been read for it. `--print` never saves. Taking those names from the command line is only tested.
 
 Three things that those proofs rest on are checked on every run, which stops before saving if one is false: the order of work and the circles that the graph library finds, that the library's common divisor leaves no remainder, and that no answer has a brace or a line break in it. That a run never stops in that way is only tested.
 

@@ -20,6 +20,7 @@ Options is cli.Cli {
 
 fn fill_in_place(path: Path, prices: Str) -> Filled {
   claim if succeeds { io.update returned _ }
+  claim before io.update(saved, _, _, _) { saved == path }
   claim if sheet.fill called and succeeds { last sheet.fill returned filling and filling == result }
 
   var filled = Filled { text: "", problems: [] }
@@ -52,6 +53,18 @@ fn fill_and_print(path: Path, prices: Str) -> Filled {
   filled
 }
 
+fn read_prices(named: cli.File?) -> Text {
+  claim if succeeds {
+    if named is some(file) {
+      any io.read_text(from, _) returned text { from == file.path() and result == text }
+    } else {
+      result == ""
+    }
+  }
+
+  if named is some(file) { io.read_text(file.path()) } else { "" }
+}
+
 fn run(options: Options) -> Filled {
   claim if options.print { io.update never called }
   claim every fill_and_print returned filled { succeeds and result == filled }
@@ -60,7 +73,18 @@ fn run(options: Options) -> Filled {
     if options.print { fill_and_print returned _ } else { fill_in_place returned _ }
   }
 
-  prices = if options.prices is some(file) { io.read_text(file.path()) } else { "" }
+  // The note that was named is only filled from the price file that was named, once that's read.
+  claim before fill_and_print(path, prices) {
+    path == options.note.path()
+      and any read_prices(named) returned text { named == options.prices and text == prices }
+  }
+
+  claim before fill_in_place(path, prices) {
+    path == options.note.path()
+      and any read_prices(named) returned text { named == options.prices and text == prices }
+  }
+
+  prices = read_prices(options.prices)
   if options.print {
     fill_and_print(options.note.path(), prices)
   } else {
