@@ -63,12 +63,12 @@ A division whose parties can't be found puts the price file's pay names, such as
 Proved, for every run that finishes:
 - **Your text.** The filled text is the note's own text, byte for byte and in order, with new answers put in. All that's dropped is braces directly after a marker, with what's in them and the blanks before them. No old answer is carried over.
 - **Answers.** Each old answer gets a new one in its place, and a marker that's found to have no words after it gets one too. An answer is for its own line's calculation: that line's value, or else `error: …`. Reading a line, which other arrows are markers, and how a value or an error is worded, are only tested.
-- **Errors and the exit code.** Each error that's written in the note is reported with its line's number, and so is a circle, a clash of units or a doubt on a line with no marker. Nothing else is reported but errors. Once the note is filled, the exit code is 1 if any is reported, and otherwise 0. It's 2 if reading, printing or saving fails. The text on the terminal is only tested.
+- **Errors and the exit code.** Each error that's written in the note is reported with its line's number, and so is that of a line with no marker, if the error found for it is a circle, a clash of units or a doubt. Nothing else is reported but errors. Once the note is filled, the exit code is 1 if any is reported, and otherwise 0. It's 2 if reading, printing or saving fails. The text on the terminal is only tested.
 - **No value rests on an error.** No line gets a value if it's in a circle, or if it uses a name that has no value or was found to be in doubt, even by way of other lines or the price file's formulas. Finding the doubts, the names that a line uses and the lines that define them is only tested.
 - **No error without a cause.** A line only gets an error if it uses a name that's in doubt or isn't defined just once, if its own calculation fails on its names' values, or if it leads to such a line or to a circle. Which line an error blames, and that a line which is called circular is in the circle and doesn't just lead to it, are only tested.
 - **Today's figures.** A line is worked out when all its names have their final values. A name stands for its definition's amount, and `crew pay` for the crew's own francs. Putting those amounts into the line's formula is only tested.
-- **Arithmetic.** Each sum, difference, product, quotient and `round` is exact. Adding or subtracting is refused as incompatible just when the two units differ, and units multiply and divide as they should. Reading the numbers and units, and taking a formula's steps in order, are only tested.
-- **Shares.** Once a list of shares is accepted, a division succeeds just when its amount is a whole number of francs that fits in 64 bits. The shares are whole francs, add up to exactly that amount, and are each less than a franc from the proportion that was written. Percentages, and shares that are all below 1, are only accepted if they add up to 100%. The odd francs go to those who lost most by rounding down, and on a tie to the first named. Reading a list, and accepting every good one, are only tested.
+- **Arithmetic.** Each sum, difference, product, quotient and `round` is exact. Adding or subtracting is refused as incompatible just when the two units differ, and units multiply and divide as they should. Reading the numbers and units, taking a formula's steps in order, and that only very long numbers are refused as too long, are only tested.
+- **Shares.** Once a list of shares is accepted, a division succeeds just when its amount is in francs, has been reduced to a whole number, and fits in 64 bits. The shares are whole francs, add up to exactly that amount, and are each less than a franc from their proportion in that list. Percentages, and shares that are all below 1, are only accepted if they add up to 100%. The odd francs go to those who lost most by rounding down, and on a tie to the first named. Reading a list, accepting every good one, handing a line's own amount and sizes to the division, and that `200 F / 2` is reduced to a whole number, are only tested.
 - **The file.** What's printed, or handed over to be saved, is the filling of the text that was read. It's the named note that's read and saved, and only once the named price file has been read for it. `--print` never saves. Taking those names from the command line is only tested.
 
 Three things that those proofs rest on are checked on every run, which stops before saving if one is false: the order of work and the circles that the graph library finds, that the library's common divisor leaves no remainder, and that no answer has a brace or a line break in it. That a run never stops in that way is only tested.
