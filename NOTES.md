@@ -1,8 +1,12 @@
 # Notes
 
 ## Open questions about the spec
-- **Should a colon or a full stop between a price's name and its equals sign hide the doubt?** By the rule it does, so `pump price (St. Louis) = …` and `pump price at 5:30 = …` leave the price file's price in use, with no warning.
-- **Is a date before an arrow a calculation?** By the rule it is, so `8/1/2027 => Dakar` gets an answer.
+- **Should a price's name anywhere before an equals sign raise the doubt?** By the rule it only does before the line's first `=`, back to a colon or a full stop. So `pump price (St. Louis) = …`, `pump price at 5:30 = …`, `pump price := …` and `Crew = 8. Today: pump price = …` all leave the price file's price in use, with no warning. A wider rule would catch them, and would refuse `On the pump price: fuel = …` too.
+- **Should `1/2% of sales` be refused?** It's read as 1 divided by 2%, which is fifty times the sales, with no warning. `1/2 million` is 1 divided by 2 million in the same way. They could be errors, as `1/2 crate` is.
+- **Should a calculation be able to follow `1.` or `Today:`, as a definition can?** It can't. With a bare marker, `1. divide proceeds by agreed shares =>` gets an error, and with words after its arrow it's story. Either way it's no division, so a `crew pay` in the price file stays in use. So it does after `divide proceeds by shares = 3 for crew, 1 for boat`, which only defines a name.
+- **Is a date before an arrow a calculation?** By the rule it is, so `8/1/2027 => Dakar` gets `{about 0}`, and `8-1-2027 => Dakar` gets `{-2 020}`. A date could be story.
+- **Is an arrow in a `#` remark a marker?** It's treated as any other, so `ice = 9 000 F # Kayar => Dakar` gets its answer inside the remark, and `# fuel = 5 =>` gets an error. Remarks could be left alone, but a line that's put behind a `#` would then keep its old answer.
+- **Does `of sardinella` after a rate only describe it?** It multiplies, so `10 F per kg of catch` is the dues on the catch, but `9 000 F per crate of sardinella` needs that name to be defined. If it only described, as it does after `12 crates`, the first would be just a rate.
 
 ## Rules that must always hold
 1. My own words and figures never change. Only the answers after the markers do, and a second run changes nothing.
@@ -15,14 +19,14 @@
 
 ## Other rules
 Lines
-- The marker is `=>`, and the answer goes in braces after it, so that it can be told from anything that the clerk typed there.
+- The marker is `=>`, and the answer goes in braces after it, so that it can be told from anything that the clerk typed there. Only plain spaces and tabs may stand between the two. With anything else there, even a no-break space, the old answer is the clerk's text, and is never updated.
 - An arrow with the clerk's words after it, as in `Kayar => Dakar`, is story, unless it already has an answer, or follows a definition, a division, or a calculation that can be read, joins two or more amounts and uses only defined names. A list of shares isn't such a calculation. A figure typed after an arrow is the clerk's own, and is never updated.
 - A name is all that stands before the first `=` or `equals`, back to a colon, a full stop or the line's start. So `Today: pump price = …` defines `pump price`, and `Today the pump price = …` only puts it in doubt, as README.md says.
 - A dash or a star, and then a space, at the start of a line is a bullet and not a minus sign. Digits, a `)` and a space there are a bullet too. A tab or a no-break space counts as a space. A line has only one bullet, so a dash after it is a minus sign.
 - Invisible characters, such as soft hyphens and direction marks, are kept in the note, and are passed over in reading a calculation.
 - A second marker on a line gets an error.
 - A division only counts if its line has a marker, and begins with `divide` after any bullet.
-- A line without a marker is never written to. Its mistake is listed on the terminal and gives exit code 1, unless the line may be story: it can't be read, uses an unknown name or repeats a name. Lines that use it show the error either way.
+- A line without a marker is never written to. Its mistake is listed on the terminal and gives exit code 1, unless the line may be story: it can't be read, uses an unknown name or repeats a name. Lines that use it show the error either way. If it only depends on an error, even one in the price file, it isn't listed.
 
 Names
 - Case and a leading "the" don't matter, but accents do. A hyphen between letters is part of a name, and not a minus sign.
@@ -30,6 +34,7 @@ Names
 - A name may hold `for` and `and`, so `hands for crew and 1 for boat` reads both as a name and as a list of shares. Such a line is a list, unless all its names that hold `for` are defined.
 - A name that's defined twice in one file is an error wherever it's used. That includes the pay of a party to two divisions.
 - The note's definition hides the price file's, even if it can't be read, and the price file's own formulas use it too.
+- In a division, the first `by` that isn't part of `divided by` or `multiplied by` ends the amount, so a name such as `fuel paid by Awa` can't be used there.
 - A mistake in the price file only shows on the lines that use it. If that file can't be read, the note is left as it is.
 
 Doubts
@@ -46,7 +51,7 @@ Amounts
 - `round(…)` gives the nearest whole number, and takes a half away from zero.
 - A line's value is a plain number, a percentage, one unit, or one unit per another. Anything else, such as crates times francs per kg, is an error. So is `1/2 crate`, which is written `0.5 crate`.
 - A percentage can only be added to another, so `200 + 10%` is an error.
-- One word after a unit and `of` only describes it, as in `12 crates of sardinella`.
+- One word after a unit and `of` only describes it, as in `12 crates of sardinella`. After a rate, such as `F per kg`, `of` multiplies.
 - `/ crate` after an amount is a unit. `/ crates` and `/ crate weight` divide by a name.
 - If any share is a percentage, or all are below 1, they have to add up to 100%. Otherwise they're proportions. A share may be 0, but not negative.
 - The odd francs of a division go to those who lost most by rounding down, and on a tie to whoever is named first.
