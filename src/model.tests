@@ -323,14 +323,7 @@ fn begins_by_using_price(line: Str) -> Bool {
     .contains("may be setting")
 }
 
-test "however the clerk sets a price, nobody is paid on the old one" (
-  before: List<u8>,
-  after: List<u8>,
-  is_in_words: Bool,
-  is_first: Bool,
-) {
-  equals = if is_in_words { "equals" } else { "=" }
-  setting = "{filler(before)} Pump  price {filler(after)} {equals} 100 F/L\n"
+fn expect_price_heeded(setting: Str, is_first: Bool) {
   sums =
     "1 L × pump price => paid\ncan =>\ndivide can by 1 for crew and 0 for boat =>\ncrew pay =>\n"
   filled = sheet.fill(if is_first { setting + sums } else { sums + setting }, old_prices)
@@ -341,4 +334,21 @@ test "however the clerk sets a price, nobody is paid on the old one" (
       expect line.contains("\{100 francs") or line.contains("may be setting")
     }
   }
+}
+
+test "however the clerk sets a price, nobody is paid on the old one" (
+  before: List<u8>,
+  after: List<u8>,
+  is_in_words: Bool,
+  is_first: Bool,
+) {
+  equals = if is_in_words { "equals" } else { "=" }
+  expect_price_heeded("{filler(before)} Pump  price {filler(after)} {equals} 100 F/L\n", is_first)
+}
+
+// Such a line is seldom drawn.
+test "a line that begins by using a price leaves it as it is" {
+  setting = "two - Pump  price => = 100 F/L\n"
+  expect begins_by_using_price(setting)
+  expect_price_heeded(setting, is_first: each(true, false))
 }
