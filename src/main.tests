@@ -216,3 +216,37 @@ test "a line that plainly means something else raises no doubt" with scenarios {
     total ice price = 6 crates × ice price => {9 000 francs}
     `)
 }
+
+test "a price that's set later on a line is refused" with scenarios {
+  expect_run(
+    `
+      Crew = 8. Today: pump price = 1 100 F/L
+      fuel = 40 L × pump price => {error: line 1 may be setting "pump price": put that on a line of its own}
+      ice = 6 crates at ice price => {9 000 francs}
+      divide 200 000 F - fuel - ice by agreed shares => {error: depends on line 2: line 1 may be setting "pump price": put that on a line of its own}
+      `,
+    exit_code: 1,
+  )
+}
+
+test "a later sign raises a doubt after a marker, and on a line that's used" with scenarios {
+  expect_run(
+    `
+      bait = 4 000 F => {4 000 francs} paid by Awa, and the ice price equals 2 000 F per crate
+      Wind = none, pump price = 1 100 F/L
+      ice = 6 crates at ice price => {error: line 1 may be setting "ice price": put that on a line of its own}
+      fuel = full tank => {error: depends on line 3 of the price file: line 2 may be setting "pump price": put that on a line of its own}
+      total = bait + 1 000 F => {5 000 francs}
+      `,
+    exit_code: 1,
+  )
+}
+
+test "a later sign that plainly means something else raises no doubt" with scenarios {
+  expect_run(`
+    fuel = 40 L × pump price => {39 600 francs} paid, balance = 0
+    bait = 4 000 F  # last year the ice price = 900 F per crate
+    Wind = none. The ice price was fair. Sea = calm
+    ice = 6 crates at ice price => {9 000 francs}
+    `)
+}
