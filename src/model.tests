@@ -54,7 +54,17 @@ table Wording | before: Str        | after: Str | head: Head {
   remarked    | ""                 | ""         | :nothing
 }
 
-data Entry { wording: Wording, line: Line }
+// How the clerk goes on after a line's answer, with a label and another equals sign. The place of
+// that sign's name may have the label in it, and may run back over the line's calculation.
+table Sequel | before: Str       | after: Str       | has_label: Bool | has_sum: Bool {
+  run_on     | " paid, and the " | " equals 2 F"    | true            | true
+  labelled   | " paid. Today: "  | " (Kayar) = 2 F" | true            | false
+  past_colon | " on "            | ": wind = none"  | false           | false
+  past_stop  | " on "            | ". Wind = none"  | false           | false
+  in_remark  | " paid # "        | " = 2 F"         | false           | false
+}
+
+data Entry { wording: Wording, line: Line, sequel: (Sequel, Label)? = none }
 type Entries = List<Entry> where it.size <= 5
 
 data Quantity { number: Int, francs: Int, kilograms: Int }
@@ -97,8 +107,20 @@ fn Line.typed(self) -> Text { "{@bullet.typed()}{@label.text} = {@sum.typed()}" 
 // `answer` has its braces, or is empty.
 fn Entry.typed(self, answer: Str) -> Text {
   (bullet, sum) = (@line.bullet.typed(), @line.sum.typed())
-  if @wording == :remarked { return "{bullet}{sum} =>{answer} 5 F paid by Awa" }
-  "{bullet}{@wording.before}{@line.label.text}{@wording.after} = {sum} =>{answer}"
+  rest = if @sequel is some((sequel, label)) {
+    "{sequel.before}{label.text}{sequel.after}"
+  } else {
+    ""
+  }
+
+  if @wording == :remarked { return "{bullet}{sum} =>{answer} 5 F paid by Awa{rest}" }
+  "{bullet}{@wording.before}{@line.label.text}{@wording.after} = {sum} =>{answer}{rest}"
+}
+
+fn Entry.has_in_sequel(self, label: Label) -> Bool {
+  (sequel, own) = @sequel else return false
+  (sequel.has_label and own.has(label))
+    or (sequel.has_sum and Label.all.any(used => @line.sum.uses(used) and used.has(label)))
 }
 
 fn Entry.defines(self, label: Label) -> Bool { @wording.head == :label and @line.label == label }
@@ -136,13 +158,23 @@ fn Model.is_used_elsewhere(self, at: Int) -> Bool {
       or @prices.any(line => line.sum.uses(label)))
 }
 
-// The first line that puts a price in doubt.
-fn Model.doubt(self, label: Label) -> Int? {
+const first_advice = "put just that name before its equals sign"
+const later_advice = "put that on a line of its own"
+
+// The first line that puts a price in doubt, and what the clerk is told to do.
+fn Model.doubt(self, label: Label) -> (Int, Text)? {
   if @note.any(entry => entry.defines(label)) or @definitions(label).is_empty() { return none }
   for at, entry in @note {
-    is_in_head = entry.wording.head is not :remark | :nothing and entry.line.label.has(label)
-    if is_in_head and not entry.line.sum.uses(label) and not @is_used_elsewhere(at) {
-      return at + 1
+    if entry.wording.head == :remark { continue }
+    if entry.line.sum.uses(label) and not @is_story(entry) { continue }
+
+    has_head = entry.wording.head != :nothing
+    if has_head and entry.line.label.has(label) and not @is_used_elsewhere(at) {
+      return (at + 1, first_advice)
+    }
+
+    if entry.has_in_sequel(label) {
+      return (at + 1, if has_head { later_advice } else { first_advice })
     }
   }
 
@@ -152,10 +184,8 @@ fn Model.doubt(self, label: Label) -> Int? {
 // One for each price in doubt that a line uses.
 fn Model.refusals(self, entry: Entry) -> List<Text> {
   Label.all.filter(label => @is_user(entry, label)).filter_map(label => {
-    line = try @doubt(label)
-    some(
-      "error: line {line} may be setting \"{label.text}\": put just that name before its equals sign"
-    )
+    (line, advice) = try @doubt(label)
+    some("error: line {line} may be setting \"{label.text}\": {advice}")
   })
 }
 
@@ -344,6 +374,32 @@ test "however the clerk sets a price, nobody is paid on the old one" (
 ) {
   equals = if is_in_words { "equals" } else { "=" }
   expect_price_heeded("{filler(before)} Pump  price {filler(after)} {equals} 100 F/L\n", is_first)
+}
+
+// The last of these defines a name that another line uses.
+const openings: List<Text> = [
+  "Crew = 8. Today:",
+  "Wind equals none,",
+  "(Kayar) = 5,",
+  "a = b = c,",
+  "Kayar => Dakar = far,",
+  "bait = 4 F =>",
+  "Pump oil + 1 F =>\nPump oil = 4 F => paid,",
+]
+
+test "whatever other signs a price's line has, nobody is paid on the old price" (
+  before: List<u8>,
+  after: List<u8>,
+  is_in_words: Bool,
+  is_first: Bool,
+) {
+  equals = if is_in_words { "equals" } else { "=" }
+  setting = "{filler(before)} Pump  price {filler(after)} {equals} 100 F/L"
+  for opening in openings {
+    for ending in ["", ". Sea = calm", " => ok, wind equals none"] {
+      expect_price_heeded("{opening} {setting}{ending}\n", is_first)
+    }
+  }
 }
 
 // Such a line is seldom drawn.
