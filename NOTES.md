@@ -1,7 +1,6 @@
 # Notes
 
 ## Open questions about the spec
-- **Should a price's name anywhere before an equals sign raise the doubt?** By the rule it only does before the line's first `=`, back to a colon or a full stop. So `pump price (St. Louis) = …`, `pump price at 5:30 = …`, `pump price := …` and `Crew = 8. Today: pump price = …` all leave the price file's price in use, with no warning. A wider rule would catch them, and would refuse `On the pump price: fuel = …` too.
 - **Should `1/2% of sales` be refused?** It's read as 1 divided by 2%, which is fifty times the sales, with no warning. `1/2 million` is 1 divided by 2 million in the same way. They could be errors, as `1/2 crate` is.
 - **Should a calculation be able to follow `1.` or `Today:`, as a definition can?** It can't. With a bare marker, `1. divide proceeds by agreed shares =>` gets an error, and with words after its arrow it's story. Either way it's no division, so a `crew pay` in the price file stays in use. So it does after `divide proceeds by shares = 3 for crew, 1 for boat`, which only defines a name.
 - **Is a date before an arrow a calculation?** By the rule it is, so `8/1/2027 => Dakar` gets `{about 0}`, and `8-1-2027 => Dakar` gets `{-2 020}`. A date could be story.
@@ -15,7 +14,7 @@
 4. A circular definition gives an error, and never a number.
 5. No answer is stale. Each is worked out from today's figures, and a line that depends on an error shows an error.
 6. If the command is cut off, I have the old note or the new one, and never a part.
-7. No answer is worked out from a price that's in doubt, even by way of another formula in the price file.
+7. No answer is worked out from a price that's in doubt, whichever equals sign raised the doubt, and even by way of another formula in the price file.
 
 ## Other rules
 Lines
@@ -39,7 +38,9 @@ Names
 
 Doubts
 - The `=` of an arrow isn't an equals sign. So `The pump price rose => we rowed` raises no doubt, and `Kayar => Dakar: pump price = …`, which defines nothing, does.
-- A calculation only uses the names that are written in it, and none if it can't be read.
+- A calculation only uses the names that are written in it, and none if it can't be read. What follows a later equals sign is no calculation, so `Crew = 8. Today: pump price = pump price + 10 F/L` raises a doubt.
+- The place of a later sign's name runs back over an arrow. So `fuel = 10 L × Mbour pump price => paid, balance = 0` puts `pump price` in doubt, and with a full stop after `paid` it doesn't.
+- A doubt's error names the first line that raises it. It says `put that on a line of its own` if only a later sign on that line does.
 - The other line that uses a longer name may be in the price file. Story doesn't count.
 - While a division in the note can't be read, or its shares can't be found or are in doubt, it may be meant to pay anyone. So each name that ends in `pay`, and that only the price file defines, is in doubt. Its error gives the first such division's mistake.
 - A line that uses a name in doubt shows that before any other mistake, for the first such name, spelled as on that line. It's listed on the terminal even if it has no marker.

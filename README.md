@@ -49,14 +49,14 @@ To replace a price from the price file, put just its name before the equals sign
     Today the pump price equals 1 050 francs per liter.
     fuel = 40 L × pump price => {error: line 1 may be setting "pump price": put just that name before its equals sign}
 
-A name from the price file is in doubt when the note doesn't define it, but has it, as whole words, where a line's name stands: before the first `=` or `equals`, back to a colon, a full stop or the line's start. Each line that uses it gets that error, and so does all that depends on those lines. If nothing uses it, nothing changes. No doubt is raised by:
+A name from the price file is in doubt when the note doesn't define it, but has it, as whole words, where a line's name stands: before any `=` or `equals`, even after the marker, back to a colon, a full stop, the equals sign before it or the line's start. A line defines one name at most, so `Crew = 8. Today: pump price = …` only raises a doubt. Each line that uses it gets that error, and so does all that depends on those lines. If nothing uses it, nothing changes. No doubt is raised by:
 - a line whose own calculation uses that name, as `total ice price = 6 crates × ice price` does
-- a line that defines a longer name, such as `Mbour pump price`, which another line uses
+- the first equals sign of a line that defines a longer name, such as `Mbour pump price`, which another line uses
 - a `#` remark
 
 A division whose parties can't be found puts the price file's pay names, such as `crew pay`, in doubt too, until it's mended.
 
-**A sentence with no `=` or `equals`, such as "the pump price was 1 050", is story.** It changes no price, and gets no warning.
+**A sentence with no `=` or `equals`, such as "the pump price was 1 050", is story.** It changes no price, and gets no warning. The same goes for `pump price: 1 100 F/L`, and for `pump price (St. Louis) = …` and `pump price at 5:30 = …`, where a full stop or a colon parts the name from its equals sign.
 
 ## What's proved, and what's only tested
 

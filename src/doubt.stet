@@ -15,10 +15,13 @@ pub fn find(passages: [Passage], statements: [Statement], prices: Set<Text>) -> 
   word_counts = Set.of(prices.map(key => key.words().count()))
   var doubts = Map<Text, Doubt>()
   for equation in statement.read_equations(passages, statements) {
-    if is_used_elsewhere(equation, user_counts) { continue }
-    for key in phrases(equation.head, word_counts) {
-      if prices.has(key) and not equation.uses(key) and not doubts.has(key) {
-        doubts[key] = :equation(equation.line)
+    for at, head in [equation.head] + equation.later_heads {
+      is_first = at == 0
+      if is_first and is_used_elsewhere(equation, user_counts) { continue }
+      for key in phrases(head, word_counts) {
+        if prices.has(key) and not equation.used.has(key) and not doubts.has(key) {
+          doubts[key] = if is_first { :equation(equation.line) } else { :later_sign(equation.line) }
+        }
       }
     }
   }
@@ -28,7 +31,7 @@ pub fn find(passages: [Passage], statements: [Statement], prices: Set<Text>) -> 
 
 // If another line uses the name that this one defines, the clerk meant it as a name of its own.
 fn is_used_elsewhere(equation: Equation, user_counts: Map<Text, Int>) -> Bool {
-  own_count = if equation.uses(equation.head) { 1 } else { 0 }
+  own_count = if equation.used.has(equation.head) { 1 } else { 0 }
   equation.is_definition and user_counts.get(equation.head) is some(count) and count > own_count
 }
 

@@ -23,8 +23,17 @@ test doubting_line {
   // Only whole words count, and only in the place of a name.
   "pump prices = 5\nfuel-pump price = 5\npump, price = 5"    => none
   "On the pump price: fuel = 5\nAsk the pump price. Oil = 5" => none
-  "fuel = 5, and the pump price = 6"                         => none
   "fuel # pump price = 5\n# Kayar => pump price = 5"         => none
+
+  // A later sign's name runs back to a colon, a full stop or the sign before it.
+  "fuel = 5, and the pump price = 6"                         => 1
+  "a = b = c equals the pump price (Kayar) = 6"              => 1
+  "a = 2 × Mbour pump price => paid, so b = 0"               => 1
+  "a = pump = price = 6\na = 5, b = pump price"              => none
+  "a = the pump price: b = 6\na = the pump price. b = 6"     => none
+  "a = 5 => ok # pump price = 6"                             => none
+  "a = 2 × pump price => ok. Today: pump price = 6"          => none
+  "a = 5. Today: pump price = pump price + 1 F/L"            => 1
 
   // An arrow isn't an equals sign, and an old answer isn't the clerk's text.
   "The pump price rose => we rowed"                          => none
@@ -50,5 +59,6 @@ test doubting_line {
   "new pump price = new pump price + new pump price"         => 1
   "new pump price = 5\nnew pump price - Dakar => by truck"   => 1
   "new pump price = 5\n# new pump price =>"                  => 1
+  "Mbour pump price = 5 F/L => and pump price = 6"           => 1
   "Kayar => Dakar: new pump price = 5\nnew pump price =>"    => 1
 }

@@ -310,6 +310,18 @@ test "a doubt is reported without a marker, and before a line's other mistakes" 
     == [Problem { line: 2, message }, Problem { line: 3, message }]
 }
 
+test "a doubt's advice is for the first sign that raises it" {
+  expect_filled(
+    `
+      new pump price = 5 F/L. Today: pump price = 6 F/L. Today: ice price = 7 F/kg
+      new ice price = 8 F/kg
+      pump price => {error: line 1 may be setting "pump price": put just that name before its equals sign}
+      ice price => {error: line 1 may be setting "ice price": put that on a line of its own}
+      `,
+    price_file,
+  )
+}
+
 const example_trip: Str = embed "../examples/trip.txt"
 const example_prices: Str = embed "../examples/prices.txt"
 const padding = ascii_set(" \{}")

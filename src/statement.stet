@@ -10,6 +10,9 @@ import ./token { Token, key_at }
 const bullets: List<Text> = ["-", "*", "•", "–"]
 const digits = ascii_set("0123456789")
 
+// Stands in for each "=>" when a whole line is read, so that its "=" isn't an equals sign.
+const arrow = "⇒"
+
 pub type Source = note | price_file
 
 // One entry in a list of shares, as in "60% for the crew".
@@ -125,10 +128,15 @@ pub fn read_all(source: Source, passages: [Passage]) -> List<Statement> {
 }
 
 // A line with an equals sign, even one that's story. `head` has the keys of what stands in the
-// place of its name, with spaces between them, and `names` has those that its own calculation uses.
-pub data Equation { line: Int, head: Text, is_definition: Bool, names: List<Name> }
-
-pub fn Equation.uses(self, key: Str) -> Bool { @names.any(name => name.key == key) }
+// place of its name, with spaces between them, and `later_heads` has the same for each later sign.
+// `used` has the keys of the names that its own calculation uses.
+pub data Equation {
+  line: Int,
+  head: Text,
+  later_heads: List<Text>,
+  is_definition: Bool,
+  used: Set<Text>,
+}
 
 // `passages` are the note's, and `statements` has what was read from them.
 pub fn read_equations(passages: [Passage], statements: [Statement]) -> List<Equation> {
@@ -141,27 +149,43 @@ pub fn read_equations(passages: [Passage], statements: [Statement]) -> List<Equa
   var equations = List<Equation>()
   for index, text in own_text.lines() {
     line = index + 1
+    tokens = token.tokenize(text.replace(note.marker, arrow))
+    (before, rest) = split_at_equals(tokens) else continue
     at = first_on_line.get(line)
-    names = if at is some(found) { statements[found].body.names() } else { List<Name>() }
-    if at is some(found) and statements[found].name is some(name) {
-      equations.push(Equation { line, head: name.key, is_definition: true, names })
-    } else if read_sides(text) is some((head, body)) {
-      equations.push(Equation { line, head, is_definition: false, names: names + body.names() })
-    }
+    defined = at.map(found => statements[found].name) else none
+    var names = if at is some(found) { statements[found].body.names() } else { List<Name>() }
+    if defined is none { names.append(read_right_side(rest).names()) }
+
+    equations.push(Equation {
+      line,
+      head: defined?.key else joined_keys(before),
+      later_heads: heads_in(rest),
+      is_definition: defined is not none,
+      used: Set.of(names.map(name => name.key)),
+    })
   }
 
   equations
 }
 
-// Reads a whole line that isn't a definition. Its equals sign may come after an arrow, whose own
-// "=" doesn't count.
-fn read_sides(line: Str) -> (Text, Body)? {
-  arrow = "⇒"
-  tokens = token.tokenize(line.replace(note.marker, arrow))
-  (head, rest) = try split_at_equals(tokens)
-  end = rest.find_where(token => token.key == arrow) else rest.size
-  (head.map(token => token.key).join(" "), read_body(without_full_stop(rest[..end])))
+// Reads what follows the first equals sign of a line that isn't a definition.
+fn read_right_side(tokens: [Token]) -> Body {
+  end = tokens.find_where(token => token.key == arrow) else tokens.size
+  read_body(without_full_stop(tokens[..end]))
 }
+
+// What stands in the place of a name, before each equals sign.
+fn heads_in(tokens: [Token]) -> List<Text> {
+  var heads = List<Text>(), rest = tokens
+  while split_at_equals(rest) is some((head, after)) {
+    heads.push(joined_keys(head))
+    rest = after
+  }
+
+  heads
+}
+
+fn joined_keys(tokens: [Token]) -> Text { tokens.map(token => token.key).join(" ") }
 
 // A line's number, as in "1)", is a bullet too.
 fn is_bullet(word: Str) -> Bool {
