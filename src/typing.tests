@@ -70,3 +70,63 @@ test "what can't be seen changes no answer" (pick: u16, count: u8) {
     expect answers("{trip[..at]}{unseen}{trip[at..]}", prices) == expected
   }
 }
+
+const figures: List<Text> = ["1", "3", "12", "0.5", "2,5", "108 000"]
+
+// All that may follow a figure as a part of its amount.
+const suffixes: List<Text> = [
+  "%", " %", " percent", " Percent", " thousand", " million F", "F", " francs", " FCFA", " kg",
+  " kilos of ice", " L", " litres", " crate", " caisses", " F/kg", " kg per crate",
+]
+
+// Each has a _ where an amount may stand.
+const settings: List<Text> = [
+  "_",
+  "-_",
+  "_ × sales",
+  "sales × _",
+  "sales/_",
+  "9 F/_",
+  "2 + (_)",
+  "round(_)",
+  "dues = _",
+  "divide _ by 1 for crew, 1 for boat",
+  "divide sales by 1 for crew, _ for boat",
+  "custom = _ for crew, 1 for boat",
+]
+
+fn answer_in(setting: Str, amount: Str) -> Text {
+  answers("{setting.replace("_", amount)} =>", "sales = 400 000 F").join("")
+}
+
+// A reader takes "1/2 crate" for half a crate, and arithmetic takes it for 1 over 2 crates.
+test "a fraction's bottom never takes a suffix for itself" (top: u8, bottom: u8, pick: u8) {
+  (a, b) = (figures[Int(top) % figures.size], figures[Int(bottom) % figures.size])
+  setting = settings[Int(pick) % settings.size]
+  for suffix in suffixes {
+    expect answer_in(setting, "{a}/{b}{suffix}")
+      == "\{error: can't read {a}/{b}: write a number like 1 500 000 or 12.5}"
+  }
+}
+
+test "any other slash divides" (top: u8, bottom: u8, pick: u8, gap: u8) {
+  (a, b) = (figures[Int(top) % figures.size], figures[Int(bottom) % figures.size])
+  setting = settings[Int(pick) % settings.size]
+  space = spacing([gap])
+  expect answer_in(setting, "{a}/{b}") == answer_in(setting, "{a} ÷ {b}")
+  for suffix in suffixes {
+    for (left, right) in [
+      ("{a}{space}", copy b),
+      (copy a, "{space}{b}"),
+      ("{a} F", copy b),
+      ("{a}%", copy b),
+      ("{a} million", copy b),
+      ("({a})", copy b),
+      ("one", copy b),
+      (copy a, "two "),
+    ] {
+      expect answer_in(setting, "{left}/{right}{suffix}")
+        == answer_in(setting, "{left} ÷ {right}{suffix}")
+    }
+  }
+}
