@@ -1,7 +1,6 @@
 # Notes
 
 ## Open questions about the spec
-- **Should `1/2% of sales` be refused?** It's read as 1 divided by 2%, which is fifty times the sales, with no warning. `1/2 million` is 1 divided by 2 million in the same way. They could be errors, as `1/2 crate` is.
 - **Should a calculation be able to follow `1.` or `Today:`, as a definition can?** It can't. With a bare marker, `1. divide proceeds by agreed shares =>` gets an error, and with words after its arrow it's story. Either way it's no division, so a `crew pay` in the price file stays in use. So it does after `divide proceeds by shares = 3 for crew, 1 for boat`, which only defines a name.
 - **Is a date before an arrow a calculation?** By the rule it is, so `8/1/2027 => Dakar` gets `{about 0}`, and `8-1-2027 => Dakar` gets `{-2 020}`. A date could be story.
 - **Is an arrow in a `#` remark a marker?** It's treated as any other, so `ice = 9 000 F # Kayar => Dakar` gets its answer inside the remark, and `# fuel = 5 =>` gets an error. Remarks could be left alone, but a line that's put behind a `#` would then keep its old answer.
@@ -50,7 +49,8 @@ Amounts
 - Crates never turn into kilograms unless a line multiplies them by a weight per crate, since that depends on the fish.
 - Arithmetic is exact. An answer shows at most two decimals, and says "about" if that hides some. Other lines use the exact value.
 - `round(…)` gives the nearest whole number, and takes a half away from zero.
-- A line's value is a plain number, a percentage, one unit, or one unit per another. Anything else, such as crates times francs per kg, is an error. So is `1/2 crate`, which is written `0.5 crate`.
+- A line's value is a plain number, a percentage, one unit, or one unit per another. Anything else, such as crates times francs per kg, is an error.
+- Two plain numbers in figures, joined by a `/` with no space beside it, can't be read if `%`, `percent`, `thousand`, `million` or a unit follows. As with any calculation that can't be read, `1/2% of sales => paid` is story. With a space beside it the `/` divides, so `1 / 2%` is 50.
 - A percentage can only be added to another, so `200 + 10%` is an error.
 - One word after a unit and `of` only describes it, as in `12 crates of sardinella`. After a rate, such as `F per kg`, `of` multiplies.
 - `/ crate` after an amount is a unit. `/ crates` and `/ crate weight` divide by a name.

@@ -33,6 +33,8 @@ pub fn leading_number(tokens: [Token]) -> (Fraction, Int)? {
   (number.times(Fraction.whole(scale.factor)), 2)
 }
 
+pub fn is_scale(key: Str) -> Bool { Scale.from_name(key) is not none }
+
 pub fn is_number_word(key: Str) -> Bool { word_value(key) is not none }
 
 // The value of one word from "zero" to "ninety-nine".

@@ -99,6 +99,7 @@ fn Reader.operand(edit self) -> Formula {
   }
 
   if numeral.leading_number(@rest) is some((number, size)) {
+    if leading_misread_fraction(@rest) is some(text) { fail Mistake.bad_figure(text) }
     @skip(size)
     if @eat("%") or @eat("percent") { return :amount(Amount { number, kind: :percentage }) }
     return :amount(Amount { number, kind: :measure(@units()) })
@@ -108,6 +109,18 @@ fn Reader.operand(edit self) -> Formula {
   name = read_name(@rest[..size]) else fail @expected("a number or a name")
   @skip(size)
   :name(name)
+}
+
+// The clerk means half a percent by "1/2%", but it would be worked out as 1 divided by 2%.
+fn leading_misread_fraction(tokens: [Token]) -> Text? {
+  [top, slash, bottom, suffix, ..] = tokens else return none
+  if top.kind != :figure or slash.key != "/" or bottom.kind != :figure { return none }
+  if slash.follows_space or bottom.follows_space { return none }
+
+  is_suffix = suffix.key is "%" | "percent"
+    or numeral.is_scale(suffix.key)
+    or Unit.spelled(suffix.key) is not none
+  if is_suffix { "{top.text}/{bottom.text}" } else { none }
 }
 
 // Reads what follows a number, as in "francs per liter" or "crates of sardinella".

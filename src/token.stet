@@ -4,7 +4,7 @@ import unicode
 pub type TokenKind = word | figure | sign
 
 // `text` is as the clerk typed it, and `key` is what's compared.
-pub data Token { kind: TokenKind, text: Text, key: Text }
+pub data Token { kind: TokenKind, text: Text, key: Text, follows_space: Bool }
 
 // Leaves out what the clerk can't see, such as a soft hyphen or a byte order mark.
 pub fn visible(line: Str) -> Text {
@@ -61,7 +61,8 @@ pub fn tokenize(line: Str) -> List<Token> {
       text.push_char(if c.is_space() { ' ' } else { c })
     }
 
-    tokens.push(Token { kind, text, key: unicode.name_key(text).replace("’", "'") })
+    key = unicode.name_key(text).replace("’", "'")
+    tokens.push(Token { kind, text, key, follows_space: at > 0 and chars[at - 1].is_space() })
     at = end
   }
 
