@@ -115,7 +115,7 @@ const price_file = `
 
 // Starts from `filled` without its answers, and checks the printed note, the saved note and a
 // second run. Each error in the note has to be listed on the terminal too.
-fn expect_run(filled: Str, exit_code: u8 = 0) {
+fn expect_run(filled: Str, exit_code: u8 = 0, prices: Str = price_file) {
   var stderr = ""
   for index, line in filled.lines() {
     if line.cut_text("\{error: ").1 is some(rest) {
@@ -124,7 +124,7 @@ fn expect_run(filled: Str, exit_code: u8 = 0) {
   }
 
   with_tool(() => {
-    write_file("prices", price_file)
+    write_file("prices", prices)
     write_file("trip", note.cut(filled).map(passage => passage.text).join(""))
     expect run_command("trip --prices prices --print")
       == CommandResult { exit_code, stdout: filled, stderr }
@@ -264,5 +264,44 @@ test "a fraction before a percent sign, a scale or a unit is refused" with scena
       fee = 0.5% of sales => {2 000 francs}
       `,
     exit_code: 1,
+  )
+}
+
+const with_crew_pay = price_file + "\ncrew pay = 5 000 F"
+
+test "a number with a full stop is a bullet" with scenarios {
+  expect_run(
+    `
+      1. proceeds = 100 001 F
+      2. divide proceeds by agreed shares => {100 001 francs: 60 001 for crew, 25 000 for boat, 15 000 for engine} paid
+      3. crew pay - 1 F => {60 000 francs}
+      10. 500 F + 200 F => {700 francs} for bait
+      `,
+    prices: with_crew_pay,
+  )
+}
+
+test "a division may follow a label" with scenarios {
+  expect_run(
+    `
+      proceeds = 100 000 F
+      We landed at 5. Today: divide the proceeds by the agreed shares => {100 000 francs: 60 000 for crew, 25 000 for boat, 15 000 for engine}
+      All agreed. Divide crew pay by 2 for Moussa and 1 for Ibou => {60 000 francs: 40 000 for Moussa, 20 000 for Ibou} paid
+      Moussa pay => {40 000 francs}
+      `,
+    prices: with_crew_pay,
+  )
+}
+
+test "a broken division may follow a label, and no other calculation may" with scenarios {
+  expect_run(
+    `
+      proceeds = 100 000 F
+      Today: divide proceeds by agred shares => {error: "agred shares" isn't defined} paid
+      each = crew pay / 5 => {error: line 2 may be setting "crew pay": "agred shares" isn't defined}
+      100 000 F : 5 => {error: expected an operator such as + or × before ":"}
+      `,
+    exit_code: 1,
+    prices: with_crew_pay,
   )
 }
