@@ -30,7 +30,7 @@ type Sum =
   | multiply(Operand, Operand)
 
 // A bullet changes how a line is typed, and never what it means.
-type Bullet = bare | dash | star | numbered(u64) | indented(u8)
+type Bullet = bare | dash | star | numbered(u64) | dotted(u64) | indented(u8)
 
 data Line { bullet: Bullet = :bare, label: Label, sum: Sum }
 type Lines = List<Line> where it.size <= 5
@@ -82,6 +82,7 @@ fn Bullet.typed(self) -> Text {
     :dash => "- "
     :star => "* "
     :numbered(number) => "{number}) "
+    :dotted(number) => "{number}. "
     :indented(number) => "\t0{number})  "
   }
 }

@@ -10,7 +10,7 @@ fn first_chars(count: Int) -> List<Char> {
 // Every space that Unicode has, but the one that ends a line.
 const spaces: List<Char> = first_chars(0x3001).filter(c => c.is_space() and c != '\n')
 
-const bullets: List<Text> = ["-", "*", "•", "–", "1)", "25)"]
+const bullets: List<Text> = ["-", "*", "•", "–", "1)", "25)", "1.", "250."]
 
 fn answers(text: Str, prices: Str) -> List<Text> {
   note.cut(sheet.fill(text, prices).text)
@@ -34,6 +34,36 @@ test "a bullet changes no answer, however it's spaced" (indent: List<u8>, gap: u
     start = "{spacing(indent)}{bullet}{spacing([gap])}{spacing(more)}"
     expect answers(items.map(item => start + item).join("\n"), "ice = 9 F")
       == [`{7 francs}`, `{-3 francs}`, `{-3 francs}`, `{5 francs: 4 for crew, 1 for boat}`]
+  }
+}
+
+// Story that a label may be made of.
+const label_words: List<Text> = [
+  "Today", "We landed at 5", "5:30", "St. Louis", ".", ":", ",", "(", "-", "2)", "8/1/2027", "12.5",
+  "100 F +", "we divide", "by", "for", "agreed shares", "crew pay", "é",
+]
+
+// Sound or broken, with a bare marker or with words after it.
+const divisions: List<Text> = [
+  "divide 100 001 F by agreed shares =>",
+  "Divide 100 F by 2 for crew and 1 for boat. => paid",
+  "divide 100 F by agred shares => paid",
+  "divide 100 F => paid",
+  "divide proceeds = 900 F by agreed shares => paid",
+  "divide later. Then: divide 100 F by agreed shares =>",
+]
+
+test "a bullet or a label before a division changes nobody's share" (picks: List<u8>, gap: u8) {
+  prices = "agreed shares = 3 for crew, 1 for boat\ncrew pay = 7 F"
+  label = picks.map(pick => label_words[Int(pick) % label_words.size]).join(" ")
+  space = spacing([gap])
+  starts = bullets.map(bullet => bullet + space) + ["{label}:", "{label}.{space}", "3. {label}: "]
+  for division in divisions {
+    expected = answers("{division}\ncrew pay =>", prices)
+    expect expected.size == 2 and expected[1] != `{7 francs}`
+    for start in starts {
+      expect answers("{start}{division}\ncrew pay =>", prices) == expected
+    }
   }
 }
 
