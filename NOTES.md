@@ -1,7 +1,6 @@
 # Notes
 
 ## Open questions about the spec
-- **Should a calculation be able to follow `1.` or `Today:`, as a definition can?** It can't. With a bare marker, `1. divide proceeds by agreed shares =>` gets an error, and with words after its arrow it's story. Either way it's no division, so a `crew pay` in the price file stays in use. So it does after `divide proceeds by shares = 3 for crew, 1 for boat`, which only defines a name.
 - **Is a date before an arrow a calculation?** By the rule it is, so `8/1/2027 => Dakar` gets `{about 0}`, and `8-1-2027 => Dakar` gets `{-2 020}`. A date could be story.
 - **Is an arrow in a `#` remark a marker?** It's treated as any other, so `ice = 9 000 F # Kayar => Dakar` gets its answer inside the remark, and `# fuel = 5 =>` gets an error. Remarks could be left alone, but a line that's put behind a `#` would then keep its old answer.
 - **Does `of sardinella` after a rate only describe it?** It multiplies, so `10 F per kg of catch` is the dues on the catch, but `9 000 F per crate of sardinella` needs that name to be defined. If it only described, as it does after `12 crates`, the first would be just a rate.
@@ -14,16 +13,18 @@
 5. No answer is stale. Each is worked out from today's figures, and a line that depends on an error shows an error.
 6. If the command is cut off, I have the old note or the new one, and never a part.
 7. No answer is worked out from a price that's in doubt, whichever equals sign raised the doubt, and even by way of another formula in the price file.
+8. A bullet or a label before a division changes nobody's share.
 
 ## Other rules
 Lines
 - The marker is `=>`, and the answer goes in braces after it, so that it can be told from anything that the clerk typed there. Only plain spaces and tabs may stand between the two. With anything else there, even a no-break space, the old answer is the clerk's text, and is never updated.
 - An arrow with the clerk's words after it, as in `Kayar => Dakar`, is story, unless it already has an answer, or follows a definition, a division, or a calculation that can be read, joins two or more amounts and uses only defined names. A list of shares isn't such a calculation. A figure typed after an arrow is the clerk's own, and is never updated.
 - A name is all that stands before the first `=` or `equals`, back to a colon, a full stop or the line's start. So `Today: pump price = …` defines `pump price`, and `Today the pump price = …` only puts it in doubt, as README.md says.
-- A dash or a star, and then a space, at the start of a line is a bullet and not a minus sign. Digits, a `)` and a space there are a bullet too. A tab or a no-break space counts as a space. A line has only one bullet, so a dash after it is a minus sign.
+- A dash or a star, and then a space, at the start of a line is a bullet and not a minus sign. Digits, a `)` or a full stop, and a space there are a bullet too. A tab or a no-break space counts as a space. A line has only one bullet, so a dash after it is a minus sign.
 - Invisible characters, such as soft hyphens and direction marks, are kept in the note, and are passed over in reading a calculation.
 - A second marker on a line gets an error.
-- A division only counts if its line has a marker, and begins with `divide` after any bullet.
+- A division only counts if its line has a marker and defines nothing. Its `divide` begins the line, after any bullet, or directly follows a colon or a full stop before the marker. The first such `divide` counts, even if what follows it can't be read. No other calculation can follow story.
+- A line like `Today: divide proceeds = 900 F by agreed shares =>`, whose equals sign follows such a `divide` and whose definition can't be read, is a broken division.
 - A line without a marker is never written to. Its mistake is listed on the terminal and gives exit code 1, unless the line may be story: it can't be read, uses an unknown name or repeats a name. Lines that use it show the error either way. If it only depends on an error, even one in the price file, it isn't listed.
 
 Names

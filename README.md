@@ -33,12 +33,14 @@ Put one calculation on a line. It may use names from above it, from below it or 
 | Crates as kilograms | `12 crates × 25 kg per crate =>` |
 | A percentage, rounded | `dues = round(2% of sales) =>` |
 | Shares | `agreed shares = 60% for crew, 25% for boat and 15% for engine`, or `3 for crew, 1 for boat and 1 for engine` |
-| Dividing | `divide proceeds by agreed shares =>`. The list itself may follow `by` too. |
+| Dividing | `divide proceeds by agreed shares =>`. The list itself may follow `by` too. Story may lead up to it, if it ends with a colon or a full stop, as in `Today: divide …`. |
 | What someone got | `crew pay`, as in `divide crew pay by 2 for Moussa and 1 for Ibou =>` |
-| A list | `- ice = 9 000 F`, or `1) ice = 9 000 F` |
+| A list | `- ice = 9 000 F`, `1) ice = 9 000 F` or `1. ice = 9 000 F` |
 | A remark | `ice = 9 000 F  # from Awa's shop`, or any words after the answer |
 
 An arrow with words after it is a marker if it follows a definition, a division, or a calculation that joins two or more amounts and whose names are all defined. So `40 L × pump price => paid by Awa` gets an answer, and `Kayar - Dakar => by truck` is story.
+
+**`Then divide …` pays nobody, and neither does a division with no marker,** or one on a line that defines a name. If the price file has a `crew pay`, it stays in use, so check that each division got its answer.
 
 NOTES.md has the finer rules.
 

@@ -24,6 +24,9 @@ test "a line's number is no part of its calculation" {
     1) 500 F + 2 F => {502 francs}
     2) - 5 + 3 => {-2}
     (3) - 5 => {-2}
+    4. - 5 + 3 => {-2}
+    5.5 + 3 => {8.5}
+    6.=> {6}
     `)
 }
 
@@ -272,6 +275,20 @@ test "the price file's pay doesn't stand in for a division that has gone wrong" 
       New agreed shares = 3 for crew, 1 for cook
       divide 100 F by agreed shares => {error: line 1 may be setting "agreed shares": put just that name before its equals sign}
       cook pay => {error: line 2 may be setting "cook pay": line 1 may be setting "agreed shares": put just that name before its equals sign}
+      `,
+    standing_pay,
+  )
+}
+
+test "a divide that can't begin a division pays nobody" {
+  expect_filled(
+    `
+      Then divide 100 F by agreed shares => paid
+      Today: divide 100 F by agreed shares
+      2 + 2 => {4} Today: divide 100 F by agreed shares => paid
+      Crew = 8. Today: divide 100 F by agreed shares => {error: expected an operator such as + or × before "."}
+      # Today: divide 100 F by agreed shares => paid
+      crew pay => {500 francs}
       `,
     standing_pay,
   )

@@ -187,16 +187,18 @@ fn heads_in(tokens: [Token]) -> List<Text> {
 
 fn joined_keys(tokens: [Token]) -> Text { tokens.map(token => token.key).join(" ") }
 
-// A line's number, as in "1)", is a bullet too.
-fn is_bullet(word: Str) -> Bool {
+// A line's number, as in "1)" or "1.", is a bullet too. With nothing after it, "1." is a sentence.
+fn is_bullet(word: Str, rest: Str) -> Bool {
   number_end = word.skip(0, digits)
-  bullets.has(word) or (number_end > 0 and word[number_end..] == ")")
+  mark = word[number_end..]
+  bullets.has(word) or (number_end > 0 and (mark == ")" or (mark == "." and not rest.is_empty())))
 }
 
 // Only a line's first word can be a bullet, so a dash after it is a minus sign.
 fn without_bullet(line: Str) -> Str {
-  (first_word, rest) = unicode.split_prefix_where(unicode.trim(line), c => not c.is_space())
-  if is_bullet(first_word) { rest } else { line }
+  (_, unindented) = unicode.split_prefix_where(line, c => c.is_space())
+  (first_word, rest) = unicode.split_prefix_where(unindented, c => not c.is_space())
+  if is_bullet(first_word, rest) { rest } else { line }
 }
 
 // Leaves out a list's bullet, the marker, and the full stop of a sentence.
@@ -217,12 +219,12 @@ fn without_full_stop(tokens: [Token]) -> [Token] {
 fn read_line(tokens: [Token], has_arrow: Bool, is_asking: Bool) -> (Name?, Body)? {
   claim if has_arrow and is_asking { result is not none }
 
-  may_be_division = has_arrow and key_at(tokens, 0) == "divide"
+  division = if has_arrow { after_divide(tokens) } else { none }
   if split_at_equals(tokens) is some((head, rest)) and syntax.read_name(head) is some(name) {
     body = read_body(rest)
 
-    // As in "divide proceeds = 900 F by agreed shares".
-    if may_be_division and body is :unreadable(mistake) {
+    // As in "divide proceeds = 900 F by agreed shares", where the equals sign is in the division.
+    if division is some(words) and words.size > rest.size and body is :unreadable(mistake) {
       return (some(name), :unreadable_division(mistake))
     }
 
@@ -230,8 +232,8 @@ fn read_line(tokens: [Token], has_arrow: Bool, is_asking: Bool) -> (Name?, Body)
   }
 
   if not has_arrow { return none }
-  if may_be_division {
-    return (none, read_division(tokens[1..]) catch mistake { :unreadable_division(mistake) })
+  if division is some(words) {
+    return (none, read_division(words) catch mistake { :unreadable_division(mistake) })
   }
 
   if not is_asking {
@@ -244,11 +246,25 @@ fn read_line(tokens: [Token], has_arrow: Bool, is_asking: Bool) -> (Name?, Body)
 
 fn is_equals(token: Token) -> Bool { token.key is "=" | "equals" }
 
-// Returns what stands in the place of a name, and what follows its equals sign. Story may lead up
-// to the name, if it ends with a colon or a full stop.
+// Story may lead up to a name or a division, if it ends with one of these. It can't lead up to any
+// other calculation, or "100 000 F : 5" would be 5.
+fn ends_lead_in(token: Token) -> Bool { token.key is ":" | "." }
+
+// Returns what follows the first "divide" that can begin a division.
+fn after_divide(tokens: [Token]) -> [Token]? {
+  for at, token in tokens {
+    if token.key == "divide" and (at == 0 or ends_lead_in(tokens[at - 1])) {
+      return tokens[at + 1..]
+    }
+  }
+
+  none
+}
+
+// Returns what stands in the place of a name, and what follows its equals sign.
 fn split_at_equals(tokens: [Token]) -> ([Token], [Token])? {
   equals = try tokens.find_where(is_equals)
-  lead_in = tokens[..equals].find_last_where(token => token.key is ":" | ".")
+  lead_in = tokens[..equals].find_last_where(ends_lead_in)
   start = if lead_in is some(end) { end + 1 } else { 0 }
   (tokens[start..equals], tokens[equals + 1..])
 }
