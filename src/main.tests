@@ -305,3 +305,20 @@ test "a broken division may follow a label, and no other calculation may" with s
     prices: with_crew_pay,
   )
 }
+
+test "an arrow after a date, or in a remark, is story" with scenarios {
+  expect_run(`
+    8/1/2027 => Dakar
+    2027-01-08 => Dakar
+    - 5-6 => at sea
+    12 - 7 => {5} left ashore
+    12/4 => {3}
+    ice = 9 000 F # Kayar => Dakar
+    bait = 500 F # checked => {500 francs}
+    ice + bait => {9 500 francs}
+    `)
+}
+
+test "a marker on a line that's all remark is told so" with scenarios {
+  expect_run(`# bait = 500 F => {error: this line is a remark: remove its marker}`, exit_code: 1)
+}
