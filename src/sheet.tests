@@ -224,6 +224,29 @@ test "an arrow with words after it is a marker after amounts that are joined" {
   )
 }
 
+test "only bare figures with slashes and hyphens are a date" {
+  expect_filled(`
+    8/1-9/1 => at sea
+    8/1/2027. => Dakar
+    1.5-2 => meters of swell
+    100 000/4 => {25 000} each
+    8F/2 => {4 francs} each
+    8/2+1 => {5} each
+    -8/2 => {-4} each
+    eight/2 => {4} each
+    each = 8/2 => {4} for now
+    `)
+}
+
+test "each marker on a line that's all remark is told so" {
+  expect_filled(`
+    # bait = 500 F => {error: this line is a remark: remove its marker}
+    - # Kayar => Dakar => {error: this line is a remark: remove its marker} # or => {error: this line is a remark: remove its marker}
+    => {error: expected a number or a name at the end} # bait
+    2 # a => {2} # b => {error: a line can have only one calculation}
+    `)
+}
+
 test "an answer before a remark gives way to an error if one of its names is lost" {
   expect_filled(`ice price - 1 F/kg => {99 francs per kg} for Awa`, price_file)
   expect fill(`ice price - 1 F/kg => {99 francs per kg} for Awa`, "").text

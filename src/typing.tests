@@ -160,3 +160,65 @@ test "any other slash divides" (top: u8, bottom: u8, pick: u8, gap: u8) {
     }
   }
 }
+
+// "#" is followed by some of these.
+const remark_scraps: List<Text> = [
+  " Kayar",
+  " => Dakar",
+  "=>5",
+  " pump price",
+  " = 5",
+  " + 1 F",
+  ": divide 9 F by 1 for crew",
+  " #",
+  ".",
+]
+
+// Each begins a line, and the last line of the note shows what it defined or paid.
+const line_starts: List<Text> = [
+  "",
+  "- ",
+  "Kayar",
+  "ice = 2 F",
+  "ice = 2 F + 1 kg",
+  "pump price × 2 L",
+  "2. divide 9 F by 2 for crew, 1 for boat",
+]
+
+test "a remark's story changes no answer, and gets none" (picks: List<u8>) {
+  prices = "pump price = 990 F/L\nice = 1 F\ncrew pay = 7 F"
+  remark = "#" + picks.map(pick => remark_scraps[Int(pick) % remark_scraps.size]).join("")
+  last_line = "\nice + crew pay + 1 L × pump price =>"
+  for start in line_starts {
+    for ending in ["", " =>", ` => {stale}`, ` => {stale} paid`] {
+      plain = sheet.fill("{start} #{ending}{last_line}", prices)
+      filled = sheet.fill("{start} {remark} => home{ending}{last_line}", prices)
+      expect filled == sheet.Filled { ..plain, text: plain.text.replace("#", "{remark} => home") }
+    }
+  }
+}
+
+test "a date is story, unless it asks for an answer or has a space" (
+  first: u16,
+  second: (Bool, u16),
+  more: List<(Bool, u16)>,
+) {
+  var date = "{first}"
+  for (is_slash, number) in [second] + more {
+    date.add("{if is_slash { "/" } else { "-" }}{number.zero_pad(2)}")
+  }
+
+  expected = answers("({date}) =>", "")
+  expect expected.size == 1
+  for start in [""] + bullets.map(bullet => "{bullet} ") {
+    expect answers("{start}{date} => Dakar", "") == []
+    expect answers("{start}{date} =>", "") == expected
+    expect answers("{start}{date} => \{stale} Dakar", "") == expected
+    for spaced in [
+      date.replace("/", " /").replace("-", " -"),
+      date.replace("/", "/ ").replace("-", "- "),
+    ] {
+      expect answers("{start}{spaced} => Dakar", "") == expected
+    }
+  }
+}
