@@ -1,9 +1,7 @@
 # Notes
 
 ## Open questions about the spec
-- **Is a date before an arrow a calculation?** By the rule it is, so `8/1/2027 => Dakar` gets `{about 0}`, and `8-1-2027 => Dakar` gets `{-2 020}`. A date could be story.
-- **Is an arrow in a `#` remark a marker?** It's treated as any other, so `ice = 9 000 F # Kayar => Dakar` gets its answer inside the remark, and `# fuel = 5 =>` gets an error. Remarks could be left alone, but a line that's put behind a `#` would then keep its old answer.
-- **Does `of sardinella` after a rate only describe it?** It multiplies, so `10 F per kg of catch` is the dues on the catch, but `9 000 F per crate of sardinella` needs that name to be defined. If it only described, as it does after `12 crates`, the first would be just a rate.
+None.
 
 ## Rules that must always hold
 1. My own words and figures never change. Only the answers after the markers do, and a second run changes nothing.
@@ -19,6 +17,8 @@
 Lines
 - The marker is `=>`, and the answer goes in braces after it, so that it can be told from anything that the clerk typed there. Only plain spaces and tabs may stand between the two. With anything else there, even a no-break space, the old answer is the clerk's text, and is never updated.
 - An arrow with the clerk's words after it, as in `Kayar => Dakar`, is story, unless it already has an answer, or follows a definition, a division, or a calculation that can be read, joins two or more amounts and uses only defined names. A list of shares isn't such a calculation. A figure typed after an arrow is the clerk's own, and is never updated.
+- Such an arrow, with words after it and no old answer, is always story in a `#` remark. It's story too after a date: figures joined by `/` or `-`, with no space even inside a figure, after any bullet and before any full stop. So `5-6 => at sea` is story, and `100 000/4 => each` isn't.
+- A bare marker or an old answer in a remark is the line's marker, even if story arrows come before it there. If the line has nothing but a remark, after any bullet, each one gets `error: this line is a remark: remove its marker`.
 - A name is all that stands before the first `=` or `equals`, back to a colon, a full stop or the line's start. So `Today: pump price = …` defines `pump price`, and `Today the pump price = …` only puts it in doubt, as README.md says.
 - A dash or a star, and then a space, at the start of a line is a bullet and not a minus sign. Digits, a `)` or a full stop, and a space there are a bullet too. A tab or a no-break space counts as a space. A line has only one bullet, so a dash after it is a minus sign.
 - Invisible characters, such as soft hyphens and direction marks, are kept in the note, and are passed over in reading a calculation.

@@ -6,6 +6,7 @@ pub type Mistake =
   | bad_division
   | bad_list
   | second_marker
+  | marked_remark
   | too_deep
   | bad_figure(Text)
   | ambiguous_figure(before: Text, after: Text)
@@ -39,6 +40,7 @@ pub fn Mistake.message(self) -> Text {
     :bad_division => "expected a line like: divide proceeds by agreed shares"
     :bad_list => "expected shares like: 3 for crew, 1 for boat and 1 for engine"
     :second_marker => "a line can have only one calculation"
+    :marked_remark => "this line is a remark: remove its marker"
     :too_deep => "too many brackets inside each other"
     :bad_figure(text) => "can't read {text}: write a number like 1 500 000 or 12.5"
     :ambiguous_figure(before, after) =>

@@ -94,7 +94,7 @@ pub fn read_all(source: Source, passages: [Passage]) -> List<Statement> {
     if source == :note and asks_for_answer(passages, at) returns true { has_answer_at(result, at) }
   }
 
-  var statements = List<Statement>(), line = 1, begins_line = true
+  var statements = List<Statement>(), line = 1, progress = Progress.unread
   for at, passage in passages {
     invariant line == 1 + passages[..at].count(done => done.text.ends_with("\n"))
     invariant every statement in statements {
@@ -103,28 +103,51 @@ pub fn read_all(source: Source, passages: [Passage]) -> List<Statement> {
 
     has_arrow = passage.text.ends_with(note.marker)
     is_asking = asks_for_answer(passages, at)
-    answer_at = if has_arrow { some(Size(at)) } else { none }
-
-    if begins_line {
-      if read_line(line_tokens(passage.text), has_arrow, is_asking) is some((name, body)) {
-        is_tentative = not is_asking and name is none and body is :formula(_)
-        statements.push(Statement { source, line, name, body, answer_at, is_tentative })
-      }
-    } else if is_asking {
-      statements.push(Statement {
-        source,
-        line,
-        name: none,
-        body: :unreadable(:second_marker),
-        answer_at,
-      })
+    if progress.read(passage.text, has_arrow, is_asking) is some((name, body)) {
+      answer_at = if has_arrow { some(Size(at)) } else { none }
+      is_tentative = not is_asking and name is none and body is :formula(_)
+      statements.push(Statement { source, line, name, body, answer_at, is_tentative })
     }
 
-    begins_line = passage.text.ends_with("\n")
-    if begins_line { line += 1 }
+    if passage.text.ends_with("\n") {
+      line += 1
+      progress = :unread
+    }
   }
 
   statements
+}
+
+// How far a line has been read.
+type Progress =
+  | unread
+  | in_remark(calculation: List<Token>)  // The line's marker may be in its remark.
+  | done
+
+// Reads a line's next passage, and returns the statement that ends there, if any.
+fn Progress.read(edit self, text: Str, has_arrow: Bool, is_asking: Bool) -> (Name?, Body)? {
+  claim if has_arrow and is_asking { result is not none }
+
+  if self is :unread {
+    tokens = line_tokens(text)
+    if not text.has('#') {
+      self = :done
+      return read_line(tokens, has_arrow, is_asking)
+    }
+
+    self = :in_remark(tokens)
+  }
+
+  if has_arrow and not is_asking { return none }
+  :in_remark(tokens) = self else return refusal(:second_marker, is_asking)
+  if tokens.is_empty() { return refusal(:marked_remark, is_asking) }
+  found = read_line(tokens, has_arrow, is_asking)
+  self = :done
+  found
+}
+
+fn refusal(mistake: Mistake, is_asking: Bool) -> (Name?, Body)? {
+  if is_asking { (none, :unreadable(mistake)) } else { none }
 }
 
 // A line with an equals sign, even one that's story. `head` has the keys of what stands in the
@@ -215,7 +238,7 @@ fn without_full_stop(tokens: [Token]) -> [Token] {
 
 // Returns none for story. An arrow with words after it, as in "Kayar => Dakar", isn't asking for an
 // answer, and only counts as a marker after a definition, a division or a formula that joins
-// amounts.
+// amounts and isn't a date.
 fn read_line(tokens: [Token], has_arrow: Bool, is_asking: Bool) -> (Name?, Body)? {
   claim if has_arrow and is_asking { result is not none }
 
@@ -237,11 +260,22 @@ fn read_line(tokens: [Token], has_arrow: Bool, is_asking: Bool) -> (Name?, Body)
   }
 
   if not is_asking {
+    if is_date(tokens) { return none }
     formula = syntax.read_formula(tokens) catch _ { return none }
     return if formula.joins_amounts() { (none, :formula(formula)) } else { none }
   }
 
   (none, if tokens.any(is_equals) { :unreadable(:bad_name) } else { read_body(tokens) })
+}
+
+// Figures joined by "/" or "-" with no spaces, as in "8/1/2027" or "5-6".
+fn is_date(tokens: [Token]) -> Bool {
+  for at, token in tokens {
+    fits = if at % 2 == 0 { token.kind == :figure } else { token.key is "/" | "-" }
+    if not fits or token.text.has(' ') or (at > 0 and token.follows_space) { return false }
+  }
+
+  tokens.size >= 3 and tokens.size % 2 == 1
 }
 
 fn is_equals(token: Token) -> Bool { token.key is "=" | "equals" }

@@ -24,6 +24,6 @@ test found {
   `2 + 2 => {4} or so`                             => "1 -?"
   "Weather = rough, then calm"                     => `1 weather expected an operator such as + or × before ","`
   "fuel + ice = 5 =>"                              => "1 -? expected just a name before the equals sign"
-  `# fuel = 5 => {5}`                              => "1 -? expected a number or a name at the end"
+  `# fuel = 5 => {5}`                              => "1 -? this line is a remark: remove its marker"
   `a = 1 => {1} b = 2 => {2}`                      => "1 a?; 1 -? a line can have only one calculation"
 }
