@@ -303,6 +303,21 @@ test "the price file's pay doesn't stand in for a division that has gone wrong" 
   )
 }
 
+test "a division may follow an arrow that's story" {
+  expect_filled(
+    `
+      8/1/2027 => Dakar. Divide 100 F by agreed shares => {100 francs: 60 for crew, 25 for boat, 15 for engine} paid
+      Kayar => Dakar: divide crew pay by 1 for Awa # cash => bank => {60 francs: 60 for Awa}
+      Kayar => divide 100 F by agreed shares => {error: a line can have only one calculation}
+      Kayar => Dakar: divide 100 F by agreed shares # cash => bank
+      Kayar => Dakar # then => home: divide 100 F by agreed shares => paid
+      Kayar => Dakar: divide 100 F by agreed shares
+      crew pay => {60 francs}
+      `,
+    standing_pay,
+  )
+}
+
 test "a divide that can't begin a division pays nobody" {
   expect_filled(
     `

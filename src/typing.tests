@@ -57,7 +57,8 @@ test "a bullet or a label before a division changes nobody's share" (picks: List
   prices = "agreed shares = 3 for crew, 1 for boat\ncrew pay = 7 F"
   label = picks.map(pick => label_words[Int(pick) % label_words.size]).join(" ")
   space = spacing([gap])
-  starts = bullets.map(bullet => bullet + space) + ["{label}:", "{label}.{space}", "3. {label}: "]
+  starts = bullets.map(bullet => bullet + space)
+    + ["{label}:", "{label}.{space}", "3. {label}: ", "Kayar, {label} => Dakar => home, {label}: "]
   for division in divisions {
     expected = answers("{division}\ncrew pay =>", prices)
     expect expected.size == 2 and expected[1] != `{7 francs}`
