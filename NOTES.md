@@ -24,6 +24,7 @@ Lines
 - Invisible characters, such as soft hyphens and direction marks, are kept in the note, and are passed over in reading a calculation.
 - A second marker on a line gets an error.
 - A division only counts if its line has a marker and defines nothing. Its `divide` begins the line, after any bullet, or directly follows a colon or a full stop before the marker. The first such `divide` counts, even if what follows it can't be read. No other calculation can follow story.
+- That story may have arrows, as in `Kayar => Dakar: divide …`. But an arrow after what reads as a calculation takes up its line even if its names turn out not to be defined, so `Kayar - Dakar => by truck. Divide …` pays nobody.
 - A line like `Today: divide proceeds = 900 F by agreed shares =>`, whose equals sign follows such a `divide` and whose definition can't be read, is a broken division.
 - A line without a marker is never written to. Its mistake is listed on the terminal and gives exit code 1, unless the line may be story: it can't be read, uses an unknown name or repeats a name. Lines that use it show the error either way. If it only depends on an error, even one in the price file, it isn't listed.
 

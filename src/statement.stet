@@ -94,7 +94,7 @@ pub fn read_all(source: Source, passages: [Passage]) -> List<Statement> {
     if source == :note and asks_for_answer(passages, at) returns true { has_answer_at(result, at) }
   }
 
-  var statements = List<Statement>(), line = 1, progress = Progress.unread
+  var statements = List<Statement>(), line = 1, reader = LineReader {}
   for at, passage in passages {
     invariant line == 1 + passages[..at].count(done => done.text.ends_with("\n"))
     invariant every statement in statements {
@@ -103,7 +103,7 @@ pub fn read_all(source: Source, passages: [Passage]) -> List<Statement> {
 
     has_arrow = passage.text.ends_with(note.marker)
     is_asking = asks_for_answer(passages, at)
-    if progress.read(passage.text, has_arrow, is_asking) is some((name, body)) {
+    if reader.read(passage.text, has_arrow, is_asking) is some((name, body)) {
       answer_at = if has_arrow { some(Size(at)) } else { none }
       is_tentative = not is_asking and name is none and body is :formula(_)
       statements.push(Statement { source, line, name, body, answer_at, is_tentative })
@@ -111,7 +111,7 @@ pub fn read_all(source: Source, passages: [Passage]) -> List<Statement> {
 
     if passage.text.ends_with("\n") {
       line += 1
-      progress = :unread
+      reader = LineReader {}
     }
   }
 
@@ -121,28 +121,37 @@ pub fn read_all(source: Source, passages: [Passage]) -> List<Statement> {
 // How far a line has been read.
 type Progress =
   | unread
-  | in_remark(calculation: List<Token>)  // The line's marker may be in its remark.
+  | opening(List<Token>)  // These stand before its first arrow.
+  | story                 // Its arrows so far were story, so a division may still follow.
+  | division(Body)
   | done
 
+type LineReader { progress: Progress = :unread, is_in_remark: Bool = false }
+
 // Reads a line's next passage, and returns the statement that ends there, if any.
-fn Progress.read(edit self, text: Str, has_arrow: Bool, is_asking: Bool) -> (Name?, Body)? {
+fn LineReader.read(edit self, text: Str, has_arrow: Bool, is_asking: Bool) -> (Name?, Body)? {
   claim if has_arrow and is_asking { result is not none }
 
-  if self is :unread {
-    tokens = line_tokens(text)
-    if not text.has('#') {
-      self = :done
-      return read_line(tokens, has_arrow, is_asking)
-    }
-
-    self = :in_remark(tokens)
+  if @progress is :unread {
+    @progress = :opening(line_tokens(text))
+  } else if @progress is :story and not @is_in_remark and division_after_story(text) is some(body) {
+    @progress = :division(body)
   }
 
-  if has_arrow and not is_asking { return none }
-  :in_remark(tokens) = self else return refusal(:second_marker, is_asking)
-  if tokens.is_empty() { return refusal(:marked_remark, is_asking) }
-  found = read_line(tokens, has_arrow, is_asking)
-  self = :done
+  // A calculation waits for the end of its remark's story, since its marker may come after that.
+  @is_in_remark = @is_in_remark or text.has('#')
+  if @is_in_remark and has_arrow and not is_asking { return none }
+
+  found = match @progress {
+    :opening(tokens) if tokens.is_empty() and @is_in_remark =>
+      return refusal(:marked_remark, is_asking)
+    :opening(tokens) => read_line(tokens, has_arrow, is_asking)
+    :division(body) if has_arrow => some((none, body))
+    else => refusal(:second_marker, is_asking)
+  }
+
+  if found is not none { @progress = :done } else if @progress is :opening(_) { @progress = :story }
+
   found
 }
 
@@ -255,9 +264,7 @@ fn read_line(tokens: [Token], has_arrow: Bool, is_asking: Bool) -> (Name?, Body)
   }
 
   if not has_arrow { return none }
-  if division is some(words) {
-    return (none, read_division(words) catch mistake { :unreadable_division(mistake) })
-  }
+  if division is some(words) { return (none, division_body(words)) }
 
   if not is_asking {
     if is_date(tokens) { return none }
@@ -295,6 +302,13 @@ fn after_divide(tokens: [Token]) -> [Token]? {
   none
 }
 
+// `text` follows an arrow that's story, so a division in it needs a lead-in.
+fn division_after_story(text: Str) -> Body? {
+  tokens = token.tokenize(text.trim_suffix(note.marker))
+  lead_in = try tokens.find_where(ends_lead_in)
+  division_body(try after_divide(without_full_stop(tokens[lead_in..])))
+}
+
 // Returns what stands in the place of a name, and what follows its equals sign.
 fn split_at_equals(tokens: [Token]) -> ([Token], [Token])? {
   equals = try tokens.find_where(is_equals)
@@ -316,6 +330,10 @@ fn read_body(tokens: [Token]) -> Body {
   if not may_be_list { return :formula(formula) }
   terms = read_terms(tokens) catch _ { return :formula(formula) }
   :formula_or_shares(formula, terms)
+}
+
+fn division_body(tokens: [Token]) -> Body {
+  read_division(tokens) catch mistake { :unreadable_division(mistake) }
 }
 
 // Reads what follows "divide", as in "the proceeds by the agreed shares".

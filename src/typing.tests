@@ -57,14 +57,17 @@ test "a bullet or a label before a division changes nobody's share" (picks: List
   prices = "agreed shares = 3 for crew, 1 for boat\ncrew pay = 7 F"
   label = picks.map(pick => label_words[Int(pick) % label_words.size]).join(" ")
   space = spacing([gap])
-  starts = bullets.map(bullet => bullet + space)
-    + ["{label}:", "{label}.{space}", "3. {label}: ", "Kayar, {label} => Dakar => home, {label}: "]
+  starts = bullets.map(bullet => bullet + space) + ["{label}:", "{label}.{space}", "3. {label}: "]
   for division in divisions {
     expected = answers("{division}\ncrew pay =>", prices)
     expect expected.size == 2 and expected[1] != `{7 francs}`
     for start in starts {
       expect answers("{start}{division}\ncrew pay =>", prices) == expected
     }
+
+    // No name is defined after an arrow, so there a division breaks at its equals sign.
+    expect answers("Kayar, {label} => Dakar => home, {label}: {division}\ncrew pay =>", prices)
+      == expected.map(answer => answer.replace(`before "by"`, `before "="`))
   }
 }
 
