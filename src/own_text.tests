@@ -80,3 +80,26 @@ test "the clerk's braces are kept wherever they stand on a line" {
     }
   }
 }
+
+// Which arrow is a line's marker depends on those before it, and mustn't change once it's answered.
+test "a second run takes the same arrows for markers" {
+  parts = [
+    "",
+    "8/1",
+    "Kayar",
+    "fuel + 1 F",
+    "Kayar - Dakar",
+    "ice = 2",
+    " # a",
+    ". Divide 9 F by 1 for crew",
+    ", fuel = 3 F",
+  ]
+  for first in parts {
+    for second in parts {
+      for third in parts {
+        expect_kept("1. {first} =>{second} =>{third} =>\ncrew pay + fuel => each")
+        expect_kept("{first}{second} =>{third} => paid\ncrew pay + fuel => each")
+      }
+    }
+  }
+}

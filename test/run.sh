@@ -54,3 +54,17 @@ awk 'BEGIN {
 expect_exit 0 crowd
 grep -qxF 'hand 2 pay => {8 francs}' crowd
 grep -qxF 'hand 3 pay => {7 francs}' crowd
+
+# One line with 100,000 equals signs, and one whose marker follows 100,000 arrows that are story.
+printf 'pump price = 990 F/L\n' > prices
+awk 'BEGIN {
+  for (i = 0; i < 100000; i++) printf "hand %d = 1, ", i
+  print "pump price = 5 F/L\npump price =>"
+  for (i = 0; i < 50000; i++) printf "8/1 => Dakar: "
+  printf "divide 9 F by 1 for crew #"
+  for (i = 0; i < 50000; i++) printf " => home"
+  print " =>\ncrew pay =>"
+}' > wide
+expect_exit 1 wide --prices prices
+grep -qF 'line 1 may be setting "pump price": put that on a line of its own' wide
+grep -qxF 'crew pay => {9 francs}' wide
