@@ -134,8 +134,8 @@ fn LineReader.read(edit self, text: Str, has_arrow: Bool, is_asking: Bool) -> (N
 
   if @progress is :unread {
     @progress = :opening(line_tokens(text))
-  } else if @progress is :story and not @is_in_remark and division_after_story(text) is some(body) {
-    @progress = :division(body)
+  } else if @progress is :story and has_arrow and not @is_in_remark {
+    if division_after_story(text) is some(body) { @progress = :division(body) }
   }
 
   // A calculation waits for the end of its remark's story, since its marker may come after that.
@@ -181,23 +181,40 @@ pub fn read_equations(passages: [Passage], statements: [Statement]) -> List<Equa
   var equations = List<Equation>()
   for index, text in own_text.lines() {
     line = index + 1
-    tokens = token.tokenize(text.replace(note.marker, arrow))
-    (before, rest) = split_at_equals(tokens) else continue
     at = first_on_line.get(line)
-    defined = at.map(found => statements[found].name) else none
-    var names = if at is some(found) { statements[found].body.names() } else { List<Name>() }
-    if defined is none { names.append(read_right_side(rest).names()) }
-
-    equations.push(Equation {
-      line,
-      head: defined?.key else joined_keys(before),
-      later_heads: heads_in(rest),
-      is_definition: defined is not none,
-      used: Set.of(names.map(name => name.key)),
-    })
+    names = if at is some(found) { statements[found].body.names() } else { List<Name>() }
+    if at is some(found) and statements[found].name is some(name) {
+      later_heads = heads_after_definition(text, statements[found].body)
+      equations.push(Equation {
+        line,
+        head: name.key,
+        later_heads,
+        is_definition: true,
+        used: keys(names),
+      })
+    } else if split_at_equals(whole_line_tokens(text)) is some((head, rest)) {
+      equations.push(Equation {
+        line,
+        head: joined_keys(head),
+        later_heads: heads_in(rest),
+        is_definition: false,
+        used: keys(names + read_right_side(rest).names()),
+      })
+    }
   }
 
   equations
+}
+
+fn keys(names: [Name]) -> Set<Text> { Set.of(names.map(name => name.key)) }
+
+fn whole_line_tokens(line: Str) -> List<Token> { token.tokenize(line.replace(note.marker, arrow)) }
+
+fn heads_after_definition(line: Str, body: Body) -> List<Text> {
+  // A body that can be read has no equals sign, so most lines needn't be read a second time.
+  after_arrow = line.cut_text(note.marker).1 else ""
+  if body is not :unreadable(_) | :unreadable_division(_) and after_arrow.is_blank() { return [] }
+  copy heads_in(whole_line_tokens(line))[1..]
 }
 
 // Reads what follows the first equals sign of a line that isn't a definition.
