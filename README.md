@@ -40,7 +40,7 @@ Put one calculation on a line. It may use names from above it, from below it or 
 
 An arrow with words after it is a marker if it follows a definition, a division, or a calculation that joins two or more amounts and whose names are all defined. So `40 L × pump price => paid by Awa` gets an answer, and `Kayar - Dakar => by truck` is story. So is such an arrow after a date, as in `8/1/2027 => Dakar`, or in a `#` remark. A bare marker or an old answer is always answered, so take it off a line that you put behind a `#`.
 
-**`Then divide …` pays nobody, and neither does a division with no marker,** or one on a line that defines a name. If the price file has a `crew pay`, it stays in use, so check that each division got its answer.
+**`Then divide …` pays nobody, and neither does a division with no marker,** or one on a line that defines a name or has another calculation before it. If the price file has a `crew pay`, it stays in use, so check that each division got its answer.
 
 NOTES.md has the finer rules.
 
@@ -52,7 +52,7 @@ To replace a price from the price file, put just its name before the equals sign
     fuel = 40 L × pump price => {error: line 1 may be setting "pump price": put just that name before its equals sign}
 
 A name from the price file is in doubt when the note doesn't define it, but has it, as whole words, where a line's name stands: before any `=` or `equals`, even after the marker, back to a colon, a full stop, the equals sign before it or the line's start. A line defines one name at most, so `Crew = 8. Today: pump price = …` only raises a doubt. Each line that uses it gets that error, and so does all that depends on those lines. If nothing uses it, nothing changes. No doubt is raised by:
-- a line whose own calculation uses that name, as `total ice price = 6 crates × ice price` does
+- a line whose own calculation uses that name, as `total ice price = 6 crates × ice price` does. So `fuel = 40 L × pump price => paid. Today: pump price = …` changes no price, and gets no warning
 - the first equals sign of a line that defines a longer name, such as `Mbour pump price`, which another line uses
 - a `#` remark
 
@@ -66,7 +66,7 @@ Proved, for every run that finishes:
 - **Your text.** The filled text is the note's own text, byte for byte and in order, with new answers put in. All that's dropped is braces directly after a marker, with what's in them and the blanks before them. No old answer is carried over.
 - **Answers.** Each old answer gets a new one in its place, and a marker that's found to have no words after it gets one too. An answer is for its own line's calculation: that line's value, or else `error: …`. Reading a line, which other arrows are markers, and how a value or an error is worded, are only tested.
 - **Errors and the exit code.** Each error that's written in the note is reported with its line's number, and so is that of a line with no marker, if the error found for it is a circle, a clash of units or a doubt. Nothing else is reported but errors. Once the note is filled, the exit code is 1 if any is reported, and otherwise 0. It's 2 if reading, printing or saving fails. The text on the terminal is only tested.
-- **No value rests on an error.** No line gets a value if it's in a circle, or if it uses a name that has no value or was found to be in doubt, even by way of other lines or the price file's formulas. Finding the doubts, the names that a line uses and the lines that define them is only tested.
+- **No value rests on an error.** No line gets a value if it's in a circle, or if it uses a name that has no value or was found to be in doubt, even by way of other lines or the price file's formulas. Finding the doubts, whichever equals sign raises them, the names that a line uses and the lines that define them is only tested.
 - **No error without a cause.** A line only gets an error if it uses a name that's in doubt or isn't defined just once, if its own calculation fails on its names' values, or if it leads to such a line or to a circle. Which line an error blames, and that a line which is called circular is in the circle and doesn't just lead to it, are only tested.
 - **Today's figures.** A line is worked out when all its names have their final values. A name stands for its definition's amount, and `crew pay` for the crew's own francs. Putting those amounts into the line's formula is only tested.
 - **Arithmetic.** Each sum, difference, product, quotient and `round` is exact. Adding or subtracting is refused as incompatible just when the two units differ, and units multiply and divide as they should. Reading the numbers and units, taking a formula's steps in order, and that only very long numbers are refused as too long, are only tested.
@@ -75,6 +75,6 @@ Proved, for every run that finishes:
 
 Three things that those proofs rest on are checked on every run, which stops before saving if one is false: the order of work and the circles that the graph library finds, that the library's common divisor leaves no remainder, and that no answer has a brace or a line break in it. That a run never stops in that way is only tested.
 
-Also only tested: that a second run changes nothing, and that a crash, a power cut or a second run at the same time leaves the old note or the new one. Slow models check the answers to generated notes, with names, doubts, units, quotients, percentages, `round`, shares, divisions and pay names.
+Also only tested: that a bullet or a label before a division changes nobody's share, that a second run changes nothing, and that a crash, a power cut or a second run at the same time leaves the old note or the new one. Slow models check the answers to generated notes, with names, doubts, units, quotients, percentages, `round`, shares, divisions and pay names.
 
 If an editor saves the note in the instant that the command replaces it, that edit is lost. So save first, then run the command, and then reload the note.
