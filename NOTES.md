@@ -1,7 +1,8 @@
 # Notes
 
 ## Open questions about the spec
-None.
+- Should `Today the repayment limit = 50%` raise a doubt when neither file defines `repayment limit`? Only the price file's names can be in doubt, and the ticket says "or else 100%", so for now the settlement keeps back up to 100% with no warning.
+- Should a settlement refuse a `divide` that pays nobody, as in `Then divide … => paid`, the way it refuses a stray `owes`? The ticket doesn't list that, so for now it settles without that money.
 
 ## Rules that must always hold
 1. My own words and figures never change. Only the answers after the markers do, and a second run changes nothing.
@@ -12,6 +13,9 @@ None.
 6. If the command is cut off, I have the old note or the new one, and never a part.
 7. No answer is worked out from a price that's in doubt, whichever equals sign raised the doubt, and even by way of another formula in the price file.
 8. A bullet or a label before a division changes nobody's share.
+9. Each party's cash, less what it still owes, is exactly its earnings less its debts. All earnings add up to what's divided out of nobody's pay.
+10. Cash and debts are whole francs, never negative, and no more than the limit is kept back.
+11. No settlement rests on an error or a doubt.
 
 ## Other rules
 Lines
@@ -23,8 +27,10 @@ Lines
 - A dash or a star, and then a space, at the start of a line is a bullet and not a minus sign. Digits, a `)` or a full stop, and a space there are a bullet too. A tab or a no-break space counts as a space. A line has only one bullet, so a dash after it is a minus sign.
 - Invisible characters, such as soft hyphens and direction marks, are kept in the note, and are passed over in reading a calculation.
 - A second marker on a line gets an error.
-- A division only counts if its line has a marker and defines nothing. Its `divide` begins the line, after any bullet, or directly follows a colon or a full stop before the marker. The first such `divide` counts, even if what follows it can't be read. No other calculation can follow story.
+- A division only counts if its line has a marker and defines nothing. Its `divide` begins the line, after any bullet, or directly follows a colon or a full stop before the marker. The first such `divide` counts, even if what follows it can't be read. No other calculation can follow story, but for a debt or `settle up`.
 - That story may have arrows, as in `Kayar => Dakar: divide …`. But an arrow after what reads as a calculation takes up its line even if its names turn out not to be defined, so `Kayar - Dakar => by truck. Divide …` pays nobody.
+- A debt or `settle up` stands where a division may, and is all that's between the last colon or full stop and the marker. A division comes first. So in `Ibou owes 500 F. Divide … =>` and `Ibou owes 500 F. Awa owes 200 F =>`, Ibou's sentence is a label, and a settlement refuses its `owes`. With a marker of its own, a debt or `settle up` takes up its line.
+- A name, `owes` and anything more before an arrow is a debt, and gets an error if the rest can't be read, even with words after the arrow.
 - A line like `Today: divide proceeds = 900 F by agreed shares =>`, whose equals sign follows such a `divide` and whose definition can't be read, is a broken division.
 - A line without a marker is never written to. Its mistake is listed on the terminal and gives exit code 1, unless the line may be story: it can't be read, uses an unknown name or repeats a name. Lines that use it show the error either way. If it only depends on an error, even one in the price file, it isn't listed.
 
@@ -32,14 +38,16 @@ Names
 - Case and a leading "the" don't matter, but accents do. A hyphen between letters is part of a name, and not a minus sign.
 - A name can't begin with a number, or hold `equals`, `plus`, `minus`, `times`, `x`, `divided` or `multiplied`. After a name, `of`, `at` and `per` are more of that name, so use signs there.
 - A name may hold `for` and `and`, so `hands for crew and 1 for boat` reads both as a name and as a list of shares. Such a line is a list, unless all its names that hold `for` are defined.
+- A name may hold `owes` too. If `Ibou owes` is defined, `Ibou owes - 500 F =>` is a calculation with that name, and no debt. A settlement refuses that `owes`.
 - A name that's defined twice in one file is an error wherever it's used. That includes the pay of a party to two divisions.
 - The note's definition hides the price file's, even if it can't be read, and the price file's own formulas use it too.
-- In a division, the first `by` that isn't part of `divided by` or `multiplied by` ends the amount, so a name such as `fuel paid by Awa` can't be used there.
+- In a division, the first `equally among`, or `by` that isn't part of `divided by` or `multiplied by`, ends the amount, so a name such as `fuel paid by Awa` can't be used there.
 - A mistake in the price file only shows on the lines that use it. If that file can't be read, the note is left as it is.
 
 Doubts
 - The `=` of an arrow isn't an equals sign. So `The pump price rose => we rowed` raises no doubt, and `Kayar => Dakar: pump price = …`, which defines nothing, does.
 - A calculation only uses the names that are written in it, and none if it can't be read. What follows a later equals sign is no calculation, so `Crew = 8. Today: pump price = pump price + 10 F/L` raises a doubt.
+- A division's or a debt's use of a name only excuses the equals signs after its marker. `settle up` excuses none on its line, but counts as another line that uses `repayment limit`.
 - The place of a later sign's name runs back over an arrow. So `fuel = 10 L × Mbour pump price => paid, balance = 0` puts `pump price` in doubt, and with a full stop after `paid` it doesn't.
 - A doubt's error names the first line that raises it. It says `put that on a line of its own` if only a later sign on that line does.
 - The other line that uses a longer name may be in the price file. Story doesn't count.
@@ -61,3 +69,11 @@ Amounts
 - A loss is divided too, by the same shares, as negative amounts.
 - An amount to divide that isn't whole francs is an error. The clerk decides, by writing `round(…)`.
 - Results of more than about 1,200 digits, and about 200 brackets inside each other, are errors, so that no note can exhaust the memory or the stack.
+
+Settling
+- Every `settle up` in a note has the same answer.
+- A division comes wholly out of a pay that its amount names, whatever else is in the amount. A pay that only its shares use doesn't count.
+- A pay is followed through the definitions of both files. A division in the price file is in no settlement, but is followed as the definition of its pay names.
+- What's divided out of one pay is added up, losses included, before it's compared with that pay. The error spells the party as its division does.
+- A debtor with no share is refused even if the debt is 0. A share of 0 is a share.
+- The limit has to be a percentage, so `0.5` and `1/2` are refused.
