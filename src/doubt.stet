@@ -19,7 +19,7 @@ pub fn find(passages: [Passage], statements: [Statement], prices: Set<Text>) -> 
       is_first = at == 0
       if is_first and is_used_elsewhere(equation, user_counts) { continue }
       for key in phrases(head, word_counts) {
-        if prices.has(key) and not equation.used.has(key) and not doubts.has(key) {
+        if prices.has(key) and not is_excused(equation, at, key) and not doubts.has(key) {
           doubts[key] = if is_first { :equation(equation.line) } else { :later_sign(equation.line) }
         }
       }
@@ -27,6 +27,13 @@ pub fn find(passages: [Passage], statements: [Statement], prices: Set<Text>) -> 
   }
 
   doubts
+}
+
+// A line whose own calculation uses a name isn't setting it. But a label may set a price for the
+// calculation that follows it, so that one only excuses the signs after it.
+fn is_excused(equation: Equation, sign: Int, key: Str) -> Bool {
+  equation.used.has(key)
+    or (equation.marked is some(marked) and sign >= marked.signs_before and marked.keys.has(key))
 }
 
 // If another line uses the name that this one defines, the clerk meant it as a name of its own.

@@ -53,6 +53,14 @@ test doubting_line {
   "new pump price = 5 F/L, and not the pump price"           => 1
   "Kayar - pump price => today = 5"                          => 1
 
+  // A division only excuses the signs after it.
+  "pump price (Kayar) = 5. Divide pump price by a =>"        => 1
+  "(wind) = 0, pump price = 5: divide pump price by a => ok" => 1
+  "Calm.\nKayar => Dakar: pump price = 5. Divide pump price by a =>" => 2
+  "(wind) = 0\ndivide pump price by a => paid, balance = 0"  => none
+  "(wind) = 0. Divide pump price by a => paid, balance = 0"  => none
+  "pump price (Kayar) = 2 × pump price => ok. Divide 9 F by a =>" => none
+
   // Another line uses the longer name.
   "new pump price × 2 => paid\nnew pump price = 5"           => none
   "Mbour pump price = 5 F/L"                                 => none

@@ -403,6 +403,27 @@ test "whatever other signs a price's line has, nobody is paid on the old price" 
   }
 }
 
+// Each of these may follow a label.
+const price_users: List<Text> = [
+  "Divide 1 L × pump price by 1 for crew",
+  "divide 9 F by 1 L × pump price / 1 F for crew and 1 for boat",
+]
+
+test "a label that sets a price is heeded by the rest of its line" (
+  before: List<u8>,
+  after: List<u8>,
+) {
+  setting = "(Kayar) {filler(before)} pump price {filler(after)} = 100 F/L"
+  for opening in ["", "2. ", "(Wind) = none, ", "Kayar => Dakar: "] {
+    for user in price_users {
+      for ending in ["", " paid", " paid, balance = 0"] {
+        filled = sheet.fill("{opening}{setting}. {user} =>{ending}", old_prices)
+        expect filled.text.contains("{user} => \{error: line 1 may be setting \"pump price\"")
+      }
+    }
+  }
+}
+
 // Such a line is seldom drawn.
 test "a line that begins by using a price leaves it as it is" {
   setting = "two - Pump  price => = 100 F/L\n"

@@ -161,14 +161,19 @@ fn refusal(mistake: Mistake, is_asking: Bool) -> (Name?, Body)? {
 
 // A line with an equals sign, even one that's story. `head` has the keys of what stands in the
 // place of its name, with spaces between them, and `later_heads` has the same for each later sign.
-// `used` has the keys of the names that its own calculation uses.
+// `used` has the keys of the names in the calculation that follows its first sign.
 pub data Equation {
   line: Int,
   head: Text,
   later_heads: List<Text>,
   is_definition: Bool,
   used: Set<Text>,
+  marked: MarkedUse? = none,
 }
+
+// The keys of the names in a calculation that has a marker and defines nothing, and how many of its
+// line's equals signs stand before it.
+pub data MarkedUse { keys: Set<Text>, signs_before: Int }
 
 // `passages` are the note's, and `statements` has what was read from them.
 pub fn read_equations(passages: [Passage], statements: [Statement]) -> List<Equation> {
@@ -177,12 +182,10 @@ pub fn read_equations(passages: [Passage], statements: [Statement]) -> List<Equa
     if statement.source == :note { first_on_line[statement.line] = at }
   }
 
-  own_text = passages.map(passage => passage.text).join("")
   var equations = List<Equation>()
-  for index, text in own_text.lines() {
+  for index, text in own_text(passages).lines() {
     line = index + 1
     at = first_on_line.get(line)
-    names = if at is some(found) { statements[found].body.names() } else { List<Name>() }
     if at is some(found) and statements[found].name is some(name) {
       later_heads = heads_after_definition(text, statements[found].body)
       equations.push(Equation {
@@ -190,7 +193,7 @@ pub fn read_equations(passages: [Passage], statements: [Statement]) -> List<Equa
         head: name.key,
         later_heads,
         is_definition: true,
-        used: keys(names),
+        used: keys(statements[found].body.names()),
       })
     } else if split_at_equals(whole_line_tokens(text)) is some((head, rest)) {
       equations.push(Equation {
@@ -198,13 +201,24 @@ pub fn read_equations(passages: [Passage], statements: [Statement]) -> List<Equa
         head: joined_keys(head),
         later_heads: heads_in(rest),
         is_definition: false,
-        used: keys(names + read_right_side(rest).names()),
+        used: keys(read_right_side(rest).names()),
+        marked: at.map(found => marked_use(statements[found], passages)),
       })
     }
   }
 
   equations
 }
+
+fn marked_use(statement: Statement, passages: [Passage]) -> MarkedUse {
+  end = statement.answer_at else panic("a statement that defines nothing has a marker")
+  line_above = passages[..end].find_last_where(passage => passage.text.ends_with("\n"))
+  start = if line_above is some(at) { at + 1 } else { 0 }
+  signs_before = whole_line_tokens(own_text(passages[start..=end])).count(is_equals)
+  MarkedUse { keys: keys(statement.body.names()), signs_before }
+}
+
+fn own_text(passages: [Passage]) -> Text { passages.map(passage => passage.text).join("") }
 
 fn keys(names: [Name]) -> Set<Text> { Set.of(names.map(name => name.key)) }
 
