@@ -21,11 +21,14 @@ table Joiner | typed: Str {
 
 data Split { portions: Portions, joiner: Joiner }
 
+type Parties = List<Party> where 1 <= it.size <= 3
+
 type Line =
   | amount(Label, Sum)
   | shares(Label, Split)
   | divide_by_name(Sum, Label)
   | divide_by_list(Sum, Split)
+  | divide_equally(Sum, Parties, Joiner)
   | garbled_division(Sum)
   | ask(Sum)
 
@@ -43,6 +46,8 @@ fn Line.typed(self) -> Text {
     :shares(label, split) => "{label.text} = {split.typed()} =>"
     :divide_by_name(sum, label) => "divide {sum.typed()} by the {label.text} =>"
     :divide_by_list(sum, split) => "Divide {sum.typed()} by {split.typed()} =>"
+    :divide_equally(sum, parties, joiner) =>
+      "divide {sum.typed()} equally among {parties.map(party => party.text).join(joiner.typed)} =>"
     :garbled_division(sum) => "divide {sum.typed()} among the crew =>"
     :ask(sum) => "{sum.typed()} =>"
   }
@@ -105,6 +110,7 @@ fn Trip.chosen(self, is_wanted: fn(Line) -> Bool) -> List<Line> {
 fn Trip.pays(self, line: Line, label: Label) -> Bool {
   split = match line {
     :divide_by_list(_, listed) => copy listed
+    :divide_equally(_, parties, _) => return parties.any(party => party.pay == label)
     :divide_by_name(_, name) => {
       [:shares(_, named)] = @chosen(other => other.is_named(name)) else return false
       copy named
@@ -176,6 +182,11 @@ fn Trip.worked_out(self, line: Line, waiting: [Label]) -> Worth? {
     :divide_by_name(sum, label) => {
       :shares(parts) = try @worth(label, waiting) else return none
       paid(try @amount(sum, waiting), parts)
+    }
+    :divide_equally(sum, parties, _) => {
+      if Set.of(parties).size < parties.size { return none }
+      number = ratio(1).over(ratio(parties.size))
+      paid(try @amount(sum, waiting), parties.map(party => Part { party, number }))
     }
     :garbled_division(_) => none
   }
@@ -267,7 +278,11 @@ test "a trip's pay agrees with the model" (
     split = split_of(shares, joiner)
     asked = Party.all.map(party => Line.ask(:label(party.pay)))
     hands = Line.amount(:hands, :figure(:three, :plain))
-    for division in [Line.divide_by_name(proceeds, :agreed), :divide_by_list(proceeds, split)] {
+    for division in [
+      Line.divide_by_name(proceeds, :agreed),
+      :divide_by_list(proceeds, split),
+      :divide_equally(proceeds, split.portions.map(portion => portion.party), joiner),
+    ] {
       expect_agreement(Trip { note: asked + [division, :shares(:agreed, split)], prices: [hands] })
     }
   }
@@ -278,6 +293,7 @@ test "whatever slip breaks a division, the crew's pay shows an error too" {
   shares = "60% for crew, 25% for boat and 15% for engine"
   (start, rest) = each(
     ("divide ", "1 000 F - 100 F by agreed shares"),
+    ("divide ", "1 000 F equally among boat, crew and engine"),
     ("divide ", "round(1 000 F) by {shares}"),
     ("divide 1 000 F by custom =>\n", "custom = {shares}"),
   )

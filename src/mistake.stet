@@ -5,6 +5,7 @@ pub type Mistake =
   | bad_name
   | bad_division
   | bad_list
+  | bad_parties
   | second_marker
   | marked_remark
   | too_deep
@@ -39,6 +40,7 @@ pub fn Mistake.message(self) -> Text {
     :bad_name => "expected just a name before the equals sign"
     :bad_division => "expected a line like: divide proceeds by agreed shares"
     :bad_list => "expected shares like: 3 for crew, 1 for boat and 1 for engine"
+    :bad_parties => "expected names like: Ibou, Cheikh and Lamine"
     :second_marker => "a line can have only one calculation"
     :marked_remark => "this line is a remark: remove its marker"
     :too_deep => "too many brackets inside each other"

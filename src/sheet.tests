@@ -194,6 +194,20 @@ test "a division that can't be made says why" {
   )
 }
 
+test "equal parts are a division with 1 for each" {
+  expect_filled(`
+    Divide 101 F equally among the crew, Awa, and hand 2. => {101 francs: 34 for crew, 34 for Awa, 33 for hand 2} paid
+    divide crew pay divided by 2 EQUALLY AMONG Ibou => {17 francs: 17 for Ibou}
+    Ibou pay => {17 francs}
+    divide 9 F equally among Pape and pape => {error: "pape" has two shares in the list}
+    divide 9 F equally among => {error: expected names like: Ibou, Cheikh and Lamine}
+    divide 9 F equally among 3 => {error: expected names like: Ibou, Cheikh and Lamine}
+    divide 9 F equally among Pape and => {error: expected names like: Ibou, Cheikh and Lamine}
+    divide 9 F equally among Pape 2 for Modou => {error: expected names like: Ibou, Cheikh and Lamine}
+    divide 9 F equally => {error: expected a line like: divide proceeds by agreed shares}
+    `)
+}
+
 test "a party that's paid twice has no one pay" {
   expect_filled(
     `

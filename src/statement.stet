@@ -1,11 +1,14 @@
 // Finds the calculations among the lines of a story.
 import unicode
+import ./amount { Amount }
 import ./formula { Formula, Name }
+import ./fraction { Fraction }
 import ./mistake { Mistake }
 import ./note { Passage }
 import ./numeral
 import ./syntax
 import ./token { Token, key_at }
+import ./units { Units }
 
 const bullets: List<Text> = ["-", "*", "•", "–"]
 const digits = ascii_set("0123456789")
@@ -370,6 +373,11 @@ fn division_body(tokens: [Token]) -> Body {
 // Reads what follows "divide", as in "the proceeds by the agreed shares".
 fn read_division(tokens: [Token]) -> Body {
   for at, token in tokens {
+    if token.key == "equally" and key_at(tokens, at + 1) == "among" {
+      amount = syntax.read_formula(tokens[..at])
+      return :division(amount, :listed(read_equal_terms(tokens[at + 2..])))
+    }
+
     if token.key != "by" or key_at(tokens, at - 1) is "divided" | "multiplied" { continue }
     amount = syntax.read_formula(tokens[..at])
     rest = tokens[at + 1..]
@@ -390,16 +398,36 @@ fn read_terms(tokens: [Token]) -> List<Term> {
   loop {
     // The size may have an "and" of its own, as in "one hundred and five", but the party may not.
     first_for = rest.find_where(token => token.key == "for") else fail Mistake.bad_list
-    length = rest[first_for..].find_where(token => token.key is "," | "and") else {
+    length = rest[first_for..].find_where(is_joiner) else {
       terms.push(read_term(rest))
       return terms
     }
 
     end = first_for + length
     terms.push(read_term(rest[..end]))
-    rest = rest[
-      if rest[end].key == "," and key_at(rest, end + 1) == "and" { end + 2 } else { end + 1 }..
-    ]
+    rest = after_joiner(rest[end..])
+  }
+}
+
+fn is_joiner(token: Token) -> Bool { token.key is "," | "and" }
+
+// `tokens` begin with a comma, an "and" or both.
+fn after_joiner(tokens: [Token]) -> [Token] {
+  tokens[if tokens[0].key == "," and key_at(tokens, 1) == "and" { 2 } else { 1 }..]
+}
+
+// As in "Ibou, Cheikh and Lamine", who get 1 each.
+fn read_equal_terms(tokens: [Token]) -> List<Term> {
+  // In "Ibou 2 for Cheikh", a share would be taken for more of a party's name.
+  if tokens.any(token => token.key == "for") { fail Mistake.bad_parties }
+
+  size = Formula.amount(Amount { number: Fraction.whole(1), kind: :measure(Units {}) })
+  var terms = List<Term>(), rest = tokens
+  loop {
+    end = rest.find_where(is_joiner) else rest.size
+    terms.push(Term { size, party: syntax.read_name(rest[..end]) else fail Mistake.bad_parties })
+    if end == rest.size { return terms }
+    rest = after_joiner(rest[end..])
   }
 }
 

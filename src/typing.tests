@@ -48,6 +48,7 @@ const divisions: List<Text> = [
   "divide 100 001 F by agreed shares =>",
   "Divide 100 F by 2 for crew and 1 for boat. => paid",
   "divide 100 F by agred shares => paid",
+  "divide 100 F equally among crew and boat => paid",
   "divide 100 F => paid",
   "divide proceeds = 900 F by agreed shares => paid",
   "divide later. Then: divide 100 F by agreed shares =>",
