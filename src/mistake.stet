@@ -26,6 +26,7 @@ pub type Mistake =
   | shares_not_whole(total: Text)
   | not_francs(kind: Text)
   | not_whole_francs(amount: Text)
+  | bad_debt
 
 // How a line of the note may be setting a name from the price file.
 pub type Doubt =
@@ -69,6 +70,7 @@ pub fn Mistake.message(self) -> Text {
     :not_francs(kind) => "only francs can be divided, and not {kind}"
     :not_whole_francs(amount) =>
       "{amount} can't be divided into whole francs: put round( ) around it"
+    :bad_debt => "a debt has to be whole francs, and not below 0"
   }
 }
 

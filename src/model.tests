@@ -407,13 +407,15 @@ test "whatever other signs a price's line has, nobody is paid on the old price" 
 const price_users: List<Text> = [
   "Divide 1 L × pump price by 1 for crew",
   "divide 9 F by 1 L × pump price / 1 F for crew and 1 for boat",
+  "Ibou owes 1 L × pump price",
 ]
 
 test "a label that sets a price is heeded by the rest of its line" (
   before: List<u8>,
   after: List<u8>,
 ) {
-  setting = "(Kayar) {filler(before)} pump price {filler(after)} = 100 F/L"
+  // The comma keeps the label from being a calculation, whose arrow would take up the line.
+  setting = "(Kayar), {filler(before)} pump price {filler(after)} = 100 F/L"
   for opening in ["", "2. ", "(Wind) = none, ", "Kayar => Dakar: "] {
     for user in price_users {
       for ending in ["", " paid", " paid, balance = 0"] {

@@ -37,7 +37,7 @@ fn expect_kept(text: Str) {
 const scraps: List<Text> = [
   "\n", "\r\n", " =>\n", " => ", " = ", " ", "fuel", "crew pay", "divide ", " by ", " for crew",
   ", ", " for boat", "12", "1,500", " F", " kg", "%", " + ", " / ", "(", ")", ".", ":", "#", "é",
-  "forty", "1) ",
+  "forty", "1) ", " equally among ", "crew owes ",
 ]
 
 const scraps_with_braces: List<Text> = [
@@ -93,6 +93,7 @@ test "a second run takes the same arrows for markers" {
     " # a",
     ". Divide 9 F by 1 for crew",
     ", fuel = 3 F",
+    ". Crew owes fuel",
   ]
   for first in parts {
     for second in parts {

@@ -23,7 +23,7 @@ spec fn are_distinct(parties: [Name]) -> Bool {
   }
 }
 
-const francs_kind: Kind = :measure(Units { francs: 1 })
+pub const francs_kind: Kind = :measure(Units { francs: 1 })
 
 // Each weight is its party's share, as it was written, times `scale`.
 spec fn are_scaled(weights: [Int], shares: [Share], scale: Int) -> Bool {

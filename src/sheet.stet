@@ -1,6 +1,7 @@
 // Fills in a whole note: follows its names, works out each line, and words the answers.
 part answers
 
+import ./account
 import ./amount { Amount }
 import ./doubt
 import ./formula { Formula, Name }
@@ -62,12 +63,17 @@ fn Sheet.new(passages: [Passage], prices: [Passage]) -> Sheet {
     if sheet.statements[at].name is some(name) { sheet.define(name.key, at) }
   }
 
-  // A line that reads both ways is a list of shares, unless its names with "for" are all defined.
+  // A line that reads both ways is a list of shares or a debt, unless its names with "for" or
+  // "owes" are all defined.
   for edit statement in sheet.statements {
     if statement.body is :formula_or_shares(formula, terms)
         and formula.names()
           .any(name => name.key.contains(" for ") and not sheet.definitions.has(name.key)) {
       statement.body = :shares(terms)
+    } else if statement.body is :formula_or_debt(formula, debt)
+        and formula.names()
+          .any(name => name.key.words().has("owes") and not sheet.definitions.has(name.key)) {
+      statement.body = debt
     }
   }
 
@@ -130,6 +136,7 @@ fn Sheet.parties_paid(self, at: Size) -> List<Name> {
     }
     :unreadable_division(mistake) => fail mistake
     :formula(_) | :shares(_) | :formula_or_shares(_, _) | :unreadable(_) => []
+    :debt(_, _) | :unreadable_debt(_) | :formula_or_debt(_, _) => []
   }
 }
 
@@ -263,7 +270,8 @@ fn Sheet.work_out(self, at: Size, outcomes: [Outcome<Value>]) -> Value {
   if @statements[at].name is some(name) { _ = @look_up(name) }
 
   match @statements[at].body {
-    :formula(formula) | :formula_or_shares(formula, _) => :amount(@amount(formula, outcomes))
+    :formula(formula) | :formula_or_shares(formula, _) | :formula_or_debt(formula, _) =>
+      :amount(@amount(formula, outcomes))
     :shares(terms) => :agreement(@agreement(terms, outcomes))
     :division(formula, :listed(terms)) =>
       :payout(@agreement(terms, outcomes).divide(@amount(formula, outcomes)))
@@ -271,7 +279,12 @@ fn Sheet.work_out(self, at: Size, outcomes: [Outcome<Value>]) -> Value {
       :agreement(agreement) = @value(name, outcomes) else fail Mistake.not_shares(name.text)
       :payout(agreement.divide(@amount(formula, outcomes)))
     }
-    :unreadable_division(mistake) | :unreadable(mistake) => fail mistake
+    :debt(_, formula) => {
+      amount = @amount(formula, outcomes)
+      _ = account.as_debt(amount)
+      :amount(amount)
+    }
+    :unreadable_division(mistake) | :unreadable_debt(mistake) | :unreadable(mistake) => fail mistake
   }
 }
 

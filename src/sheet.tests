@@ -340,6 +340,9 @@ test "a divide that can't begin a division pays nobody" {
       2 + 2 => {4} Today: divide 100 F by agreed shares => paid
       Crew = 8. Today: divide 100 F by agreed shares => {error: expected an operator such as + or × before "."}
       # Today: divide 100 F by agreed shares => paid
+      Kayar - Dakar => by truck. Divide 100 F by agreed shares => paid
+      (Kayar) times pump price => = 100 F/L. Divide 100 F by agreed shares => {error: a line can have only one calculation}
+      Kayar: Ibou owes 5 F => {5 francs} Dakar: divide 100 F by agreed shares => {error: a line can have only one calculation}
       crew pay => {500 francs}
       `,
     standing_pay,
@@ -389,6 +392,40 @@ test "a doubt's advice is for the first sign that raises it" {
       `,
     price_file,
   )
+}
+
+test "a debt's answer is its amount, in whole francs" {
+  expect_filled(
+    `
+      Ibou owes 5 L × pump price => {4 950 francs}
+      - The crew OWES advance. => {0 francs} for rice
+      Since Monday: hand 2 owes 2 F / 2 # Kayar => Dakar => {1 franc}
+      Kayar => Dakar. Awa owes 9 F => {9 francs}
+      advance = 0 F
+      Ibou owes 0.5 F => {error: a debt has to be whole francs, and not below 0}
+      Ibou owes -1 F => {error: a debt has to be whole francs, and not below 0}
+      Ibou owes 500 => {error: a debt has to be whole francs, and not below 0}
+      Ibou owes 2 crates => {error: a debt has to be whole francs, and not below 0} of ice
+      Ibou owes rice => {error: "rice" isn't defined} since Monday
+      Ibou owes 500 F for rice => {error: expected an operator such as + or × before "for"} today
+      `,
+    price_file,
+  )
+}
+
+test "an owes that's no debt is read as any other word is" {
+  expect_filled(`
+    Ibou owes 500 F
+    Ibou owes => a lot
+    Ibou owes 500 F. We left Kayar => Dakar
+    Yesterday, Ibou owes 500 F => for rice
+    Kayar => Ibou owes 500 F => for rice
+    Awa owes = 700 F
+    Awa owes => {700 francs}
+    Awa owes - 500 F => {200 francs} after today
+    Awa owes × 2 => {1 400 francs}
+    Awa owes 500 F => {500 francs}
+    `)
 }
 
 const example_trip: Str = embed "../examples/trip.txt"

@@ -29,15 +29,20 @@ pub type Body =
   | formula_or_shares(Formula, List<Term>)  // "hands for crew and 1 for boat" may be one name.
   | division(amount: Formula, by: Terms)
   | unreadable_division(Mistake)
+  | debt(debtor: Name, amount: Formula)
+  | unreadable_debt(Mistake)
+  | formula_or_debt(Formula, Body)  // "Ibou owes" may be a name, or the start of one.
   | unreadable(Mistake)
 
 pub fn Body.names(self) -> List<Name> {
   match self {
-    :formula(formula) | :formula_or_shares(formula, _) => formula.names()
+    :formula(formula) | :formula_or_shares(formula, _) | :formula_or_debt(formula, _) =>
+      formula.names()
     :shares(terms) => terms.flat_map(term => term.size.names())
     :division(amount, :listed(terms)) => amount.names() + terms.flat_map(term => term.size.names())
     :division(amount, :named(name)) => amount.names() + [name]
-    :unreadable_division(_) | :unreadable(_) => []
+    :debt(_, amount) => amount.names()
+    :unreadable_division(_) | :unreadable_debt(_) | :unreadable(_) => []
   }
 }
 
@@ -125,8 +130,8 @@ pub fn read_all(source: Source, passages: [Passage]) -> List<Statement> {
 type Progress =
   | unread
   | opening(List<Token>)  // These stand before its first arrow.
-  | story                 // Its arrows so far were story, so a division may still follow.
-  | division(Body)
+  | story                 // Its arrows so far were story, so an instruction may still follow.
+  | instruction(Body)
   | done
 
 type LineReader { progress: Progress = :unread, is_in_remark: Bool = false }
@@ -138,7 +143,7 @@ fn LineReader.read(edit self, text: Str, has_arrow: Bool, is_asking: Bool) -> (N
   if @progress is :unread {
     @progress = :opening(line_tokens(text))
   } else if @progress is :story and has_arrow and not @is_in_remark {
-    if division_after_story(text) is some(body) { @progress = :division(body) }
+    if instruction_after_story(text) is some(body) { @progress = :instruction(body) }
   }
 
   // A calculation waits for the end of its remark's story, since its marker may come after that.
@@ -149,7 +154,7 @@ fn LineReader.read(edit self, text: Str, has_arrow: Bool, is_asking: Bool) -> (N
     :opening(tokens) if tokens.is_empty() and @is_in_remark =>
       return refusal(:marked_remark, is_asking)
     :opening(tokens) => read_line(tokens, has_arrow, is_asking)
-    :division(body) if has_arrow => some((none, body))
+    :instruction(body) if has_arrow => some((none, body))
     else => refusal(:second_marker, is_asking)
   }
 
@@ -280,16 +285,16 @@ fn without_full_stop(tokens: [Token]) -> [Token] {
 }
 
 // Returns none for story. An arrow with words after it, as in "Kayar => Dakar", isn't asking for an
-// answer, and only counts as a marker after a definition, a division or a formula that joins
+// answer, and only counts as a marker after a definition, an instruction or a formula that joins
 // amounts and isn't a date.
 fn read_line(tokens: [Token], has_arrow: Bool, is_asking: Bool) -> (Name?, Body)? {
   claim if has_arrow and is_asking { result is not none }
 
-  division = if has_arrow { after_divide(tokens) } else { none }
   if split_at_equals(tokens) is some((head, rest)) and syntax.read_name(head) is some(name) {
     body = read_body(rest)
 
     // As in "divide proceeds = 900 F by agreed shares", where the equals sign is in the division.
+    division = if has_arrow { after_divide(tokens) } else { none }
     if division is some(words) and words.size > rest.size and body is :unreadable(mistake) {
       return (some(name), :unreadable_division(mistake))
     }
@@ -298,7 +303,7 @@ fn read_line(tokens: [Token], has_arrow: Bool, is_asking: Bool) -> (Name?, Body)
   }
 
   if not has_arrow { return none }
-  if division is some(words) { return (none, division_body(words)) }
+  if read_instruction(tokens) is some(body) { return (none, body) }
 
   if not is_asking {
     if is_date(tokens) { return none }
@@ -321,9 +326,31 @@ fn is_date(tokens: [Token]) -> Bool {
 
 fn is_equals(token: Token) -> Bool { token.key is "=" | "equals" }
 
-// Story may lead up to a name or a division, if it ends with one of these. It can't lead up to any
-// other calculation, or "100 000 F : 5" would be 5.
+// Story may lead up to a name or an instruction, if it ends with one of these. It can't lead up to
+// any other calculation, or "100 000 F : 5" would be 5.
 fn ends_lead_in(token: Token) -> Bool { token.key is ":" | "." }
+
+fn without_lead_in(tokens: [Token]) -> [Token] {
+  if tokens.find_last_where(ends_lead_in) is some(end) { tokens[end + 1..] } else { tokens }
+}
+
+// An instruction is a division or a debt. A division is tried first, so that no label can hide one.
+fn read_instruction(tokens: [Token]) -> Body? {
+  if after_divide(tokens) is some(words) { return division_body(words) }
+  debt = try read_debt(without_lead_in(tokens))
+  Body.formula_or_debt(syntax.read_formula(tokens), debt) catch _ { debt }
+}
+
+// As in "Ibou owes 5 L × pump price".
+fn read_debt(tokens: [Token]) -> Body? {
+  at = try tokens.find_where(is_owes)
+  debtor = try syntax.read_name(tokens[..at])
+  rest = tokens[at + 1..]
+  if rest.is_empty() { return none }
+  Body.debt(debtor, syntax.read_formula(rest)) catch mistake { :unreadable_debt(mistake) }
+}
+
+fn is_owes(token: Token) -> Bool { token.key == "owes" }
 
 // Returns what follows the first "divide" that can begin a division.
 fn after_divide(tokens: [Token]) -> [Token]? {
@@ -336,19 +363,17 @@ fn after_divide(tokens: [Token]) -> [Token]? {
   none
 }
 
-// `text` follows an arrow that's story, so a division in it needs a lead-in.
-fn division_after_story(text: Str) -> Body? {
+// `text` follows an arrow that's story, so an instruction in it needs a lead-in.
+fn instruction_after_story(text: Str) -> Body? {
   tokens = token.tokenize(text.trim_suffix(note.marker))
   lead_in = try tokens.find_where(ends_lead_in)
-  division_body(try after_divide(without_full_stop(tokens[lead_in..])))
+  read_instruction(without_full_stop(tokens[lead_in..]))
 }
 
 // Returns what stands in the place of a name, and what follows its equals sign.
 fn split_at_equals(tokens: [Token]) -> ([Token], [Token])? {
   equals = try tokens.find_where(is_equals)
-  lead_in = tokens[..equals].find_last_where(ends_lead_in)
-  start = if lead_in is some(end) { end + 1 } else { 0 }
-  (tokens[start..equals], tokens[equals + 1..])
+  (without_lead_in(tokens[..equals]), tokens[equals + 1..])
 }
 
 // A definition that can't be read still defines its name, so that a line which uses it shows an

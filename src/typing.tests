@@ -58,7 +58,9 @@ test "a bullet or a label before a division changes nobody's share" (picks: List
   prices = "agreed shares = 3 for crew, 1 for boat\ncrew pay = 7 F"
   label = picks.map(pick => label_words[Int(pick) % label_words.size]).join(" ")
   space = spacing([gap])
-  starts = bullets.map(bullet => bullet + space) + ["{label}:", "{label}.{space}", "3. {label}: "]
+  starts = bullets.map(bullet => bullet + space)
+    + ["{label}:", "{label}.{space}", "3. {label}: "]
+    + ["Ibou owes 5 F. {label}: ", "{label}: Ibou owes 5 F. "]
   for division in divisions {
     expected = answers("{division}\ncrew pay =>", prices)
     expect expected.size == 2 and expected[1] != `{7 francs}`
@@ -69,6 +71,25 @@ test "a bullet or a label before a division changes nobody's share" (picks: List
     // No name is defined after an arrow, so there a division breaks at its equals sign.
     expect answers("Kayar, {label} => Dakar => home, {label}: {division}\ncrew pay =>", prices)
       == expected.map(answer => answer.replace(`before "by"`, `before "="`))
+  }
+}
+
+// Sound or broken, with a bare marker or with words after it.
+const other_instructions: List<Text> = [
+  "Awa owes 700 F =>",
+  "The crew owes crew pay. => for ice",
+  "Awa owes 1,500 F => for rice",
+]
+
+test "a bullet or a label changes no other instruction's answer" (picks: List<u8>, gap: u8) {
+  label = picks.map(pick => label_words[Int(pick) % label_words.size]).join(" ")
+  space = spacing([gap])
+  starts = bullets.map(bullet => bullet + space)
+    + ["{label}:", "{label}.{space}", "Kayar => Dakar, {label}: "]
+  for line in other_instructions {
+    expected = answers(line, "crew pay = 7 F")
+    expect expected.size == 1
+    for start in starts { expect answers(start + line, "crew pay = 7 F") == expected }
   }
 }
 
