@@ -27,6 +27,7 @@ pub type Mistake =
   | not_francs(kind: Text)
   | not_whole_francs(amount: Text)
   | bad_debt
+  | bad_limit
 
 // How a line of the note may be setting a name from the price file.
 pub type Doubt =
@@ -71,6 +72,7 @@ pub fn Mistake.message(self) -> Text {
     :not_whole_francs(amount) =>
       "{amount} can't be divided into whole francs: put round( ) around it"
     :bad_debt => "a debt has to be whole francs, and not below 0"
+    :bad_limit => `"repayment limit" has to be from 0% to 100%`
   }
 }
 
