@@ -18,6 +18,10 @@ pub fn Fraction.whole(n: Int) -> Fraction {
   Fraction { top: Integer.from_int(n), bottom: Integer.from_int(1) }
 }
 
+pub fn Fraction.from_integer(take top: Integer) -> Fraction {
+  Fraction { top, bottom: Integer.from_int(1) }
+}
+
 // Reads the digits before and after a decimal point. Returns none if there are thousands of them.
 pub fn Fraction.from_digits(whole: Str, decimals: Str) -> Fraction? {
   digits = try big.Nat.parse_decimal(whole + decimals)

@@ -28,6 +28,8 @@ pub type Mistake =
   | not_whole_francs(amount: Text)
   | bad_debt
   | bad_limit
+  | debtor_without_share(line: Int, debtor: Text)
+  | pay_exceeded(party: Text)
 
 // How a line of the note may be setting a name from the price file.
 pub type Doubt =
@@ -73,6 +75,9 @@ pub fn Mistake.message(self) -> Text {
       "{amount} can't be divided into whole francs: put round( ) around it"
     :bad_debt => "a debt has to be whole francs, and not below 0"
     :bad_limit => `"repayment limit" has to be from 0% to 100%`
+    :debtor_without_share(line, debtor) =>
+      "line {line} has a debt for {quoted(debtor)}, who has no share"
+    :pay_exceeded(party) => "more than {quoted("{party} pay")} is divided"
   }
 }
 

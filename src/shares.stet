@@ -14,7 +14,11 @@ pub type Agreement { parties: List<Name>, weights: List<Int> }
   claim @weights.sum() > 0 and every weight in @weights { weight >= 0 }
 
 // `francs` has what each party gets.
-pub type Payout { total: Int, parties: List<Name>, francs: List<Int> }
+pub type Payout {
+  pub readonly total: Int,
+  pub readonly parties: List<Name>,
+  pub readonly francs: List<Int>,
+}
   claim @parties.size == @francs.size and @francs.sum() == @total and are_distinct(@parties)
 
 spec fn are_distinct(parties: [Name]) -> Bool {
