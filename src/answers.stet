@@ -94,6 +94,7 @@ fn Sheet.answer(self, at: Size, outcomes: [Outcome<Value>]) -> Text {
     :worked_out(:amount(amount)) => result == amount.written()
     :worked_out(:agreement(agreement)) => result == agreement.written()
     :worked_out(:payout(payout)) => result == payout.written()
+    :worked_out(:settlement(settlement)) => result == settlement.written()
     :wrong(_) | :circular(_) | :blocked(_) => result.starts_with("error: ")
   }
 
@@ -101,7 +102,11 @@ fn Sheet.answer(self, at: Size, outcomes: [Outcome<Value>]) -> Text {
     :worked_out(:amount(amount)) => amount.written()
     :worked_out(:agreement(agreement)) => agreement.written()
     :worked_out(:payout(payout)) => payout.written()
+    :worked_out(:settlement(settlement)) => settlement.written()
     :wrong(_) | :circular(_) => "error: {@fault(at, outcomes[at])}"
+    // Only a later settlement needs the first, and it has the same answer.
+    :blocked(origin) if @statements[origin].body is :settlement =>
+      "error: {@fault(origin, outcomes[origin])}"
     :blocked(origin) => "error: depends on {@place(origin)}: {@fault(origin, outcomes[origin])}"
   }
 }

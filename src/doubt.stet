@@ -2,7 +2,7 @@
 // define them.
 import ./mistake { Doubt }
 import ./note { Passage }
-import ./statement { Equation, Statement }
+import ./statement { Equation, Statement, limit_name }
 
 // Returns the first line that raises each doubt, by the key of its name. `prices` has the keys that
 // only the price file defines, and `statements` has the calculations of both files.
@@ -10,6 +10,7 @@ pub fn find(passages: [Passage], statements: [Statement], prices: Set<Text>) -> 
   var user_counts = Map<Text, Int>()
   for statement in statements {
     for key in Set.of(statement.body.names().map(name => name.key)) { user_counts.increment(key) }
+    if statement.body is :settlement { user_counts.increment(limit_name.key) }
   }
 
   word_counts = Set.of(prices.map(key => key.words().count()))

@@ -322,3 +322,116 @@ test "an arrow after a date, or in a remark, is story" with scenarios {
 test "a marker on a line that's all remark is told so" with scenarios {
   expect_run(`# bait = 500 F => {error: this line is a remark: remove its marker}`, exit_code: 1)
 }
+
+const with_limit = price_file + "\nrepayment limit = 50%"
+
+test "a trip is settled" with scenarios {
+  expect_run(
+    `
+      The Mame Coumba came home full.
+      proceeds = 342 001 F - 60 L × pump price - 8 crates at ice price => {270 601 francs}
+      Divide proceeds by agreed shares => {270 601 francs: 162 361 for crew, 67 650 for boat, 40 590 for engine}
+      food = 6 000 F
+      rest = crew pay - food
+      Divide the rest equally among Moussa, Ibou, Cheikh and Lamine => {156 361 francs: 39 091 for Moussa, 39 090 for Ibou, 39 090 for Cheikh, 39 090 for Lamine}
+      Divide boat pay by 2 for Awa and 1 for MOUSSA => {67 650 francs: 45 100 for Awa, 22 550 for MOUSSA}
+      Ibou owes 50 000 F => {50 000 francs} for rice
+      - cheikh owes 5 L × pump price => {4 950 francs}
+      Since Monday: Cheikh owes 1 000 F => {1 000 francs}
+      Settle up => {245 106 francs in cash: 6 000 for crew, 40 590 for engine, 61 641 for Moussa, 19 545 for Ibou (earned 39 090, still owes 30 455), 33 140 for Cheikh (earned 39 090, still owes 0), 39 090 for Lamine, 45 100 for Awa} on the beach
+      `,
+    prices: with_limit,
+  )
+}
+
+test "a settlement covers what's below it, and nothing in the price file" with scenarios {
+  expect_run(
+    `
+      1. settle up => {10 000 francs in cash: 0 for Ibou (earned 11 001, still owes 8 999), 0 for Cheikh (earned 10 001, still owes 0), 10 000 for Lamine, 0 for Pape (earned 0, still owes 700)}
+      2. divide 30 002 F equally among Ibou, Cheikh, and Lamine => {30 002 francs: 10 001 for Ibou, 10 001 for Cheikh, 10 000 for Lamine}
+      3. divide 1 000 F by 1 for Ibou, 0 for Pape and 0 for Modou => {1 000 francs: 1 000 for Ibou, 0 for Pape, 0 for Modou}
+      Ibou owes 20 000 F => {20 000 francs}
+      Cheikh owes Cheikh pay => {10 001 francs}
+      Pape owes 700 F => {700 francs}
+      Lamine owes 0 F => {0 francs}
+      # Lamine owes Awa a visit
+      `,
+    prices: price_file + "\nLamine owes 500 F =>",
+  )
+}
+
+test "a loss adds to a debt, and the note's limit comes first" with scenarios {
+  expect_run(
+    `
+      repayment limit = 25%
+      divide 30 599 F - 40 L × pump price equally among Ibou, Cheikh and Moussa => {-9 001 francs: -3 001 for Ibou, -3 000 for Cheikh, -3 000 for Moussa}
+      divide 13 003 F equally among Moussa => {13 003 francs: 13 003 for Moussa}
+      Ibou owes 2 000 F => {2 000 francs}
+      Moussa owes 8 000 F => {8 000 francs}
+      All agreed. Settle up => {7 503 francs in cash: 0 for Ibou (earned -3 001, still owes 5 001), 0 for Cheikh (earned -3 000, still owes 3 000), 7 503 for Moussa (earned 10 003, still owes 5 500)}
+      `,
+    prices: with_limit,
+  )
+}
+
+test "a debtor with no share is refused" with scenarios {
+  expect_run(
+    `
+      divide 10 000 F equally among Ndèye and Ibou => {10 000 francs: 5 000 for Ndèye, 5 000 for Ibou}
+      Ndeye owes 2 000 F => {2 000 francs}
+      settle up => {error: line 2 has a debt for "Ndeye", who has no share}
+      `,
+    exit_code: 1,
+    prices: with_limit,
+  )
+}
+
+test "an owes that isn't a debt's is refused" with scenarios {
+  expect_run(
+    `
+      divide 10 000 F equally among Ndèye and Ibou => {10 000 francs: 5 000 for Ndèye, 5 000 for Ibou}
+      Ibou still owes 2 000 F from Tabaski.
+      settle up => {error: line 2 may be a debt: give it a line and a marker of its own}
+      `,
+    exit_code: 1,
+    prices: with_limit,
+  )
+}
+
+test "a division of two parties' pay is refused" with scenarios {
+  expect_run(
+    `
+      divide 100 000 F by agreed shares => {100 000 francs: 60 000 for crew, 25 000 for boat, 15 000 for engine}
+      owners = boat pay + engine pay
+      divide owners equally among Awa and Moussa => {40 000 francs: 20 000 for Awa, 20 000 for Moussa}
+      settle up => {error: line 3 divides the pay of two parties: divide each on its own line}
+      `,
+    exit_code: 1,
+    prices: with_limit,
+  )
+}
+
+test "dividing more than a pay is refused" with scenarios {
+  expect_run(
+    `
+      divide 100 000 F by agreed shares => {100 000 francs: 60 000 for crew, 25 000 for boat, 15 000 for engine}
+      divide 10% of crew pay equally among Moussa => {6 000 francs: 6 000 for Moussa}
+      divide crew pay equally among Ibou and Cheikh => {60 000 francs: 30 000 for Ibou, 30 000 for Cheikh}
+      settle up => {error: more than "crew pay" is divided}
+      `,
+    exit_code: 1,
+    prices: with_limit,
+  )
+}
+
+test "a division doesn't excuse a price that its label sets" with scenarios {
+  expect_run(
+    `
+      pump price (Kayar) = 1 100 F/L. Divide 200 000 F - 40 L × pump price by agreed shares => {error: line 1 may be setting "pump price": put just that name before its equals sign}
+      The crew owes 2 crates at ice price => {3 000 francs}
+      settle up => {error: depends on line 1: line 1 may be setting "pump price": put just that name before its equals sign}
+      `,
+    exit_code: 1,
+    prices: with_limit,
+  )
+}

@@ -29,6 +29,8 @@ pub type Mistake =
   | bad_debt
   | bad_limit
   | debtor_without_share(line: Int, debtor: Text)
+  | may_be_debt(line: Int)
+  | two_payers(line: Int)
   | pay_exceeded(party: Text)
 
 // How a line of the note may be setting a name from the price file.
@@ -77,6 +79,8 @@ pub fn Mistake.message(self) -> Text {
     :bad_limit => `"repayment limit" has to be from 0% to 100%`
     :debtor_without_share(line, debtor) =>
       "line {line} has a debt for {quoted(debtor)}, who has no share"
+    :may_be_debt(line) => "line {line} may be a debt: give it a line and a marker of its own"
+    :two_payers(line) => "line {line} divides the pay of two parties: divide each on its own line"
     :pay_exceeded(party) => "more than {quoted("{party} pay")} is divided"
   }
 }

@@ -37,7 +37,7 @@ fn expect_kept(text: Str) {
 const scraps: List<Text> = [
   "\n", "\r\n", " =>\n", " => ", " = ", " ", "fuel", "crew pay", "divide ", " by ", " for crew",
   ", ", " for boat", "12", "1,500", " F", " kg", "%", " + ", " / ", "(", ")", ".", ":", "#", "é",
-  "forty", "1) ", " equally among ", "crew owes ",
+  "forty", "1) ", " equally among ", "crew owes ", "settle up",
 ]
 
 const scraps_with_braces: List<Text> = [
@@ -94,6 +94,7 @@ test "a second run takes the same arrows for markers" {
     ". Divide 9 F by 1 for crew",
     ", fuel = 3 F",
     ". Crew owes fuel",
+    ": settle up",
   ]
   for first in parts {
     for second in parts {

@@ -168,6 +168,8 @@ pub fn Agreement.divide(self, amount: Amount) -> Payout {
 // The name by which other lines use what a party gets, as in "crew pay".
 pub fn pay_key(party: Name) -> Text { "{party.key} pay" }
 
+pub fn party_key(pay: Str) -> Str { pay.trim_suffix(" pay") }
+
 pub fn is_pay_key(key: Str) -> Bool { key.ends_with(" pay") }
 
 // A party's name and then "pay" stands for that party's own francs, and no other name stands for

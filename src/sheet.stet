@@ -1,21 +1,23 @@
 // Fills in a whole note: follows its names, works out each line, and words the answers.
-part answers
+part answers, settling
 
-import ./account
+import ./account { Limit }
 import ./amount { Amount }
 import ./doubt
 import ./formula { Formula, Name }
 import ./mistake { Doubt, Mistake }
 import ./note { Answer, Passage }
+import ./plan { Plan }
+import ./settlement { Debt, Division, Settlement }
 import ./shares { Agreement, Payout, Share }
 import ./solver { Outcome }
-import ./statement { Statement, Term }
+import ./statement { Statement, Term, limit_name }
 
 pub data Problem { line: Int, message: Text }
 
 pub data Filled { text: Text, problems: List<Problem> }
 
-type Value = amount(Amount) | agreement(Agreement) | payout(Payout)
+type Value = amount(Amount) | agreement(Agreement) | payout(Payout) | settlement(Settlement)
 
 pub fn fill(text: Str, prices: Str) -> Filled {
   // What comes out is the note that came in, with nothing changed but its answers.
@@ -42,11 +44,14 @@ pub fn fill(text: Str, prices: Str) -> Filled {
 }
 
 // `definitions` has, for the key of each name, the statements that define it. If the name is in
-// doubt, `doubts` has the line that may be setting it.
+// doubt, `doubts` has the line that may be setting it. If there's a settlement, `stray_owes` is the
+// first line that may be a debt and isn't read as one.
 type Sheet {
   statements: List<Statement>,
   definitions: Map<Text, List<Size>>,
   doubts: Map<Text, Doubt>,
+  first_settlement: Size? = none,
+  stray_owes: Int? = none,
 }
 
 fn Sheet.new(passages: [Passage], prices: [Passage]) -> Sheet {
@@ -85,6 +90,11 @@ fn Sheet.new(passages: [Passage], prices: [Passage]) -> Sheet {
   }
 
   sheet.find_doubts(passages)
+  if sheet.statements.find_where(statement => statement.body is :settlement) is some(first) {
+    sheet.first_settlement = first
+    sheet.stray_owes = statement.find_stray_owes(passages, sheet.statements)
+  }
+
   sheet
 }
 
@@ -136,7 +146,7 @@ fn Sheet.parties_paid(self, at: Size) -> List<Name> {
     }
     :unreadable_division(mistake) => fail mistake
     :formula(_) | :shares(_) | :formula_or_shares(_, _) | :unreadable(_) => []
-    :debt(_, _) | :unreadable_debt(_) | :formula_or_debt(_, _) => []
+    :debt(_, _) | :unreadable_debt(_) | :formula_or_debt(_, _) | :settlement => []
   }
 }
 
@@ -156,7 +166,10 @@ fn Sheet.place(self, at: Size) -> Text {
   }
 }
 
-fn Sheet.names_used(self, at: Size) -> List<Name> { @statements[at].body.names() }
+fn Sheet.names_used(self, at: Size) -> List<Name> {
+  body = @statements[at].body
+  if body is :settlement and @definitions.has(limit_name.key) { [limit_name] } else { body.names() }
+}
 
 // "Kayar - Dakar => by truck" reads as a calculation, and only its names show that it isn't one.
 fn Sheet.is_story(self, statement: Statement) -> Bool {
@@ -168,14 +181,18 @@ spec fn Sheet.is_sure_of(self, name: Name) -> Bool {
   not @doubts.has(name.key) and @definitions.get(name.key) is some([_])
 }
 
-// `needs` has the definition of each name that the statement uses, and none of those is in doubt.
+// `needs` has the definition of each name that the statement uses, none of which is in doubt, and
+// then what it covers.
 spec fn Sheet.are_needs_of(self, at: Size, needs: [Size]) -> Bool {
-  needs.size == @names_used(at).size and every i, name in @names_used(at) {
-    not @doubts.has(name.key) and @definitions.get(name.key) is some([only]) and needs[i] == only
-  }
+  needs.size >= @names_used(at).size
+    and needs[@names_used(at).size..] == @covered(at)
+    and every i, name in @names_used(at) {
+      not @doubts.has(name.key) and @definitions.get(name.key) is some([only]) and needs[i] == only
+    }
 }
 
-// The definition of each name that a statement uses. A doubt is told before any other mistake.
+// The definition of each name that a statement uses, and then what it covers. A doubt is told
+// before any other mistake.
 fn Sheet.needs(self, at: Size) -> List<Size> {
   claim succeeds == every name in @names_used(at) { @is_sure_of(name) }
   claim if succeeds { @are_needs_of(at, result) }
@@ -192,7 +209,7 @@ fn Sheet.needs(self, at: Size) -> List<Size> {
     needs.push(@look_up(name))
   }
 
-  needs
+  needs + @covered(at)
 }
 
 // The outcome of a name's one definition.
@@ -284,12 +301,21 @@ fn Sheet.work_out(self, at: Size, outcomes: [Outcome<Value>]) -> Value {
       _ = account.as_debt(amount)
       :amount(amount)
     }
+    :settlement => if @first_settlement is some(first) and first != at {
+      copy value_at(first, outcomes)
+    } else {
+      :settlement(@settlement(outcomes))
+    }
     :unreadable_division(mistake) | :unreadable_debt(mistake) | :unreadable(mistake) => fail mistake
   }
 }
 
 fn Sheet.value(self, name: Name, outcomes: [Outcome<Value>]) -> read Value {
-  :worked_out(value) = outcomes[@look_up(name)] else panic("what's needed is worked out first")
+  value_at(@look_up(name), outcomes)
+}
+
+fn value_at(at: Size, outcomes: [Outcome<Value>]) -> read Value {
+  :worked_out(value) = outcomes[at] else panic("what's needed is worked out first")
   value
 }
 
@@ -305,6 +331,7 @@ fn Sheet.amount_named(self, name: Name, outcomes: [Outcome<Value>]) -> Amount {
     :amount(amount) => amount
     :payout(payout) => payout.pay(name.key) else panic("a division only defines its parties' pay")
     :agreement(_) => fail Mistake.not_an_amount(name.text)
+    :settlement(_) => panic("a settlement defines no name")
   }
 }
 

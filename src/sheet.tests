@@ -428,6 +428,67 @@ test "an owes that's no debt is read as any other word is" {
     `)
 }
 
+// The answer of a settlement on line 1, if line 2 pays 60 francs to the crew and 40 to the boat.
+fn settled(rest: Str, prices: Str) -> Text {
+  text = "settle up =>\ndivide 100 F by 3 for crew and 2 for boat =>\n{rest}"
+  note.cut(fill(text, prices).text)[0].old_answer.trim_chars(padding)
+}
+
+const untouched = "100 francs in cash: 60 for crew, 40 for boat"
+
+test settled {
+  // Whose pay a division comes out of.
+  "divide rest equally among Awa =>", "rest = crew pay - 10% of crew pay" => "100 francs in cash: 6 for crew, 40 for boat, 54 for Awa"
+  "divide cook pay equally among Awa =>", "divide crew pay equally among cook, Ibou =>" => "100 francs in cash: 30 for crew, 40 for boat, 30 for Awa"
+  "divide cook pay equally among Awa =>", "divide 7 F equally among cook =>" => "107 francs in cash: 60 for crew, 40 for boat, 7 for Awa"
+  "divide cook pay equally among Awa =>\ncook pay = 7 F", "" => "107 francs in cash: 60 for crew, 40 for boat, 7 for Awa"
+  "divide 7 F by crew pay / boat pay for Awa =>", ""         => "107 francs in cash: 60 for crew, 40 for boat, 7 for Awa"
+  "divide crew pay by 1 for sea pay =>\ndivide sea pay pay by 1 for Awa =>", "" => "100 francs in cash: 40 for boat, 60 for Awa"
+
+  // Only the errors of what it covers stop it.
+  "loop = loop + crew pay + boat pay =>", "divide 9 kg by a =>\nAwa owes 1 kg =>" => untouched
+  "divide 9 F => paid", ""                                   => "error: depends on line 3: expected a line like: divide proceeds by agreed shares"
+  "divide a = 9 F by b =>", ""                               => `error: depends on line 3: expected an operator such as + or × before "by"`
+  "divide Awa pay equally among Awa =>", ""                  => `error: depends on line 3: circular definition: "Awa pay" needs itself`
+  "crew owes 1 kg =>", ""                                    => "error: depends on line 3: a debt has to be whole francs, and not below 0"
+  "crew owes 1 F + => rice", ""                              => "error: depends on line 3: expected a number or a name at the end"
+
+  // The limit is needed even if nobody owes anything.
+  "repayment limit = half", ""                               => `error: depends on line 3: "half" isn't defined`
+  "repayment limit = 1%\nrepayment limit = 1%", ""           => `error: "repayment limit" is defined twice, on line 3 and line 4`
+  "repayment limit = 1 for a, 1 for b", ""                   => `error: "repayment limit" has to be from 0% to 100%`
+  "new repayment limit = 9%", "repayment limit = 50%"        => `error: line 3 may be setting "repayment limit": put just that name before its equals sign`
+  "repayment limit (today) = 9%. Settle up =>", "repayment limit = 50%" => `error: line 3 may be setting "repayment limit": put just that name before its equals sign`
+  "settle up => with repayment limit = 9%", "repayment limit = 50%" => `error: line 3 may be setting "repayment limit": put just that name before its equals sign`
+  "repayment limit = 10%\ncrew owes repayment =>", "repayment = 9 F" => "94 francs in cash: 54 for crew (earned 60, still owes 3), 40 for boat"
+
+  // Any other "owes" in the clerk's own words.
+  "crew OWES 5 F", ""                                        => "error: line 3 may be a debt: give it a line and a marker of its own"
+  "crew o\u{ad}wes = 5 F", ""                                => "error: line 3 may be a debt: give it a line and a marker of its own"
+  "crew owes 5 F => and boat owes 6 F", ""                   => "error: line 3 may be a debt: give it a line and a marker of its own"
+  "crew owes 5 F. Boat owes 6 F =>", ""                      => "error: line 3 may be a debt: give it a line and a marker of its own"
+  "crew owes - 5 F =>", "crew owes = 9 F"                    => "error: line 3 may be a debt: give it a line and a marker of its own"
+  "\{crew owes 5 F}", "\n\ncrew owes 5 F =>"                 => "error: line 3 may be a debt: give it a line and a marker of its own"
+  "Howes owed 5 F # crew owes 5 F\n2 => \{crew owes}", "crew owes 5 F" => untouched
+}
+
+test "every settlement in a note has the same answer" {
+  answer = "6 francs in cash: 6 for Awa (earned 9, still owes 0)"
+  text = """
+    settle up => \{{answer}}
+    divide 9 F equally among Awa => \{9 francs: 9 for Awa}
+    We settle up => on Monday
+    Awa owes 3 F => \{3 francs}
+    Kayar => Dakar: settle up => \{{answer}} paid
+    """
+  expect_filled(text, "settle up =>")
+  expect_filled(
+    text
+      .replace("Awa owes", "Ibou owes")
+      .replace(answer, `error: line 4 has a debt for "Ibou", who has no share`)
+  )
+}
+
 const example_trip: Str = embed "../examples/trip.txt"
 const example_prices: Str = embed "../examples/prices.txt"
 const padding = ascii_set(" \{}")

@@ -16,6 +16,9 @@ const digits = ascii_set("0123456789")
 // Stands in for each "=>" when a whole line is read, so that its "=" isn't an equals sign.
 const arrow = "⇒"
 
+// A settlement uses this name, though it isn't written there.
+pub const limit_name = Name { text: "repayment limit", key: "repayment limit" }
+
 pub type Source = note | price_file
 
 // One entry in a list of shares, as in "60% for the crew".
@@ -32,8 +35,10 @@ pub type Body =
   | debt(debtor: Name, amount: Formula)
   | unreadable_debt(Mistake)
   | formula_or_debt(Formula, Body)  // "Ibou owes" may be a name, or the start of one.
+  | settlement
   | unreadable(Mistake)
 
+// The names that are written in it.
 pub fn Body.names(self) -> List<Name> {
   match self {
     :formula(formula) | :formula_or_shares(formula, _) | :formula_or_debt(formula, _) =>
@@ -42,7 +47,7 @@ pub fn Body.names(self) -> List<Name> {
     :division(amount, :listed(terms)) => amount.names() + terms.flat_map(term => term.size.names())
     :division(amount, :named(name)) => amount.names() + [name]
     :debt(_, amount) => amount.names()
-    :unreadable_division(_) | :unreadable_debt(_) | :unreadable(_) => []
+    :settlement | :unreadable_division(_) | :unreadable_debt(_) | :unreadable(_) => []
   }
 }
 
@@ -334,10 +339,16 @@ fn without_lead_in(tokens: [Token]) -> [Token] {
   if tokens.find_last_where(ends_lead_in) is some(end) { tokens[end + 1..] } else { tokens }
 }
 
-// An instruction is a division or a debt. A division is tried first, so that no label can hide one.
+// An instruction is a division, a debt or a settlement. A division is tried first, so that no label
+// can hide one.
 fn read_instruction(tokens: [Token]) -> Body? {
   if after_divide(tokens) is some(words) { return division_body(words) }
-  debt = try read_debt(without_lead_in(tokens))
+  sentence = without_lead_in(tokens)
+  if sentence is [first, second] and first.key == "settle" and second.key == "up" {
+    return :settlement
+  }
+
+  debt = try read_debt(sentence)
   Body.formula_or_debt(syntax.read_formula(tokens), debt) catch _ { debt }
 }
 
@@ -351,6 +362,24 @@ fn read_debt(tokens: [Token]) -> Body? {
 }
 
 fn is_owes(token: Token) -> Bool { token.key == "owes" }
+
+// The first line of the note with an "owes" that isn't a debt's own.
+pub fn find_stray_owes(passages: [Passage], statements: [Statement]) -> Int? {
+  var debt_lines = Set<Int>()
+  for statement in statements {
+    if statement.source == :note and statement.body is :debt(_, _) | :unreadable_debt(_) {
+      debt_lines.add(statement.line)
+    }
+  }
+
+  for index, text in own_text(passages).lines() {
+    line = index + 1
+    expected = if debt_lines.has(line) { 1 } else { 0 }
+    if token.tokenize(text).count(is_owes) > expected { return line }
+  }
+
+  none
+}
 
 // Returns what follows the first "divide" that can begin a division.
 fn after_divide(tokens: [Token]) -> [Token]? {

@@ -60,7 +60,7 @@ test "a bullet or a label before a division changes nobody's share" (picks: List
   space = spacing([gap])
   starts = bullets.map(bullet => bullet + space)
     + ["{label}:", "{label}.{space}", "3. {label}: "]
-    + ["Ibou owes 5 F. {label}: ", "{label}: Ibou owes 5 F. "]
+    + ["Ibou owes 5 F. {label}: ", "{label}: Ibou owes 5 F. ", "Settle up: "]
   for division in divisions {
     expected = answers("{division}\ncrew pay =>", prices)
     expect expected.size == 2 and expected[1] != `{7 francs}`
@@ -79,6 +79,8 @@ const other_instructions: List<Text> = [
   "Awa owes 700 F =>",
   "The crew owes crew pay. => for ice",
   "Awa owes 1,500 F => for rice",
+  "settle up =>",
+  "Settle  UP. => on the beach",
 ]
 
 test "a bullet or a label changes no other instruction's answer" (picks: List<u8>, gap: u8) {

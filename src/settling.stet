@@ -1,0 +1,88 @@
+// Gathers what a settlement covers, and finds whose pay each division comes out of.
+part of sheet
+
+fn is_settled(statement: Statement) -> Bool {
+  statement.source == :note
+    and statement.body is :division(_, _)
+      | :unreadable_division(_)
+      | :debt(_, _)
+      | :unreadable_debt(_)
+}
+
+// The statements that this one needs without naming them. A later settlement just repeats the
+// first, so that a long note with many of them isn't gone through for each.
+fn Sheet.covered(self, at: Size) -> List<Size> {
+  if @first_settlement == at {
+    List
+      .filled_by(@statements.size, other => Size(other))
+      .filter(other => is_settled(@statements[other]))
+  } else if @statements[at].body is :settlement {
+    [@first_settlement else panic("one of the settlements is the first")]
+  } else {
+    []
+  }
+}
+
+fn Sheet.settlement(self, outcomes: [Outcome<Value>]) -> Settlement {
+  if @stray_owes is some(line) { fail Mistake.may_be_debt(line) }
+
+  payers = @payers()
+  var divisions = List<Division>(), debts = List<Debt>()
+  for at, statement in @statements {
+    if not is_settled(statement) { continue }
+    line = statement.line
+    if outcomes[at] is :worked_out(:payout(payout)) {
+      if payers[at].size > 1 { fail Mistake.two_payers(line) }
+      divisions.push(Division { payout, payer: payers[at].first() })
+    } else if statement.body is :debt(debtor, _) and outcomes[at] is :worked_out(:amount(amount)) {
+      debts.push(Debt { line, debtor, francs: account.as_debt(amount) })
+    } else {
+      panic("what's covered is worked out first")
+    }
+  }
+
+  Settlement(divisions, debts, @limit(outcomes))
+}
+
+fn Sheet.limit(self, outcomes: [Outcome<Value>]) -> Limit {
+  if not @definitions.has(limit_name.key) { return Limit.full() }
+  :amount(amount) = @value(limit_name, outcomes) else fail Mistake.bad_limit
+  Limit(amount)
+}
+
+// For each statement, the keys of the parties whose pay from the note's divisions its amount uses,
+// directly or through definitions.
+fn Sheet.payers(self) -> List<List<Text>> {
+  var payers = List.filled(@statements.size, List<Text>())
+  var definitions_used = List.filled(@statements.size, List<Size>())
+  for at, statement in @statements {
+    names = if statement.body is :division(amount, _) {
+      amount.names()
+    } else {
+      statement.body.names()
+    }
+
+    for name in names {
+      // Then this statement has an error, so no division that's being settled uses it.
+      found = @look_up(name) catch _ { continue }
+      if @statements[found].source == :note and @statements[found].body is :division(_, _) {
+        add_payer(edit payers[at], shares.party_key(name.key))
+      } else {
+        definitions_used[at].push(found)
+      }
+    }
+  }
+
+  for at in Plan(definitions_used).order {
+    for definition in definitions_used[at] {
+      for payer in copy payers[definition] { add_payer(edit payers[at], payer) }
+    }
+  }
+
+  payers
+}
+
+// Two are already too many, and keeping them all would fill the memory on a long running total.
+fn add_payer(edit payers: List<Text>, payer: Str) {
+  if payers.size < 2 { payers.push_unique(payer) }
+}
