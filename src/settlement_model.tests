@@ -1,0 +1,221 @@
+// Generated settlements, checked against a slow model that shares nothing with the program.
+import ./sheet
+
+type Party = crew | boat | awa | ibou | pape
+type Francs = Int where -30 <= it <= 90
+type Weight = Int where 1 <= it <= 3
+type Percent = Int where -1 <= it <= 101
+
+// `rest` is a name that one of the files defines.
+type Operand = francs(Francs) | pay(Party) | rest
+data Sum { first: Operand, less: Operand }
+
+data Portion { party: Party, weight: Weight }
+type Portions = List<Portion> where 1 <= it.size <= 2
+
+data Division { amount: Sum, portions: Portions }
+type Line = division(Division) | debt(Party, Sum) | unmarked_debt(Party)
+type Lines = List<Line> where it.size <= 4
+
+data Trip { lines: List<Line>, rest: Sum, limit: Percent?, are_names_in_note: Bool }
+
+fn Operand.typed(self) -> Text {
+  match self {
+    :francs(francs) => "{francs} F"
+    :pay(party) => "{party.name} pay"
+    :rest => "the rest"
+  }
+}
+
+fn Sum.typed(self) -> Text { "{@first.typed()} - {@less.typed()}" }
+
+fn Line.typed(self) -> Text {
+  match self {
+    :division(Division { amount, portions }) => {
+      shares = portions.map(portion => "{portion.weight} for {portion.party.name}")
+      "divide {amount.typed()} by {shares.join(", ")} =>"
+    }
+    :debt(party, amount) => "{party.name} owes {amount.typed()} =>"
+    :unmarked_debt(party) => "{party.name} owes 5 F"
+  }
+}
+
+// The odd franc of two shares goes to the first, unless the second lost more.
+fn Division.share(self, party: Party, total: Int) -> Int {
+  whole = @portions.sum(portion => portion.weight)
+  first = total.sign() * ((2 * total.abs() * @portions[0].weight + whole) / (2 * whole))
+  at = @portions.find_where(portion => portion.party == party) else return 0
+  if at == 0 { first } else { total - first }
+}
+
+fn Division.parties(self) -> List<Party> { @portions.map(portion => portion.party) }
+
+fn Trip.divisions(self) -> List<Division> {
+  @lines.filter_map(line => if line is :division(division) { some(copy division) } else { none })
+}
+
+// None stands for an error. There are six names, so a deeper search is going in a circle.
+fn Trip.value(self, operand: Operand, depth: Int = 0) -> Int? {
+  if depth > 6 { return none }
+  match operand {
+    :francs(francs) => francs
+    :rest => @total(@rest, depth + 1)
+    :pay(party) => {
+      [division] = @divisions().filter(other => other.parties().has(party)) else return none
+      division.share(party, try @divided(division, depth + 1))
+    }
+  }
+}
+
+fn Trip.total(self, sum: Sum, depth: Int = 0) -> Int? {
+  (try @value(sum.first, depth)) - (try @value(sum.less, depth))
+}
+
+fn Trip.divided(self, division: Division, depth: Int = 0) -> Int? {
+  if division.parties() is [first, second] and first == second { return none }
+  @total(division.amount, depth)
+}
+
+fn Trip.uses(self, sum: Sum, party: Party) -> Bool {
+  [sum.first, sum.less].any(one => one == :pay(party) or (one == :rest and @uses(@rest, party)))
+}
+
+fn known(francs: Int?) -> Int { francs else panic("no line has an error") }
+
+fn Trip.shares(self, party: Party) -> Int {
+  @divisions().sum(division => division.share(party, known(@divided(division))))
+}
+
+fn Trip.divided_out_of(self, party: Party) -> Int {
+  @divisions().filter(one => @uses(one.amount, party)).sum(one => known(@divided(one)))
+}
+
+fn Trip.debts(self, party: Party) -> Int {
+  @lines.sum(line => if line is :debt(who, sum) and who == party { known(@total(sum)) } else { 0 })
+}
+
+fn Trip.parties(self) -> List<Party> {
+  Set.of(@divisions().flat_map(division => division.parties())).keys()
+}
+
+fn Trip.has_error(self) -> Bool {
+  @lines.any(line => match line {
+    :division(division) => @divided(division) is none
+    :debt(_, amount) => not (@total(amount) is some(francs) and francs >= 0)
+    :unmarked_debt(_) => false
+  })
+}
+
+fn Trip.refusals(self) -> List<Text> {
+  var found = List<Text>()
+  for at, line in @lines {
+    match line {
+      :division(division) => if Party.all.count(party => @uses(division.amount, party)) > 1 {
+        found.push("line {at + 1} divides the pay of two parties: divide each on its own line")
+      }
+      :debt(party, _) => if not @parties().has(party) {
+        found.push("line {at + 1} has a debt for \"{party.name}\", who has no share")
+      }
+      :unmarked_debt(_) =>
+        found.push("line {at + 1} may be a debt: give it a line and a marker of its own")
+    }
+  }
+
+  for party in Party.all {
+    if @divided_out_of(party) > max(@shares(party), 0) {
+      found.push("more than \"{party.name} pay\" is divided")
+    }
+  }
+
+  if @limit is some(percent) and not (0 <= percent <= 100) {
+    found.push(`"repayment limit" has to be from 0% to 100%`)
+  }
+
+  found
+}
+
+fn Trip.answer(self) -> Text {
+  var total = 0, entries = List<Text>()
+  for party in @parties() {
+    (earned, debts) = (@shares(party) - @divided_out_of(party), @debts(party))
+    if earned == 0 and debts == 0 { continue }
+
+    // A franc at a time is kept back.
+    var kept = 0
+    while kept < debts and (kept + 1) * 100 <= max(earned, 0) * (@limit else 100) { kept += 1 }
+
+    (cash, owed) = if earned < 0 { (0, debts - earned) } else { (earned - kept, debts - kept) }
+    brackets = if debts > 0 or earned < 0 {
+      " (earned {figure(earned)}, still owes {figure(owed)})"
+    } else {
+      ""
+    }
+
+    entries.push("{figure(cash)} for {party.name}{brackets}")
+    total += cash
+  }
+
+  if entries.is_empty() { return "0 francs in cash" }
+  "{figure(total)} {if total == 1 { "franc" } else { "francs" }} in cash: {entries.join(", ")}"
+}
+
+fn figure(francs: Int) -> Text { francs.with_commas().replace(",", " ") }
+
+fn expect_agreement(trip: Trip) {
+  var names = "rest = {trip.rest.typed()}\n"
+  if trip.limit is some(percent) { names.add("repayment limit = {percent}%\n") }
+  (own, prices) = if trip.are_names_in_note { (names[..], "") } else { ("", names[..]) }
+
+  lines = trip.lines.map(line => "{line.typed()}\n").join("")
+  filled = sheet.fill("{lines}settle up => \{stale}\n{own}", prices)
+  expect sheet.fill(filled.text, prices) == filled
+
+  answer = filled.text.lines()[trip.lines.size].trim_prefix("settle up => \{").trim_suffix("}")
+  if trip.has_error() {
+    expect answer.starts_with("error: depends on line ")
+  } else if trip.refusals().is_empty() {
+    expect answer == trip.answer()
+  } else {
+    expect trip.refusals().any(refusal => answer == "error: {refusal}")
+  }
+}
+
+test "any settlement agrees with the model" (
+  lines: Lines,
+  rest: Sum,
+  limit: Percent?,
+  are_names_in_note: Bool,
+) {
+  expect_agreement(Trip { lines, rest, limit, are_names_in_note })
+}
+
+fn division(first: Operand, less: Francs, parties: [Party; 2], weight: Weight) -> Line {
+  :division(Division {
+    amount: Sum { first, less: :francs(less) },
+    portions: [Portion { party: parties[0], weight }, Portion { party: parties[1], weight: 2 }],
+  })
+}
+
+// Drawn lines are mostly errors. Here a pay is divided and divided again, at a profit or a loss.
+test "a chain of divisions agrees with the model" (
+  francs: [Francs; 4],
+  weight: Weight,
+  debts: List<(Party, u8)>,
+  limit: Percent?,
+  are_names_in_note: Bool,
+) {
+  rest = Sum { first: :pay(:crew), less: :francs(francs[1]) }
+  lines = debts.map(((party, debt)) => Line.debt(party, Sum {
+    first: :francs(debt % 40),
+    less: :francs(0),
+  }))
+    + [
+      division(:francs(francs[0]), 0, [:crew, :boat], weight),
+      division(:rest, 0, [:awa, :ibou], weight),
+      division(:pay(:awa), francs[2], [:pape, :ibou], weight),
+      division(:pay(:boat), francs[3], [:ibou, :pape], weight),
+    ]
+  for ordered in [lines.reversed(), lines] {
+    expect_agreement(Trip { lines: ordered, rest, limit, are_names_in_note })
+  }
+}
