@@ -68,3 +68,25 @@ awk 'BEGIN {
 expect_exit 1 wide --prices prices
 grep -qF 'line 1 may be setting "pump price": put that on a line of its own' wide
 grep -qxF 'crew pay => {9 francs}' wide
+
+# The crew's pay reaches 50,000 debtors through 50,000 definitions, and a running total adds up
+# the pay of 50,000 others.
+awk 'BEGIN {
+  print "settle up =>\ndivide 550 000 F equally among crew =>\nrest 50000 = crew pay\ntotal 0 = 0 F"
+  printf "divide rest 0 equally among hand 0"
+  for (i = 1; i < 50000; i++) printf ", hand %d", i
+  print " =>"
+  for (i = 0; i < 50000; i++) {
+    print "rest " i " = rest " i + 1 " - 1 F\nhand " i " owes 3 F =>"
+    print "divide 1 F equally among cook " i " =>\ntotal " i + 1 " = total " i " + cook " i " pay"
+  }
+}' > debtors
+expect_exit 0 debtors
+grep -qF '{450 000 francs in cash: 50 000 for crew, 7 for hand 0 (earned 10, still owes 0), ' debtors
+
+# 30,000 trips in one note, each of which ends by settling up.
+awk 'BEGIN {
+  for (i = 0; i < 30000; i++) print "divide 9 F equally among Awa =>\nAwa owes 2 F =>\nsettle up =>"
+}' > trips
+expect_exit 0 trips
+[ "$(grep -cF '{210 000 francs in cash: 210 000 for Awa (earned 270 000, ' trips)" = 30000 ]
