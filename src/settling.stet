@@ -9,18 +9,26 @@ fn is_settled(statement: Statement) -> Bool {
       | :unreadable_debt(_)
 }
 
+spec fn Sheet.covers(self, at: Int, other: Int) -> Bool {
+  if @statements.get(at)?.body is not some(:settlement) { return false }
+  if @first_settlement is some(first) and first != at { return other == first }
+  @statements.get(other) is some(statement) and is_settled(statement)
+}
+
 // The statements that this one needs without naming them. A later settlement just repeats the
 // first, so that a long note with many of them isn't gone through for each.
 fn Sheet.covered(self, at: Size) -> List<Size> {
-  if @first_settlement == at {
-    List
-      .filled_by(@statements.size, other => Size(other))
-      .filter(other => is_settled(@statements[other]))
-  } else if @statements[at].body is :settlement {
-    [@first_settlement else panic("one of the settlements is the first")]
-  } else {
-    []
+  claim every other: Size { result.has(other) == @covers(at, other) }
+
+  if @statements[at].body is not :settlement { return [] }
+  if @first_settlement is some(first) and first != at { return [first] }
+
+  var covered = List<Size>()
+  for other, statement in @statements {
+    if is_settled(statement) { covered.push(other) }
   }
+
+  covered
 }
 
 fn Sheet.settlement(self, outcomes: [Outcome<Value>]) -> Settlement {
@@ -63,7 +71,7 @@ fn Sheet.payers(self) -> List<List<Text>> {
     }
 
     for name in names {
-      // Then this statement has an error, so no division that's being settled uses it.
+      // If that fails, this statement has an error, so no division that's being settled uses it.
       found = @look_up(name) catch _ { continue }
       if @statements[found].source == :note and @statements[found].body is :division(_, _) {
         add_payer(edit payers[at], shares.party_key(name.key))

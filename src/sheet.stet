@@ -53,6 +53,7 @@ type Sheet {
   first_settlement: Size? = none,
   stray_owes: Int? = none,
 }
+  claim if @first_settlement is some(first) { @statements.get(first)?.body is some(:settlement) }
 
 fn Sheet.new(passages: [Passage], prices: [Passage]) -> Sheet {
   claim statement.are_in_place(result.statements, passages)
@@ -186,6 +187,9 @@ spec fn Sheet.is_sure_of(self, name: Name) -> Bool {
 spec fn Sheet.are_needs_of(self, at: Size, needs: [Size]) -> Bool {
   needs.size >= @names_used(at).size
     and needs[@names_used(at).size..] == @covered(at)
+    and (every other: Size {
+      if @covers(at, other) { needs.has(other) }
+    })
     and every i, name in @names_used(at) {
       not @doubts.has(name.key) and @definitions.get(name.key) is some([only]) and needs[i] == only
     }
@@ -217,12 +221,16 @@ spec fn Sheet.outcome_of(self, name: Name, outcomes: [Outcome<Value>]) -> Outcom
   if @definitions.get(name.key) is some([only]) { outcomes.get(only) } else { none }
 }
 
-// Each name that the statement uses has a value, and `seen` has the same one.
+// All that the statement uses or covers has a value, and `seen` has the same one.
 spec fn Sheet.is_ready(self, at: Size, seen: [Outcome<Value>], outcomes: [Outcome<Value>]) -> Bool {
   every name in @names_used(at) {
     @outcome_of(name, outcomes) is some(:worked_out(_))
       and identical(@outcome_of(name, seen), @outcome_of(name, outcomes))
   }
+    and every other in @covered(at) {
+      outcomes.get(other) is some(:worked_out(_))
+        and identical(seen.get(other), outcomes.get(other))
+    }
 }
 
 fn Sheet.solve(self) -> List<Outcome<Value>> {
@@ -239,6 +247,15 @@ fn Sheet.solve(self) -> List<Outcome<Value>> {
     }
   }
 
+  // A settlement only has a value if each of the note's divisions and debts has one.
+  claim every at, statement in @statements {
+    if statement.body is :settlement and result[at] is :worked_out(_) {
+      every other in 0..result.size {
+        if is_settled(@statements[other]) { result[other] is :worked_out(_) }
+      }
+    }
+  }
+
   // Each value is worked out from the final values of its names, and each error has a cause.
   claim every at in 0..result.size {
     match result[at] {
@@ -251,10 +268,14 @@ fn Sheet.solve(self) -> List<Outcome<Value>> {
         or any seen: List<Outcome<Value>> {
           @is_ready(at, seen, result) and @work_out(at, seen) fails found and found == mistake
         }
-      :circular(through) => @names_used(at).get(through) is some(name)
-        and @outcome_of(name, result) is some(:circular(_))
+      :circular(through) => if @names_used(at).get(through) is some(name) {
+        @outcome_of(name, result) is some(:circular(_))
+      } else {
+        any other in @covered(at) { result.get(other) is some(:circular(_)) }
+      }
       :blocked(origin) => result.get(origin) is some(:wrong(_) | :circular(_))
-        and any name in @names_used(at) { @outcome_of(name, result) is not some(:worked_out(_)) }
+        and ((any name in @names_used(at) { @outcome_of(name, result) is not some(:worked_out(_)) })
+          or any other in @covered(at) { result.get(other) is not some(:worked_out(_)) })
     }
   }
 
@@ -279,7 +300,22 @@ fn Sheet.solve(self) -> List<Outcome<Value>> {
     needs.push(found)
   }
 
-  solver.solve<Value>(needs, refusals, (at, outcomes) => @work_out(at, outcomes))
+  solved = solver.solve<Value>(needs, refusals, (at, outcomes) => @work_out(at, outcomes))
+  prove every at in 0..solved.size {
+    every other in 0..solved.size {
+      if solved[at] is :worked_out(_) and @covers(at, other) { solved[other] is :worked_out(_) }
+    }
+  }
+
+  prove every at, statement in @statements {
+    if statement.body is :settlement
+        and solved[at] is :worked_out(_)
+        and @first_settlement is some(first) {
+      solved[first] is :worked_out(_)
+    }
+  }
+
+  solved
 }
 
 fn Sheet.work_out(self, at: Size, outcomes: [Outcome<Value>]) -> Value {
