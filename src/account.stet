@@ -6,8 +6,17 @@ import ./fraction { Fraction }
 import ./mistake { Mistake }
 import ./shares { francs_kind }
 
+pub fn is_negative(number: Integer) -> Bool {
+  claim result == (number.value() < 0)
+
+  number.compare(Integer.from_int(0)) < 0
+}
+
 pub fn as_debt(amount: Amount) -> Nat {
-  if amount.kind != francs_kind or not amount.number.is_whole() or amount.number.top.negative {
+  claim succeeds == (amount.kind == francs_kind and amount.bottom() == 1 and amount.top() >= 0)
+  claim if succeeds { result.value() == amount.top() }
+
+  if amount.kind != francs_kind or not amount.number.is_whole() or is_negative(amount.number.top) {
     fail Mistake.bad_debt
   }
 
@@ -21,10 +30,26 @@ pub type Limit { pub readonly percent: Fraction }
 pub fn Limit.full() -> Limit { Limit { percent: Fraction.whole(100) } }
 
 pub fn Limit.new(amount: Amount) -> Limit {
+  claim succeeds == (amount.kind == :percentage and 0 <= amount.top() <= amount.bottom())
+  claim if succeeds { result.percent == amount.number }
+
   percent = amount.number
-  is_in_range = not percent.top.negative and percent.top.compare(percent.bottom.mul_int(100)) <= 0
+  is_in_range =
+    not is_negative(percent.top) and percent.top.compare(percent.bottom.mul_int(100)) <= 0
   if amount.kind != :percentage or not is_in_range { fail Mistake.bad_limit }
   Limit { percent }
+}
+
+spec fn Limit.allows(self, kept: Int, earned: Int) -> Bool {
+  kept * (100 * @percent.bottom.value()) <= earned * @percent.top.value()
+}
+
+proof fn allows_at_most_all(limit: Limit, kept: Int, earned: Int) {
+  require earned >= 0, limit.allows(kept, earned)
+  claim kept <= earned
+
+  prove limit.percent.bottom.value() > 0
+  prove earned * limit.percent.top.value() <= earned * (100 * limit.percent.bottom.value())
 }
 
 pub data Account { party: Name, earned: Integer, debts: Nat }
@@ -32,13 +57,30 @@ pub data Account { party: Name, earned: Integer, debts: Nat }
 pub data Balance { cash: Integer, still_owed: Integer }
 
 pub fn Account.balance(self, limit: Limit) -> Balance {
+  spec earned = @earned.value()
+  spec cash = result.cash.value()
+  spec owed = result.still_owed.value()
+
+  // No franc is made or lost, nobody has to hand over cash, and nobody gets more than they earned.
+  claim cash - owed == earned - @debts.value()
+  claim 0 <= cash <= max(earned, 0) and owed >= 0
+
+  // No more than the limit is kept back, and a debt only remains if another franc would be too
+  // much.
+  claim if earned >= 0 {
+    limit.allows(earned - cash, earned)
+      and (owed == 0 or not limit.allows(earned - cash + 1, earned))
+  }
+
   debts = @debts.to_integer()
-  if @earned.negative {
+  if is_negative(@earned) {
     return Balance { cash: Integer.from_int(0), still_owed: debts.sub(@earned) }
   }
 
   most = @earned.mul(limit.percent.top).div_rem_floor(limit.percent.bottom.mul_int(100))
     else panic("the bottom isn't zero")
+  prove limit.allows(most.quotient.value(), earned)
+  proof allows_at_most_all(limit, most.quotient.value(), earned)
   kept = if debts.compare(most.quotient) < 0 { debts } else { most.quotient }
   Balance { cash: @earned.sub(kept), still_owed: debts.sub(kept) }
 }
