@@ -34,15 +34,42 @@ Put one calculation on a line. It may use names from above it, from below it or 
 | A percentage, rounded | `dues = round(2% of sales) =>` |
 | Shares | `agreed shares = 60% for crew, 25% for boat and 15% for engine`, or `3 for crew, 1 for boat and 1 for engine` |
 | Dividing | `divide proceeds by agreed shares =>`. The list itself may follow `by` too. Story may lead up to it, if it ends with a colon or a full stop, as in `Today: divide …`. |
+| Equal parts | `divide crew pay equally among Ibou, Cheikh and Lamine =>` |
 | What someone got | `crew pay`, as in `divide crew pay by 2 for Moussa and 1 for Ibou =>` |
+| A debt | `Ibou owes 5 L × pump price =>`, in whole francs |
+| Each person's cash | `settle up =>` |
 | A list | `- ice = 9 000 F`, `1) ice = 9 000 F` or `1. ice = 9 000 F` |
 | A remark | `ice = 9 000 F  # from Awa's shop`, or any words after the answer |
 
-An arrow with words after it is a marker if it follows a definition, a division, or a calculation that joins two or more amounts and whose names are all defined. So `40 L × pump price => paid by Awa` gets an answer, and `Kayar - Dakar => by truck` is story. So is such an arrow after a date, as in `8/1/2027 => Dakar`, or in a `#` remark. A bare marker or an old answer is always answered, so take it off a line that you put behind a `#`.
+An arrow with words after it is a marker if it follows a definition, a division, a debt, `settle up`, or a calculation that joins two or more amounts and whose names are all defined. So `40 L × pump price => paid by Awa` gets an answer, and `Kayar - Dakar => by truck` is story. So is such an arrow after a date, as in `8/1/2027 => Dakar`, or in a `#` remark. A bare marker or an old answer is always answered, so take it off a line that you put behind a `#`.
 
-**`Then divide …` pays nobody, and neither does a division with no marker,** or one on a line that defines a name or has another calculation before it. If the price file has a `crew pay`, it stays in use, so check that each division got its answer.
+**`Then divide …` pays nobody, and neither does a division with no marker,** or one on a line that defines a name or has another calculation before it. If the price file has a `crew pay`, it stays in use, and a settlement leaves that money out, so check that each division got its answer.
 
 NOTES.md has the finer rules.
+
+## Settling up
+
+`settle up =>` totals each party's shares and takes off its debts. It covers all of the note's divisions and debts, above or below it, and none in the price file.
+
+    repayment limit = 50%
+    Divide 106 000 F by 66 for crew and 40 for Moussa => {106 000 francs: 66 000 for crew, 40 000 for Moussa}
+    food = 6 000 F
+    Divide crew pay - food equally among Moussa, Ibou and Cheikh => {60 000 francs: 20 000 for Moussa, 20 000 for Ibou, 20 000 for Cheikh}
+    Ibou owes 15 000 F => {15 000 francs} for rice
+    Settle up => {96 000 francs in cash: 6 000 for crew, 60 000 for Moussa, 10 000 for Ibou (earned 20 000, still owes 5 000), 20 000 for Cheikh}
+
+- A party earns its shares, less what's divided out of its pay, directly or through definitions. So the food money stays with `crew`.
+- Its debts are kept back, up to `repayment limit` of its earnings, rounded down to a franc. Negative earnings give no cash, and add to the debt.
+- `Ibou pay` is still his share before debts.
+
+**If neither file defines `repayment limit`, it's 100%.** Keep it in the price file, since only then does a slip such as `Today the repayment limit = 50%` get a warning.
+
+The settlement shows an error if a division, a debt or the limit has one or is in doubt. It also refuses:
+- a debtor who is party to no division, as a misspelled one is
+- any other `owes` in your own words, so put story that has that word behind a `#`
+- a division whose amount uses the pay of two parties
+- dividing more than a pay
+- a limit that isn't from 0% to 100%
 
 ## Setting today's price
 
@@ -52,7 +79,7 @@ To replace a price from the price file, put just its name before the equals sign
     fuel = 40 L × pump price => {error: line 1 may be setting "pump price": put just that name before its equals sign}
 
 A name from the price file is in doubt when the note doesn't define it, but has it, as whole words, where a line's name stands: before any `=` or `equals`, even after the marker, back to a colon, a full stop, the equals sign before it or the line's start. A line defines one name at most, so `Crew = 8. Today: pump price = …` only raises a doubt. Each line that uses it gets that error, and so does all that depends on those lines. If nothing uses it, nothing changes. No doubt is raised by:
-- a line whose own calculation uses that name, as `total ice price = 6 crates × ice price` does. So `fuel = 40 L × pump price => paid. Today: pump price = …` changes no price, and gets no warning
+- a line whose own calculation uses that name, as `total ice price = 6 crates × ice price` does. So `fuel = 40 L × pump price => paid. Today: pump price = …` changes no price, and gets no warning. But a division or a debt excuses no equals sign before it, so `pump price (Kayar) = …. Divide …` does raise a doubt
 - the first equals sign of a line that defines a longer name, such as `Mbour pump price`, which another line uses
 - a `#` remark
 
@@ -67,14 +94,15 @@ Proved, for every run that finishes:
 - **Answers.** Each old answer gets a new one in its place, and a marker that's found to have no words after it gets one too. An answer is for its own line's calculation: that line's value, or else `error: …`. Reading a line, which other arrows are markers, and how a value or an error is worded, are only tested.
 - **Errors and the exit code.** Each error that's written in the note is reported with its line's number, and so is that of a line with no marker, if the error found for it is a circle, a clash of units or a doubt. Nothing else is reported but errors. Once the note is filled, the exit code is 1 if any is reported, and otherwise 0. It's 2 if reading, printing or saving fails. The text on the terminal is only tested.
 - **No value rests on an error.** No line gets a value if it's in a circle, or if it uses a name that has no value or was found to be in doubt, even by way of other lines or the price file's formulas. Finding the doubts, whichever equals sign raises them, the names that a line uses and the lines that define them is only tested.
-- **No error without a cause.** A line only gets an error if it uses a name that's in doubt or isn't defined just once, if its own calculation fails on its names' values, or if it leads to such a line or to a circle. Which line an error blames, and that a line which is called circular is in the circle and doesn't just lead to it, are only tested.
+- **No error without a cause.** A line only gets an error if it uses a name that's in doubt or isn't defined just once, if its own calculation fails on its names' values (for a settlement, those of the lines that it covers too), or if it leads to such a line or to a circle. Which line an error blames, and that a line which is called circular is in the circle and doesn't just lead to it, are only tested.
 - **Today's figures.** A line is worked out when all its names have their final values. A name stands for its definition's amount, and `crew pay` for the crew's own francs. Putting those amounts into the line's formula is only tested.
 - **Arithmetic.** Each sum, difference, product, quotient and `round` is exact. Adding or subtracting is refused as incompatible just when the two units differ, and units multiply and divide as they should. Reading the numbers and units, taking a formula's steps in order, and that only very long numbers are refused as too long, are only tested.
 - **Shares.** Once a list of shares is accepted, a division succeeds just when its amount is in francs, has been reduced to a whole number, and fits in 64 bits. The shares are whole francs, add up to exactly that amount, and are each less than a franc from their proportion in that list. Percentages, and shares that are all below 1, are only accepted if they add up to 100%. The odd francs go to those who lost most by rounding down, and on a tie to the first named. Reading a list, accepting every good one, handing a line's own amount and sizes to the division, and that `200 F / 2` is reduced to a whole number, are only tested.
+- **Settling.** A settlement only gets a value if each of the note's divisions and debts has one, and so has the limit, if it's defined. A party's earnings are its shares less what's divided out of its pay, and all earnings add up to what's divided out of nobody's pay. No more than a pay, or than 0 if that's a loss, is divided out of it. A party's cash, less what it still owes, is exactly its earnings less its debts. Both are whole francs, and never negative. No more than the limit is kept back, and a debt only remains if one more franc would pass it. A debt is accepted just when it's in francs, has been reduced to a whole number and isn't below 0, and a limit just when it's a percentage from 0% to 100%. Finding whose pay a division comes out of, handing the lines' figures to the settlement, finding a stray `owes`, that a sound settlement is never refused, and the answer's wording and total are only tested.
 - **The file.** What's printed, or handed over to be saved, is the filling of the text that was read. It's the named note that's read and saved, and only once the named price file has been read for it. `--print` never saves. Taking those names from the command line is only tested.
 
 Three things that those proofs rest on are checked on every run, which stops before saving if one is false: the order of work and the circles that the graph library finds, that the library's common divisor leaves no remainder, and that no answer has a brace or a line break in it. That a run never stops in that way is only tested.
 
-Also only tested: that a bullet or a label before a division changes nobody's share, that a second run changes nothing, and that a crash, a power cut or a second run at the same time leaves the old note or the new one. Slow models check the answers to generated notes, with names, doubts, units, quotients, percentages, `round`, shares, divisions and pay names.
+Also only tested: that a bullet or a label before a division changes nobody's share, that a second run changes nothing, and that a crash, a power cut or a second run at the same time leaves the old note or the new one. Slow models check the answers to generated notes, with names, doubts, units, quotients, percentages, `round`, shares, divisions, pay names, debts and settlements.
 
 If an editor saves the note in the instant that the command replaces it, that edit is lost. So save first, then run the command, and then reload the note.

@@ -7,3 +7,4 @@ thiof price = 4 500 francs per kg
 crate weight = 25 kg per crate  # for sardinella
 
 agreed shares = 60% for the crew, 25% for the boat and 15% for the engine
+repayment limit = 50%

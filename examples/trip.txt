@@ -13,3 +13,7 @@ Divide the proceeds by the agreed shares =>
 Divide crew pay by 2 for Moussa, 1 for Ibou and 1 for Cheikh =>
 
 dues = round(2% of sales) =>
+
+Ibou owes 25 000 F => for rice
+Cheikh owes 5 L × pump price =>
+Settle up =>

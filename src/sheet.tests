@@ -506,5 +506,8 @@ test "the example trip" {
     "246 012 francs: 147 607 for crew, 61 503 for boat, 36 902 for engine",
     "147 607 francs: 73 803 for Moussa, 36 902 for Ibou, 36 902 for Cheikh",
     "6 013 francs",
+    "25 000 francs",
+    "4 950 francs",
+    "222 611 francs in cash: 61 503 for boat, 36 902 for engine, 73 803 for Moussa, 18 451 for Ibou (earned 36 902, still owes 6 549), 31 952 for Cheikh (earned 36 902, still owes 0)",
   ]
 }
