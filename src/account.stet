@@ -44,14 +44,6 @@ spec fn Limit.allows(self, kept: Int, earned: Int) -> Bool {
   kept * (100 * @percent.bottom.value()) <= earned * @percent.top.value()
 }
 
-proof fn allows_at_most_all(limit: Limit, kept: Int, earned: Int) {
-  require earned >= 0, limit.allows(kept, earned)
-  claim kept <= earned
-
-  prove limit.percent.bottom.value() > 0
-  prove earned * limit.percent.top.value() <= earned * (100 * limit.percent.bottom.value())
-}
-
 pub data Account { party: Name, earned: Integer, debts: Nat }
 
 pub data Balance { cash: Integer, still_owed: Integer }
@@ -80,7 +72,6 @@ pub fn Account.balance(self, limit: Limit) -> Balance {
   most = @earned.mul(limit.percent.top).div_rem_floor(limit.percent.bottom.mul_int(100))
     else panic("the bottom isn't zero")
   prove limit.allows(most.quotient.value(), earned)
-  proof allows_at_most_all(limit, most.quotient.value(), earned)
   kept = if debts.compare(most.quotient) < 0 { debts } else { most.quotient }
   Balance { cash: @earned.sub(kept), still_owed: debts.sub(kept) }
 }

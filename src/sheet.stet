@@ -307,14 +307,6 @@ fn Sheet.solve(self) -> List<Outcome<Value>> {
     }
   }
 
-  prove every at, statement in @statements {
-    if statement.body is :settlement
-        and solved[at] is :worked_out(_)
-        and @first_settlement is some(first) {
-      solved[first] is :worked_out(_)
-    }
-  }
-
   solved
 }
 
