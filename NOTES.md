@@ -1,8 +1,7 @@
 # Notes
 
 ## Open questions about the spec
-- Should `Today the repayment limit = 50%` raise a doubt when neither file defines `repayment limit`? Only the price file's names can be in doubt, and the ticket says "or else 100%", so for now the settlement keeps back up to 100% with no warning.
-- Should a settlement refuse a `divide` that pays nobody, as in `Then divide … => paid`, the way it refuses a stray `owes`? The ticket doesn't list that, so for now it settles without that money.
+- May rounding to a coin keep back more than the repayment limit? The ticket on coins takes francs paid short off what a party still owes. But a party that gets cash and still owes is already at the limit, so that would always break rule 10, which the ticket doesn't name. So for now its cash goes up to the next coin, even if the one below is nearer. With 36 902 earned, 25 000 owed, a limit of 50% and a coin of 25, Ibou gets 18 475 and still owes 6 573. The nearest coin would give him 18 450, and keep back 18 452 where the limit is 18 451.
 
 ## Rules that must always hold
 1. My own words and figures never change. Only the answers after the markers do, and a second run changes nothing.
@@ -13,9 +12,10 @@
 6. If the command is cut off, I have the old note or the new one, and never a part.
 7. No answer is worked out from a price that's in doubt, whichever equals sign raised the doubt, and even by way of another formula in the price file.
 8. A bullet or a label before a division changes nobody's share.
-9. Each party's cash, less what it still owes, is exactly its earnings less its debts. All earnings add up to what's divided out of nobody's pay.
+9. Each party's cash, plus what it's due, less what it still owes, is exactly its earnings less its debts. All earnings add up to what's divided out of nobody's pay.
 10. Cash and debts are whole francs, never negative, and no more than the limit is kept back.
 11. No settlement rests on an error or a doubt.
+12. Each party's cash is a multiple of the smallest coin, and less than one coin from its unrounded cash.
 
 ## Other rules
 Lines
@@ -47,7 +47,8 @@ Names
 Doubts
 - The `=` of an arrow isn't an equals sign. So `The pump price rose => we rowed` raises no doubt, and `Kayar => Dakar: pump price = …`, which defines nothing, does.
 - A calculation only uses the names that are written in it, and none if it can't be read. What follows a later equals sign is no calculation, so `Crew = 8. Today: pump price = pump price + 10 F/L` raises a doubt.
-- A division's or a debt's use of a name only excuses the equals signs after its marker. `settle up` excuses none on its line, but counts as another line that uses `repayment limit`.
+- A division's or a debt's use of a name only excuses the equals signs after its marker. `settle up` excuses none on its line, but counts as another line that uses `repayment limit` and `smallest coin`.
+- If neither file defines one of those two names, the same lines put it in doubt as if the price file did, but only for `settle up`. Any other line that uses it is told that it isn't defined.
 - The place of a later sign's name runs back over an arrow. So `fuel = 10 L × Mbour pump price => paid, balance = 0` puts `pump price` in doubt, and with a full stop after `paid` it doesn't.
 - A doubt's error names the first line that raises it. It says `put that on a line of its own` if only a later sign on that line does.
 - The other line that uses a longer name may be in the price file. Story doesn't count.
@@ -77,3 +78,5 @@ Settling
 - What's divided out of one pay is added up, losses included, before it's compared with that pay. The error spells the party as its division does.
 - A debtor with no share is refused even if the debt is 0. A share of 0 is a share.
 - The limit has to be a percentage, so `0.5` and `1/2` are refused.
+- Francs that are due to a party repay no debt, so they don't count as kept back. A party that owes nothing more gets the nearest coin, whatever the limit.
+- A stray `divide` or `owes` is that whole word, even in a name or after a division's marker. The error names the first line that has either.
