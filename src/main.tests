@@ -435,3 +435,28 @@ test "a division doesn't excuse a price that its label sets" with scenarios {
     prices: with_limit,
   )
 }
+
+test "a divide in a remark or in the price file isn't refused" with scenarios {
+  expect_run(
+    `
+      We divided the small fish on the beach. # divide the thiof tomorrow
+      divide 20 003 F equally among Awa and Ibou => {20 003 francs: 10 002 for Awa, 10 001 for Ibou}
+      settle up => {20 003 francs in cash: 10 002 for Awa, 10 001 for Ibou}
+      `,
+    prices: price_file + "\ndivide 500 F equally among Pape",
+  )
+}
+
+const with_coin = price_file + "\nsmallest coin = 25 F"
+
+test "a divide that begins no division is refused" with scenarios {
+  expect_run(
+    `
+      divide 100 000 F by agreed shares => {100 000 francs: 60 000 for crew, 25 000 for boat, 15 000 for engine}
+      Then divide crew pay equally among Ibou and Awa => paid
+      settle up => {error: line 2 may be a division: give it a line and a marker of its own}
+      `,
+    exit_code: 1,
+    prices: with_coin,
+  )
+}

@@ -30,6 +30,7 @@ pub type Mistake =
   | bad_limit
   | debtor_without_share(line: Int, debtor: Text)
   | may_be_debt(line: Int)
+  | may_be_division(line: Int)
   | two_payers(line: Int)
   | pay_exceeded(party: Text)
 
@@ -80,6 +81,8 @@ pub fn Mistake.message(self) -> Text {
     :debtor_without_share(line, debtor) =>
       "line {line} has a debt for {quoted(debtor)}, who has no share"
     :may_be_debt(line) => "line {line} may be a debt: give it a line and a marker of its own"
+    :may_be_division(line) =>
+      "line {line} may be a division: give it a line and a marker of its own"
     :two_payers(line) => "line {line} divides the pay of two parties: divide each on its own line"
     :pay_exceeded(party) => "more than {quoted("{party} pay")} is divided"
   }

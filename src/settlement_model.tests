@@ -14,7 +14,7 @@ data Portion { party: Party, weight: Weight }
 type Portions = List<Portion> where 1 <= it.size <= 2
 
 data Division { amount: Sum, portions: Portions }
-type Line = division(Division) | debt(Party, Sum) | unmarked_debt(Party)
+type Line = division(Division) | debt(Party, Sum) | unmarked_debt(Party) | unmarked_division(Party)
 type Lines = List<Line> where it.size <= 4
 
 data Trip { lines: List<Line>, rest: Sum, limit: Percent?, are_names_in_note: Bool }
@@ -37,6 +37,7 @@ fn Line.typed(self) -> Text {
     }
     :debt(party, amount) => "{party.name} owes {amount.typed()} =>"
     :unmarked_debt(party) => "{party.name} owes 5 F"
+    :unmarked_division(party) => "divide 5 F equally among {party.name}"
   }
 }
 
@@ -102,7 +103,7 @@ fn Trip.has_error(self) -> Bool {
   @lines.any(line => match line {
     :division(division) => @divided(division) is none
     :debt(_, amount) => not (@total(amount) is some(francs) and francs >= 0)
-    :unmarked_debt(_) => false
+    :unmarked_debt(_) | :unmarked_division(_) => false
   })
 }
 
@@ -118,6 +119,8 @@ fn Trip.refusals(self) -> List<Text> {
       }
       :unmarked_debt(_) =>
         found.push("line {at + 1} may be a debt: give it a line and a marker of its own")
+      :unmarked_division(_) =>
+        found.push("line {at + 1} may be a division: give it a line and a marker of its own")
     }
   }
 

@@ -32,7 +32,7 @@ fn Sheet.covered(self, at: Size) -> List<Size> {
 }
 
 fn Sheet.settlement(self, outcomes: [Outcome<Value>]) -> Settlement {
-  if @stray_owes is some(line) { fail Mistake.may_be_debt(line) }
+  if @stray_word is some(mistake) { fail mistake }
 
   payers = @payers()
   var divisions = List<Division>(), debts = List<Debt>()

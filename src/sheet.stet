@@ -44,14 +44,14 @@ pub fn fill(text: Str, prices: Str) -> Filled {
 }
 
 // `definitions` has, for the key of each name, the statements that define it. If the name is in
-// doubt, `doubts` has the line that may be setting it. If there's a settlement, `stray_owes` is the
-// first line that may be a debt and isn't read as one.
+// doubt, `doubts` has the line that may be setting it. If there's a settlement, `stray_word` tells
+// of the first line that may be a debt or a division, and isn't read as one.
 type Sheet {
   statements: List<Statement>,
   definitions: Map<Text, List<Size>>,
   doubts: Map<Text, Doubt>,
   first_settlement: Size? = none,
-  stray_owes: Int? = none,
+  stray_word: Mistake? = none,
 }
   claim if @first_settlement is some(first) { @statements.get(first)?.body is some(:settlement) }
 
@@ -93,7 +93,7 @@ fn Sheet.new(passages: [Passage], prices: [Passage]) -> Sheet {
   sheet.find_doubts(passages)
   if sheet.statements.find_where(statement => statement.body is :settlement) is some(first) {
     sheet.first_settlement = first
-    sheet.stray_owes = statement.find_stray_owes(passages, sheet.statements)
+    sheet.stray_word = statement.find_stray_word(passages, sheet.statements)
   }
 
   sheet

@@ -435,6 +435,7 @@ fn settled(rest: Str, prices: Str) -> Text {
 }
 
 const untouched = "100 francs in cash: 60 for crew, 40 for boat"
+const stray_divide = "error: line 3 may be a division: give it a line and a marker of its own"
 
 test settled {
   // Whose pay a division comes out of.
@@ -470,6 +471,18 @@ test settled {
   "crew owes - 5 F =>", "crew owes = 9 F"                    => "error: line 3 may be a debt: give it a line and a marker of its own"
   "\{crew owes 5 F}", "\n\ncrew owes 5 F =>"                 => "error: line 3 may be a debt: give it a line and a marker of its own"
   "Howes owed 5 F # crew owes 5 F\n2 => \{crew owes}", "crew owes 5 F" => untouched
+
+  // Any "divide" in the clerk's own words that begins no division.
+  "divide 9 F equally among Awa", ""                         => stray_divide
+  "We DI\u{ad}VIDE the rest on Monday.", ""                  => stray_divide
+  "Then divide 9 F equally among Awa =>", ""                 => stray_divide
+  "divide 9 F equally among Awa => then divide 5 F equally among Ibou", "" => stray_divide
+  "We divide the catch. Divide 9 F equally among Awa =>", "" => stray_divide
+  "crew owes 5 F => for rice. Divide 9 F equally among Awa => paid", "" => stray_divide
+  "Kayar - Dakar => by truck. Divide 9 F equally among Awa => paid", "" => stray_divide
+  "sum to divide = 9 F", ""                                  => stray_divide
+  "\{divide 9 F}\ncrew owes 5 F", "\n\ndivide 9 F equally among Awa =>" => stray_divide
+  "She divides, we divided # divide 9 F\n2 => \{divide}", "divide 9 F" => untouched
 }
 
 test "every settlement in a note has the same answer" {

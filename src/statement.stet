@@ -363,19 +363,28 @@ fn read_debt(tokens: [Token]) -> Body? {
 
 fn is_owes(token: Token) -> Bool { token.key == "owes" }
 
-// The first line of the note with an "owes" that isn't a debt's own.
-pub fn find_stray_owes(passages: [Passage], statements: [Statement]) -> Int? {
-  var debt_lines = Set<Int>()
+fn is_divide(token: Token) -> Bool { token.key == "divide" }
+
+// The mistake of the note's first line with an "owes" that isn't a debt's own, or a "divide" that
+// begins no division.
+pub fn find_stray_word(passages: [Passage], statements: [Statement]) -> Mistake? {
+  var debt_lines = Set<Int>(), division_lines = Set<Int>()
   for statement in statements {
-    if statement.source == :note and statement.body is :debt(_, _) | :unreadable_debt(_) {
+    if statement.source != :note { continue }
+    if statement.body is :debt(_, _) | :unreadable_debt(_) {
       debt_lines.add(statement.line)
+    } else if statement.body is :division(_, _) | :unreadable_division(_) {
+      division_lines.add(statement.line)
     }
   }
 
   for index, text in own_text(passages).lines() {
     line = index + 1
-    expected = if debt_lines.has(line) { 1 } else { 0 }
-    if token.tokenize(text).count(is_owes) > expected { return line }
+    tokens = token.tokenize(text)
+    debts = if debt_lines.has(line) { 1 } else { 0 }
+    divisions = if division_lines.has(line) { 1 } else { 0 }
+    if tokens.count(is_owes) > debts { return :may_be_debt(line) }
+    if tokens.count(is_divide) > divisions { return :may_be_division(line) }
   }
 
   none
@@ -384,9 +393,7 @@ pub fn find_stray_owes(passages: [Passage], statements: [Statement]) -> Int? {
 // Returns what follows the first "divide" that can begin a division.
 fn after_divide(tokens: [Token]) -> [Token]? {
   for at, token in tokens {
-    if token.key == "divide" and (at == 0 or ends_lead_in(tokens[at - 1])) {
-      return tokens[at + 1..]
-    }
+    if is_divide(token) and (at == 0 or ends_lead_in(tokens[at - 1])) { return tokens[at + 1..] }
   }
 
   none

@@ -91,7 +91,17 @@ test "a bullet or a label changes no other instruction's answer" (picks: List<u8
   for line in other_instructions {
     expected = answers(line, "crew pay = 7 F")
     expect expected.size == 1
-    for start in starts { expect answers(start + line, "crew pay = 7 F") == expected }
+
+    // But a settlement refuses a stray "divide", even in its own label.
+    refusal = `{error: line 1 may be a division: give it a line and a marker of its own}`
+    for start in starts {
+      found = answers(start + line, "crew pay = 7 F")
+      if line.lower_ascii().starts_with("settle") and start.contains("we divide") {
+        expect found == [refusal]
+      } else {
+        expect found == expected
+      }
+    }
   }
 }
 
