@@ -2,15 +2,17 @@
 // define them.
 import ./mistake { Doubt }
 import ./note { Passage }
-import ./statement { Equation, Statement, limit_name }
+import ./statement { Equation, Statement, settlement_names }
 
 // Returns the first line that raises each doubt, by the key of its name. `prices` has the keys that
-// only the price file defines, and `statements` has the calculations of both files.
+// can be in doubt, and `statements` has the calculations of both files.
 pub fn find(passages: [Passage], statements: [Statement], prices: Set<Text>) -> Map<Text, Doubt> {
   var user_counts = Map<Text, Int>()
   for statement in statements {
     for key in Set.of(statement.body.names().map(name => name.key)) { user_counts.increment(key) }
-    if statement.body is :settlement { user_counts.increment(limit_name.key) }
+    if statement.body is :settlement {
+      for name in settlement_names { user_counts.increment(name.key) }
+    }
   }
 
   word_counts = Set.of(prices.map(key => key.words().count()))

@@ -460,3 +460,15 @@ test "a divide that begins no division is refused" with scenarios {
     prices: with_coin,
   )
 }
+
+test "a limit that neither file defines can be in doubt" with scenarios {
+  expect_run(
+    `
+      Today the repayment limit = 50%
+      divide 20 003 F equally among Awa and Ibou => {20 003 francs: 10 002 for Awa, 10 001 for Ibou}
+      Ibou owes 9 000 F => {9 000 francs}
+      settle up => {error: line 1 may be setting "repayment limit": put just that name before its equals sign}
+      `,
+    exit_code: 1,
+  )
+}

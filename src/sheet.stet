@@ -11,7 +11,7 @@ import ./plan { Plan }
 import ./settlement { Debt, Division, Settlement }
 import ./shares { Agreement, Payout, Share }
 import ./solver { Outcome }
-import ./statement { Statement, Term, limit_name }
+import ./statement { Statement, Term, limit_name, settlement_names }
 
 pub data Problem { line: Int, message: Text }
 
@@ -105,6 +105,13 @@ fn Sheet.find_doubts(edit self, passages: [Passage]) {
     if @statements[found[0]].source == :price_file { prices.add(key) }
   }
 
+  // Without one of its names, a settlement would quietly fall back on a default.
+  if @statements.any(statement => statement.body is :settlement) {
+    for name in settlement_names {
+      if not @definitions.has(name.key) { prices.add(name.key) }
+    }
+  }
+
   if prices.is_empty() { return }
   @doubts = doubt.find(passages, @statements.filter(statement => not @is_story(statement)), prices)
 
@@ -113,6 +120,12 @@ fn Sheet.find_doubts(edit self, passages: [Passage]) {
   for key in prices {
     if shares.is_pay_key(key) and not @doubts.has(key) { @doubts[key] = division }
   }
+}
+
+// A name that neither file defines is only in doubt for a settlement. To other lines, it's unknown.
+fn Sheet.doubt_for(self, at: Size, name: Name) -> Doubt? {
+  why = try @doubts.get(name.key)
+  if @definitions.has(name.key) or @statements[at].body is :settlement { why } else { none }
 }
 
 // Such a division of the note's may be meant to pay anyone.
@@ -141,7 +154,7 @@ fn Sheet.parties_paid(self, at: Size) -> List<Name> {
   match @statements[at].body {
     :division(_, :listed(terms)) => terms.map(term => term.party)
     :division(_, :named(name)) => {
-      if @doubts.get(name.key) is some(why) { fail Mistake.in_doubt(name.text, why) }
+      if @doubt_for(at, name) is some(why) { fail Mistake.in_doubt(name.text, why) }
       :shares(terms) = @statements[@look_up(name)].body else fail Mistake.not_shares(name.text)
       terms.map(term => term.party)
     }
@@ -169,7 +182,8 @@ fn Sheet.place(self, at: Size) -> Text {
 
 fn Sheet.names_used(self, at: Size) -> List<Name> {
   body = @statements[at].body
-  if body is :settlement and @definitions.has(limit_name.key) { [limit_name] } else { body.names() }
+  if body is not :settlement { return body.names() }
+  settlement_names.filter(name => @definitions.has(name.key) or @doubts.has(name.key))
 }
 
 // "Kayar - Dakar => by truck" reads as a calculation, and only its names show that it isn't one.
@@ -203,7 +217,7 @@ fn Sheet.needs(self, at: Size) -> List<Size> {
 
   names = @names_used(at)
   for name in names {
-    if @doubts.get(name.key) is some(why) { fail Mistake.in_doubt(name.text, why) }
+    if @doubt_for(at, name) is some(why) { fail Mistake.in_doubt(name.text, why) }
   }
 
   var needs = List<Size>()

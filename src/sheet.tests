@@ -463,6 +463,12 @@ test settled {
   "settle up => with repayment limit = 9%", "repayment limit = 50%" => `error: line 3 may be setting "repayment limit": put just that name before its equals sign`
   "repayment limit = 10%\ncrew owes repayment =>", "repayment = 9 F" => "94 francs in cash: 54 for crew (earned 60, still owes 3), 40 for boat"
 
+  // It can be in doubt even if neither file defines it, with the usual excuses.
+  "Today the repayment limit = 9%", ""                       => `error: line 3 may be setting "repayment limit": put just that name before its equals sign`
+  "Crew = 8. Today: repayment limit = 9%", ""                => `error: line 3 may be setting "repayment limit": put that on a line of its own`
+  "old repayment limit = 9%\nold repayment limit =>", ""     => untouched
+  "# repayment limit = 9%", "Today the repayment limit = 9%" => untouched
+
   // Any other "owes" in the clerk's own words.
   "crew OWES 5 F", ""                                        => "error: line 3 may be a debt: give it a line and a marker of its own"
   "crew o\u{ad}wes = 5 F", ""                                => "error: line 3 may be a debt: give it a line and a marker of its own"
@@ -483,6 +489,19 @@ test settled {
   "sum to divide = 9 F", ""                                  => stray_divide
   "\{divide 9 F}\ncrew owes 5 F", "\n\ndivide 9 F equally among Awa =>" => stray_divide
   "She divides, we divided # divide 9 F\n2 => \{divide}", "divide 9 F" => untouched
+}
+
+test "a name that neither file defines is only in doubt for a settlement" {
+  text = `
+    Today the repayment limit = 50% => {50%}
+    repayment limit => {error: "repayment limit" isn't defined}
+    kept = repayment limit × 9 F
+    repayment limit × 9 F => kept
+    settle up => {error: line 1 may be setting "repayment limit": put just that name before its equals sign}
+    settle up => {error: line 1 may be setting "repayment limit": put just that name before its equals sign}
+    `
+  expect_filled(text)
+  expect fill(text, "").problems.map(problem => problem.line) == [2, 5, 6]
 }
 
 test "every settlement in a note has the same answer" {

@@ -16,8 +16,10 @@ const digits = ascii_set("0123456789")
 // Stands in for each "=>" when a whole line is read, so that its "=" isn't an equals sign.
 const arrow = "⇒"
 
-// A settlement uses this name, though it isn't written there.
 pub const limit_name = Name { text: "repayment limit", key: "repayment limit" }
+
+// A settlement uses these names, though they aren't written there, and needn't be defined.
+pub const settlement_names: List<Name> = [limit_name]
 
 pub type Source = note | price_file
 
