@@ -44,6 +44,21 @@ spec fn Limit.allows(self, kept: Int, earned: Int) -> Bool {
   kept * (100 * @percent.bottom.value()) <= earned * @percent.top.value()
 }
 
+// The smallest coin in which cash can be paid.
+pub type Coin { pub readonly francs: Integer }
+  claim @francs.value() > 0
+
+pub fn Coin.one_franc() -> Coin { Coin { francs: Integer.from_int(1) } }
+
+pub fn Coin.new(amount: Amount) -> Coin {
+  francs = amount.number.top
+  if amount.kind != francs_kind or not amount.number.is_whole() or francs.sign() <= 0 {
+    fail Mistake.bad_coin
+  }
+
+  Coin { francs }
+}
+
 pub data Account { party: Name, earned: Integer, debts: Nat }
 
 pub data Balance { cash: Integer, still_owed: Integer }
@@ -74,4 +89,22 @@ pub fn Account.balance(self, limit: Limit) -> Balance {
   prove limit.allows(most.quotient.value(), earned)
   kept = if debts.compare(most.quotient) < 0 { debts } else { most.quotient }
   Balance { cash: @earned.sub(kept), still_owed: debts.sub(kept) }
+}
+
+// `is_rounded` says whether paying in coins changed the cash.
+pub data Payment { cash: Integer, still_owed: Integer, due: Integer, is_rounded: Bool }
+
+pub fn Account.payment(self, limit: Limit, coin: Coin) -> Payment {
+  unrounded = @balance(limit)
+
+  // If a debt remains, all that the limit allows is kept back already. A franc paid short would
+  // come off that debt too, and pass the limit.
+  rounding: Round = if unrounded.still_owed.is_zero() { :half_up } else { :ceiling }
+  coins = unrounded.cash.div_rounded(coin.francs, rounding) else panic("a coin is above 0")
+  cash = coins.mul(coin.francs)
+
+  paid_over = cash.sub(unrounded.cash)
+  owed = unrounded.still_owed.add(paid_over)
+  due = if is_negative(owed) { owed.neg() } else { Integer.from_int(0) }
+  Payment { cash, still_owed: owed.add(due), due, is_rounded: not paid_over.is_zero() }
 }

@@ -28,6 +28,7 @@ pub type Mistake =
   | not_whole_francs(amount: Text)
   | bad_debt
   | bad_limit
+  | bad_coin
   | debtor_without_share(line: Int, debtor: Text)
   | may_be_debt(line: Int)
   | may_be_division(line: Int)
@@ -78,6 +79,7 @@ pub fn Mistake.message(self) -> Text {
       "{amount} can't be divided into whole francs: put round( ) around it"
     :bad_debt => "a debt has to be whole francs, and not below 0"
     :bad_limit => `"repayment limit" has to be from 0% to 100%`
+    :bad_coin => `"smallest coin" has to be whole francs, and above 0`
     :debtor_without_share(line, debtor) =>
       "line {line} has a debt for {quoted(debtor)}, who has no share"
     :may_be_debt(line) => "line {line} may be a debt: give it a line and a marker of its own"
