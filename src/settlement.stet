@@ -1,6 +1,6 @@
 // Totals each party's shares and debts, and words the cash that's due to each.
 import big { Integer, Nat }
-import ./account { Account, Limit, is_negative }
+import ./account { Account, Coin, Limit, is_negative }
 import ./amount { Amount }
 import ./formula { Name }
 import ./fraction { Fraction }
@@ -16,7 +16,7 @@ pub data Debt { line: Int, debtor: Name, francs: Nat }
 // By each party's key, in the order in which the divisions first name them.
 type Accounts = Map<Text, Account>
 
-pub type Settlement { accounts: Accounts, limit: Limit }
+pub type Settlement { accounts: Accounts, limit: Limit, coin: Coin }
 
 spec fn earned(accounts: Accounts, key: Text) -> Int {
   if accounts.get(key) is some(account) { account.earned.value() } else { 0 }
@@ -49,7 +49,12 @@ spec fn all_debts(debts: [Debt], key: Text) -> Int {
   debts.sum(debt => if debt.debtor.key == key { debt.francs.value() } else { 0 })
 }
 
-pub fn Settlement.new(divisions: [Division], debts: [Debt], take limit: Limit) -> Settlement {
+pub fn Settlement.new(
+  divisions: [Division],
+  debts: [Debt],
+  take limit: Limit,
+  take coin: Coin,
+) -> Settlement {
   claim if succeeds {
     result.limit.percent == (old limit).percent and every key: Text {
       earned(result.accounts, key) == all_shares(divisions, key) - divided_out_of(divisions, key)
@@ -83,7 +88,7 @@ pub fn Settlement.new(divisions: [Division], debts: [Debt], take limit: Limit) -
   take_out_divided(edit accounts, divisions)
   check_pay_suffices(pay, accounts)
   add_debts(edit accounts, debts)
-  Settlement { accounts, limit }
+  Settlement { accounts, limit, coin }
 }
 
 fn add_shares(edit accounts: Accounts, payout: Payout) {
@@ -161,12 +166,14 @@ pub fn Settlement.written(self) -> Text {
   var total = Integer.from_int(0), entries = List<Text>()
   for _, account in @accounts {
     if account.earned.is_zero() and account.debts.is_zero() { continue }
-    balance = account.balance(@limit)
-    total = total.add(balance.cash)
+    payment = account.payment(@limit, @coin)
+    total = total.add(payment.cash)
 
-    var entry = "{figure(balance.cash)} for {account.party.text}"
-    if is_negative(account.earned) or not account.debts.is_zero() {
-      entry.add(" (earned {figure(account.earned)}, still owes {figure(balance.still_owed)})")
+    var entry = "{figure(payment.cash)} for {account.party.text}"
+    if not payment.due.is_zero() {
+      entry.add(" (earned {figure(account.earned)}, is due {figure(payment.due)})")
+    } else if is_negative(account.earned) or not account.debts.is_zero() or payment.is_rounded {
+      entry.add(" (earned {figure(account.earned)}, still owes {figure(payment.still_owed)})")
     }
 
     entries.push(entry)

@@ -16,7 +16,9 @@ fn owes(debtor: Str, francs: u64) -> Debt {
 }
 
 fn settled(divisions: [Division], debts: [Debt] = []) -> Text {
-  Settlement(divisions, debts, Limit.full()).written() catch mistake { mistake.message() }
+  Settlement(divisions, debts, Limit.full(), Coin.one_franc()).written() catch mistake {
+    mistake.message()
+  }
 }
 
 test "shares and debts add up, in the order and spelling that come first" {

@@ -49,13 +49,19 @@ fn Sheet.settlement(self, outcomes: [Outcome<Value>]) -> Settlement {
     }
   }
 
-  Settlement(divisions, debts, @limit(outcomes))
+  Settlement(divisions, debts, @limit(outcomes), @coin(outcomes))
 }
 
 fn Sheet.limit(self, outcomes: [Outcome<Value>]) -> Limit {
   if not @definitions.has(limit_name.key) { return Limit.full() }
   :amount(amount) = @value(limit_name, outcomes) else fail Mistake.bad_limit
   Limit(amount)
+}
+
+fn Sheet.coin(self, outcomes: [Outcome<Value>]) -> Coin {
+  if not @definitions.has(coin_name.key) { return Coin.one_franc() }
+  :amount(amount) = @value(coin_name, outcomes) else fail Mistake.bad_coin
+  Coin(amount)
 }
 
 // For each statement, the keys of the parties whose pay from the note's divisions its amount uses,

@@ -1,7 +1,7 @@
 // Fills in a whole note: follows its names, works out each line, and words the answers.
 part answers, settling
 
-import ./account { Limit }
+import ./account { Coin, Limit }
 import ./amount { Amount }
 import ./doubt
 import ./formula { Formula, Name }
@@ -11,7 +11,7 @@ import ./plan { Plan }
 import ./settlement { Debt, Division, Settlement }
 import ./shares { Agreement, Payout, Share }
 import ./solver { Outcome }
-import ./statement { Statement, Term, limit_name, settlement_names }
+import ./statement { Statement, Term, coin_name, limit_name, settlement_names }
 
 pub data Problem { line: Int, message: Text }
 

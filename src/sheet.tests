@@ -469,6 +469,19 @@ test settled {
   "old repayment limit = 9%\nold repayment limit =>", ""     => untouched
   "# repayment limit = 9%", "Today the repayment limit = 9%" => untouched
 
+  // The coin is found as the limit is.
+  "The Smallest Coin = 20 F", "smallest coin = 1 kg"         => untouched
+  "smallest coin = coin", "coin = 25 F"                      => "100 francs in cash: 50 for crew (earned 60, is due 10), 50 for boat (earned 40, still owes 10)"
+  "smallest coin = 20 F\ncrew owes coin =>", "coin = 0 F"    => untouched
+  "", "smallest coin = boat pay"                             => "120 francs in cash: 80 for crew (earned 60, still owes 20), 40 for boat"
+  "", "smallest coin = 5 F + 1 kg"                           => "error: depends on line 1 of the price file: incompatible units: francs and kg"
+  "smallest coin = smallest coin", ""                        => `error: depends on line 3: circular definition: "smallest coin" needs itself`
+  "smallest coin = 5 F\nsmallest coin = 5 F", ""             => `error: "smallest coin" is defined twice, on line 3 and line 4`
+  "smallest coin = 1 for a, 1 for b", ""                     => `error: "smallest coin" has to be whole francs, and above 0`
+  "new smallest coin = 5 F", "smallest coin = 25 F"          => `error: line 3 may be setting "smallest coin": put just that name before its equals sign`
+  "settle up => with smallest coin = 5 F", ""                => `error: line 3 may be setting "smallest coin": put just that name before its equals sign`
+  "old smallest coin = 7 F\nsmallest coin = 5 F", ""         => untouched
+
   // Any other "owes" in the clerk's own words.
   "crew OWES 5 F", ""                                        => "error: line 3 may be a debt: give it a line and a marker of its own"
   "crew o\u{ad}wes = 5 F", ""                                => "error: line 3 may be a debt: give it a line and a marker of its own"

@@ -17,9 +17,10 @@ const digits = ascii_set("0123456789")
 const arrow = "⇒"
 
 pub const limit_name = Name { text: "repayment limit", key: "repayment limit" }
+pub const coin_name = Name { text: "smallest coin", key: "smallest coin" }
 
 // A settlement uses these names, though they aren't written there, and needn't be defined.
-pub const settlement_names: List<Name> = [limit_name]
+pub const settlement_names: List<Name> = [limit_name, coin_name]
 
 pub type Source = note | price_file
 
