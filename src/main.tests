@@ -524,3 +524,15 @@ test "a coin that neither file defines can be in doubt" with scenarios {
     exit_code: 1,
   )
 }
+
+test "rounding keeps back no more than the limit" with scenarios {
+  expect_run(
+    `
+      divide 73 804 F equally among Ibou and Cheikh => {73 804 francs: 36 902 for Ibou, 36 902 for Cheikh}
+      Ibou owes 25 000 F => {25 000 francs}
+      Cheikh owes 18 451 F => {18 451 francs}
+      settle up => {36 925 francs in cash: 18 475 for Ibou (earned 36 902, still owes 6 573), 18 450 for Cheikh (earned 36 902, is due 1)}
+      `,
+    prices: with_limit + "\nsmallest coin = 25 F",
+  )
+}

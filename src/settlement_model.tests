@@ -5,6 +5,7 @@ type Party = crew | boat | awa | ibou | pape
 type Francs = Int where -30 <= it <= 90
 type Weight = Int where 1 <= it <= 3
 type Percent = Int where -1 <= it <= 101
+type Coin = Int where -1 <= it <= 25
 
 // `rest` is a name that one of the files defines.
 type Operand = francs(Francs) | pay(Party) | rest
@@ -17,7 +18,7 @@ data Division { amount: Sum, portions: Portions }
 type Line = division(Division) | debt(Party, Sum) | unmarked_debt(Party) | unmarked_division(Party)
 type Lines = List<Line> where it.size <= 4
 
-data Trip { lines: List<Line>, rest: Sum, limit: Percent?, are_names_in_note: Bool }
+data Trip { lines: List<Line>, rest: Sum, limit: Percent?, coin: Coin?, are_names_in_note: Bool }
 
 fn Operand.typed(self) -> Text {
   match self {
@@ -134,7 +135,15 @@ fn Trip.refusals(self) -> List<Text> {
     found.push(`"repayment limit" has to be from 0% to 100%`)
   }
 
+  if @coin is some(francs) and francs <= 0 {
+    found.push(`"smallest coin" has to be whole francs, and above 0`)
+  }
+
   found
+}
+
+fn Trip.may_keep(self, francs: Int, earned: Int) -> Bool {
+  francs * 100 <= max(earned, 0) * (@limit else 100)
 }
 
 fn Trip.answer(self) -> Text {
@@ -145,10 +154,20 @@ fn Trip.answer(self) -> Text {
 
     // A franc at a time is kept back.
     var kept = 0
-    while kept < debts and (kept + 1) * 100 <= max(earned, 0) * (@limit else 100) { kept += 1 }
+    while kept < debts and @may_keep(kept + 1, earned) { kept += 1 }
 
-    (cash, owed) = if earned < 0 { (0, debts - earned) } else { (earned - kept, debts - kept) }
-    brackets = if debts > 0 or earned < 0 {
+    (exact, left) = if earned < 0 { (0, debts - earned) } else { (earned - kept, debts - kept) }
+
+    // Each pile of coins is tried, unless what it takes off the debt would pass the limit.
+    cash = List
+        .filled_by(exact + 1, count => count * (@coin else 1))
+        .filter(pile => @may_keep(kept + min(exact - pile, left), earned))
+        .min_by(pile => ((pile - exact).abs(), -pile))
+      else panic("the largest pile isn't short")
+    owed = left + cash - exact
+    brackets = if owed < 0 {
+      " (earned {figure(earned)}, is due {figure(-owed)})"
+    } else if debts > 0 or earned < 0 or cash != exact {
       " (earned {figure(earned)}, still owes {figure(owed)})"
     } else {
       ""
@@ -167,6 +186,7 @@ fn figure(francs: Int) -> Text { francs.with_commas().replace(",", " ") }
 fn expect_agreement(trip: Trip) {
   var names = "rest = {trip.rest.typed()}\n"
   if trip.limit is some(percent) { names.add("repayment limit = {percent}%\n") }
+  if trip.coin is some(francs) { names.add("smallest coin = {francs} F\n") }
   (own, prices) = if trip.are_names_in_note { (names[..], "") } else { ("", names[..]) }
 
   lines = trip.lines.map(line => "{line.typed()}\n").join("")
@@ -187,9 +207,10 @@ test "any settlement agrees with the model" (
   lines: Lines,
   rest: Sum,
   limit: Percent?,
+  coin: Coin?,
   are_names_in_note: Bool,
 ) {
-  expect_agreement(Trip { lines, rest, limit, are_names_in_note })
+  expect_agreement(Trip { lines, rest, limit, coin, are_names_in_note })
 }
 
 fn division(first: Operand, less: Francs, parties: [Party; 2], weight: Weight) -> Line {
@@ -205,6 +226,7 @@ test "a chain of divisions agrees with the model" (
   weight: Weight,
   debts: List<(Party, u8)>,
   limit: Percent?,
+  coin: Coin?,
   are_names_in_note: Bool,
 ) {
   rest = Sum { first: :pay(:crew), less: :francs(francs[1]) }
@@ -219,6 +241,24 @@ test "a chain of divisions agrees with the model" (
       division(:pay(:boat), francs[3], [:ibou, :pape], weight),
     ]
   for ordered in [lines.reversed(), lines] {
-    expect_agreement(Trip { lines: ordered, rest, limit, are_names_in_note })
+    expect_agreement(Trip { lines: ordered, rest, limit, coin, are_names_in_note })
   }
+}
+
+// Here nothing is refused, and most debts reach the limit.
+test "rounding a debtor's cash agrees with the model" (
+  francs: u8,
+  debt: u8,
+  percent: u8,
+  coin: u8,
+) {
+  rest = Sum { first: :francs(debt % 40), less: :francs(0) }
+  lines = [division(:francs(francs % 91), -30, [:awa, :ibou], 1), Line.debt(:ibou, rest)]
+  expect_agreement(Trip {
+    lines,
+    rest,
+    limit: Percent(percent % 101),
+    coin: Coin(1 + coin % 25),
+    are_names_in_note: true,
+  })
 }

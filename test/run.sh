@@ -84,6 +84,14 @@ awk 'BEGIN {
 expect_exit 0 debtors
 grep -qF '{450 000 francs in cash: 50 000 for crew, 7 for hand 0 (earned 10, still owes 0), ' debtors
 
+# The same in coins of 5 francs, and then with a doubt about that coin on its last line.
+{ cat debtors; echo 'smallest coin = 5 F'; } > coins
+expect_exit 0 coins
+grep -qF '{300 000 francs in cash: 50 000 for crew, 5 for hand 0 (earned 10, is due 2), ' coins
+{ cat debtors; echo 'Today the smallest coin = 5 F'; } > coins
+expect_exit 1 coins
+grep -qF 'settle up => {error: line 200006 may be setting "smallest coin"' coins
+
 # 30,000 trips in one note, each of which ends by settling up.
 awk 'BEGIN {
   for (i = 0; i < 30000; i++) print "divide 9 F equally among Awa =>\nAwa owes 2 F =>\nsettle up =>"
