@@ -51,6 +51,9 @@ pub type Coin { pub readonly francs: Integer }
 pub fn Coin.one_franc() -> Coin { Coin { francs: Integer.from_int(1) } }
 
 pub fn Coin.new(amount: Amount) -> Coin {
+  claim succeeds == (amount.kind == francs_kind and amount.bottom() == 1 and amount.top() > 0)
+  claim if succeeds { result.francs.value() == amount.top() }
+
   francs = amount.number.top
   if amount.kind != francs_kind or not amount.number.is_whole() or francs.sign() <= 0 {
     fail Mistake.bad_coin
@@ -95,6 +98,24 @@ pub fn Account.balance(self, limit: Limit) -> Balance {
 pub data Payment { cash: Integer, still_owed: Integer, due: Integer, is_rounded: Bool }
 
 pub fn Account.payment(self, limit: Limit, coin: Coin) -> Payment {
+  spec earned = @earned.value()
+  spec cash = result.cash.value()
+  spec gain = cash - @balance(limit).cash.value()
+  spec size = coin.francs.value()
+
+  // No franc is made or lost, nothing is negative, and nobody both owes and is due.
+  claim cash + result.due.value() - result.still_owed.value() == earned - @debts.value()
+  claim cash >= 0 and min(result.due.value(), result.still_owed.value()) == 0
+
+  claim cash % size == 0 and -size < gain < size
+  claim result.is_rounded == (gain != 0)
+
+  // It's the nearest coin, and a half goes up. But if a debt remains, nothing is paid short.
+  claim if @balance(limit).still_owed.value() == 0 { -size < 2 * gain <= size } else { gain >= 0 }
+
+  // However it's rounded, no more than the limit goes to repay debts.
+  claim limit.allows(@debts.value() - result.still_owed.value(), max(earned, 0))
+
   unrounded = @balance(limit)
 
   // If a debt remains, all that the limit allows is kept back already. A franc paid short would

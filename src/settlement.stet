@@ -62,6 +62,8 @@ pub fn Settlement.new(
     }
   }
 
+  claim if succeeds { result.coin.francs == (old coin).francs }
+
   // No more is divided out of a pay than there is.
   claim if succeeds {
     every key: Text {

@@ -181,6 +181,12 @@ fn Sheet.place(self, at: Size) -> Text {
 }
 
 fn Sheet.names_used(self, at: Size) -> List<Name> {
+  claim if @statements[at].body is :settlement {
+    every name in [limit_name, coin_name] {
+      result.has(name) == (@definitions.has(name.key) or @doubts.has(name.key))
+    }
+  }
+
   body = @statements[at].body
   if body is not :settlement { return body.names() }
   settlement_names.filter(name => @definitions.has(name.key) or @doubts.has(name.key))
