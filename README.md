@@ -43,7 +43,7 @@ Put one calculation on a line. It may use names from above it, from below it or 
 
 An arrow with words after it is a marker if it follows a definition, a division, a debt, `settle up`, or a calculation that joins two or more amounts and whose names are all defined. So `40 L × pump price => paid by Awa` gets an answer, and `Kayar - Dakar => by truck` is story. So is such an arrow after a date, as in `8/1/2027 => Dakar`, or in a `#` remark. A bare marker or an old answer is always answered, so take it off a line that you put behind a `#`.
 
-**`Then divide …` pays nobody, and neither does a division with no marker,** or one on a line that defines a name or has another calculation before it. If the price file has a `crew pay`, it stays in use, and a settlement leaves that money out, so check that each division got its answer.
+**`Then divide …` pays nobody, and neither does a division with no marker,** or one on a line that defines a name or has another calculation before it. If the price file has a `crew pay`, it stays in use, so check that each division got its answer. A settlement refuses such a note.
 
 NOTES.md has the finer rules.
 
@@ -62,14 +62,26 @@ NOTES.md has the finer rules.
 - Its debts are kept back, up to `repayment limit` of its earnings, rounded down to a franc. Negative earnings give no cash, and add to the debt.
 - `Ibou pay` is still his share before debts.
 
-**If neither file defines `repayment limit`, it's 100%.** Keep it in the price file, since only then does a slip such as `Today the repayment limit = 50%` get a warning.
+If either file defines `smallest coin`, each party's cash is rounded to the nearest multiple of it, and a half goes up. Francs paid over are added to what it still owes, and francs paid short are due to it. The total is that of the rounded cash.
 
-The settlement shows an error if a division, a debt or the limit has one or is in doubt. It also refuses:
+    smallest coin = 25 F
+    repayment limit = 50%
+    Divide 2 020 F by 2 for Moussa, 1 for Awa and 1 for Ibou => {2 020 francs: 1 010 for Moussa, 505 for Awa, 505 for Ibou}
+    Moussa owes 15 F => {15 francs}
+    Ibou owes 400 F => {400 francs}
+    Settle up => {1 775 francs in cash: 1 000 for Moussa (earned 1 010, still owes 5), 500 for Awa (earned 505, is due 5), 275 for Ibou (earned 505, still owes 170)}
+
+**If the limit leaves some of a party's debt unpaid, its cash is never rounded down,** since that would keep back more than the limit. So Ibou's 253 francs become 275, and not 250.
+
+If neither file defines them, the limit is 100% and nothing is rounded. Even then, a slip such as `Today the repayment limit = 50%` or `smallest coin (Kayar) = 50 F` puts that name in doubt for the settlement.
+
+The settlement shows an error if a division, a debt, the limit or the coin has one or is in doubt. It also refuses:
 - a debtor who is party to no division, as a misspelled one is
-- any other `owes` in your own words, so put story that has that word behind a `#`
+- any `owes` or `divide` in your own words that isn't a debt's or a division's, so put story that has those words behind a `#`
 - a division whose amount uses the pay of two parties
 - dividing more than a pay
 - a limit that isn't from 0% to 100%
+- a coin that isn't whole francs above 0
 
 ## Setting today's price
 
@@ -98,11 +110,11 @@ Proved, for every run that finishes:
 - **Today's figures.** A line is worked out when all its names have their final values. A name stands for its definition's amount, and `crew pay` for the crew's own francs. Putting those amounts into the line's formula is only tested.
 - **Arithmetic.** Each sum, difference, product, quotient and `round` is exact. Adding or subtracting is refused as incompatible just when the two units differ, and units multiply and divide as they should. Reading the numbers and units, taking a formula's steps in order, and that only very long numbers are refused as too long, are only tested.
 - **Shares.** Once a list of shares is accepted, a division succeeds just when its amount is in francs, has been reduced to a whole number, and fits in 64 bits. The shares are whole francs, add up to exactly that amount, and are each less than a franc from their proportion in that list. Percentages, and shares that are all below 1, are only accepted if they add up to 100%. The odd francs go to those who lost most by rounding down, and on a tie to the first named. Reading a list, accepting every good one, handing a line's own amount and sizes to the division, and that `200 F / 2` is reduced to a whole number, are only tested.
-- **Settling.** A settlement only gets a value if each of the note's divisions and debts has one, and so has the limit, if it's defined. A party's earnings are its shares less what's divided out of its pay, and all earnings add up to what's divided out of nobody's pay. No more than a pay, or than 0 if that's a loss, is divided out of it. A party's cash, less what it still owes, is exactly its earnings less its debts. Both are whole francs, and never negative. No more than the limit is kept back, and a debt only remains if one more franc would pass it. A debt is accepted just when it's in francs, has been reduced to a whole number and isn't below 0, and a limit just when it's a percentage from 0% to 100%. Finding whose pay a division comes out of, handing the lines' figures to the settlement, finding a stray `owes`, that a sound settlement is never refused, and the answer's wording and total are only tested.
+- **Settling.** A settlement only gets a value if each of the note's divisions and debts has one, and so have the limit and the coin, if they're defined, and neither was found to be in doubt. A party's earnings are its shares less what's divided out of its pay, and all earnings add up to what's divided out of nobody's pay. No more than a pay, or than 0 if that's a loss, is divided out of it. A party's cash, plus what it's due, less what it still owes, is exactly its earnings less its debts. All three are whole francs and never negative, and nobody both owes and is due. No more than the limit goes to repay debts, before rounding or after it. Before rounding, a debt only remains if one more franc would pass the limit. Cash is a multiple of the coin, and less than one coin from the unrounded cash. It's rounded up if a debt remained, and otherwise to the nearest coin, with a half going up. A debt is accepted just when it's in francs, has been reduced to a whole number and isn't below 0, a coin likewise if it's above 0, and a limit just when it's a percentage from 0% to 100%. Finding whose pay a division comes out of, handing the lines' figures, the limit and the coin to the settlement, finding a stray `owes` or `divide`, that a sound settlement is never refused, and the answer's wording and total are only tested.
 - **The file.** What's printed, or handed over to be saved, is the filling of the text that was read. It's the named note that's read and saved, and only once the named price file has been read for it. `--print` never saves. Taking those names from the command line is only tested.
 
 Three things that those proofs rest on are checked on every run, which stops before saving if one is false: the order of work and the circles that the graph library finds, that the library's common divisor leaves no remainder, and that no answer has a brace or a line break in it. That a run never stops in that way is only tested.
 
-Also only tested: that a bullet or a label before a division changes nobody's share, that a second run changes nothing, and that a crash, a power cut or a second run at the same time leaves the old note or the new one. Slow models check the answers to generated notes, with names, doubts, units, quotients, percentages, `round`, shares, divisions, pay names, debts and settlements.
+Also only tested: that a bullet or a label before a division changes nobody's share, that a second run changes nothing, and that a crash, a power cut or a second run at the same time leaves the old note or the new one. Slow models check the answers to generated notes, with names, doubts, units, quotients, percentages, `round`, shares, divisions, pay names, debts, settlements and coins.
 
 If an editor saves the note in the instant that the command replaces it, that edit is lost. So save first, then run the command, and then reload the note.
