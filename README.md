@@ -101,20 +101,46 @@ A division whose parties can't be found puts the price file's pay names, such as
 
 ## What's proved, and what's only tested
 
+**The proofs cover the working out. Reading your words, and wording the answers, are only tested.** So each rule below holds for the note as the command has read it. These steps are only tested:
+- finding the lines, the markers and the old answers, and telling a calculation, a division or a debt from story
+- reading numbers, units, names and lists of shares
+- finding a name's definition, with the note's ahead of the price file's, and finding the doubts
+- handing each line's own figures to the arithmetic, the division or the settlement, and taking a formula's steps in order
+- writing out each answer, with its figures, and the text on the terminal
+
 Proved, for every run that finishes:
-- **Your text.** The filled text is the note's own text, byte for byte and in order, with new answers put in. All that's dropped is braces directly after a marker, with what's in them and the blanks before them. No old answer is carried over.
-- **Answers.** Each old answer gets a new one in its place, and a marker that's found to have no words after it gets one too. An answer is for its own line's calculation: that line's value, or else `error: …`. Reading a line, which other arrows are markers, and how a value or an error is worded, are only tested.
-- **Errors and the exit code.** Each error that's written in the note is reported with its line's number, and so is that of a line with no marker, if the error found for it is a circle, a clash of units or a doubt. Nothing else is reported but errors. Once the note is filled, the exit code is 1 if any is reported, and otherwise 0. It's 2 if reading, printing or saving fails. The text on the terminal is only tested.
-- **No value rests on an error.** No line gets a value if it's in a circle, or if it uses a name that has no value or was found to be in doubt, even by way of other lines or the price file's formulas. Finding the doubts, whichever equals sign raises them, the names that a line uses and the lines that define them is only tested.
-- **No error without a cause.** A line only gets an error if it uses a name that's in doubt or isn't defined just once, if its own calculation fails on its names' values (for a settlement, those of the lines that it covers too), or if it leads to such a line or to a circle. Which line an error blames, and that a line which is called circular is in the circle and doesn't just lead to it, are only tested.
-- **Today's figures.** A line is worked out when all its names have their final values. A name stands for its definition's amount, and `crew pay` for the crew's own francs. Putting those amounts into the line's formula is only tested.
-- **Arithmetic.** Each sum, difference, product, quotient and `round` is exact. Adding or subtracting is refused as incompatible just when the two units differ, and units multiply and divide as they should. Reading the numbers and units, taking a formula's steps in order, and that only very long numbers are refused as too long, are only tested.
-- **Shares.** Once a list of shares is accepted, a division succeeds just when its amount is in francs, has been reduced to a whole number, and fits in 64 bits. The shares are whole francs, add up to exactly that amount, and are each less than a franc from their proportion in that list. Percentages, and shares that are all below 1, are only accepted if they add up to 100%. The odd francs go to those who lost most by rounding down, and on a tie to the first named. Reading a list, accepting every good one, handing a line's own amount and sizes to the division, and that `200 F / 2` is reduced to a whole number, are only tested.
-- **Settling.** A settlement only gets a value if each of the note's divisions and debts has one, and so have the limit and the coin, if they're defined, and neither was found to be in doubt. A party's earnings are its shares less what's divided out of its pay, and all earnings add up to what's divided out of nobody's pay. No more than a pay, or than 0 if that's a loss, is divided out of it. A party's cash, plus what it's due, less what it still owes, is exactly its earnings less its debts. All three are whole francs and never negative, and nobody both owes and is due. No more than the limit goes to repay debts, before rounding or after it. Before rounding, a debt only remains if one more franc would pass the limit. Cash is a multiple of the coin, and less than one coin from the unrounded cash. It's rounded up if a debt remained, and otherwise to the nearest coin, with a half going up. A debt is accepted just when it's in francs, has been reduced to a whole number and isn't below 0, a coin likewise if it's above 0, and a limit just when it's a percentage from 0% to 100%. Finding whose pay a division comes out of, handing the lines' figures, the limit and the coin to the settlement, finding a stray `owes` or `divide`, that a sound settlement is never refused, and the answer's wording and total are only tested.
-- **The file.** What's printed, or handed over to be saved, is the filling of the text that was read. It's the named note that's read and saved, and only once the named price file has been read for it. `--print` never saves. Taking those names from the command line is only tested.
+- **Your text.** It's kept byte for byte and in order, with answers put in after markers. All that's ever dropped is braces directly after a marker, with what's in them and the blanks before them.
+- **Answers.** Each old answer that's found is replaced, and each bare marker that's found is answered. The answer is that line's own value, or else `error: …`.
+- **Today's figures.** A line is worked out from the final values of its names. A name stands for its definition's amount, and `crew pay` for the crew's own francs.
+- **No value rests on an error.** A line gets no value if it's in a circle, or uses a name that has no value or is in doubt, even by way of other lines or the price file.
+- **An error doesn't spread to unrelated lines.** A line only gets one if its own calculation is refused, if it uses a name that's in doubt or isn't defined just once, or if it depends on such a line or on a circle. That a sound calculation or settlement is never refused, and which line an error blames or calls circular, are only tested.
+- **Errors are reported.** Each error that's written in the note is reported with its line's number. So is a circle, a clash of units or a doubt on a line with no marker, if that's the error found for it. Nothing else is reported.
+- **The exit code.** Once the note is filled, it's 1 if an error is reported, and otherwise 0. It's 2 if reading, printing or saving fails.
+- **Arithmetic.** Each sum, difference, product, quotient and `round` is exact, and units multiply and divide as they should. Adding or subtracting is refused as incompatible just when the two units differ.
+- **Shares.**
+  - They're whole francs, add up to exactly the amount divided, and are each less than a franc from their exact share.
+  - The odd francs go to those who lost most by rounding down, and on a tie to the first named.
+  - Percentages, and shares that are all below 1, are only accepted if they add up to 100%.
+  - Once the shares are accepted, a division succeeds just when its amount is whole francs and fits in 64 bits.
+- **Settling.**
+  - A settlement only gets a value if each division and debt that it covers has one. The same goes for the limit and the coin, if they're defined, and neither may be in doubt. That it covers all of the note's divisions and debts, and refuses a stray `owes` or `divide`, is only tested.
+  - A party earns its shares, less what's divided out of its pay. All earnings add up to what's divided out of nobody's pay. That may differ from the trip's proceeds, since money that you divide twice counts twice.
+  - No more than a pay is divided out of it, and no more than 0 if it's a loss. Finding whose pay a division comes out of is only tested.
+  - A debt is accepted just when it's whole francs and not below 0, a coin when it's whole francs above 0, and a limit when it's a percentage from 0% to 100%.
+- **Each party's cash.** These hold for each party's own figures. That the answer lists every party with those figures, its total, and what happens if the limit or the coin isn't defined, are only tested.
+  - Its cash, plus what it's due, less what it still owes, is exactly its earnings less its debts. Cash, what's due and what's owed are whole francs and never negative, and nobody both owes and is due.
+  - No more than the limit goes to repay debts, before rounding or after it. Before rounding, a debt only remains if one more franc would pass the limit.
+  - Cash is a multiple of the coin, and less than one coin from the unrounded cash. It's rounded up if a debt remained, and otherwise to the nearest coin, with a half going up.
+- **The file.** What's printed, or handed over to be saved, is the named note, filled in from the named price file. Only that note is ever saved, and never with `--print`. Taking those names from the command line is only tested.
 
-Three things that those proofs rest on are checked on every run, which stops before saving if one is false: the order of work and the circles that the graph library finds, that the library's common divisor leaves no remainder, and that no answer has a brace or a line break in it. That a run never stops in that way is only tested.
+Three things that those proofs rest on are checked on every run, which stops before saving if one is false: that the lines are worked out in a sound order, that reducing a fraction leaves no remainder, and that no answer has a brace or a line break in it. That a run never stops in that way is only tested.
 
-Also only tested: that a bullet or a label before a division changes nobody's share, that a second run changes nothing, and that a crash, a power cut or a second run at the same time leaves the old note or the new one. Slow models check the answers to generated notes, with names, doubts, units, quotients, percentages, `round`, shares, divisions, pay names, debts, settlements and coins.
+Also only tested:
+- that an amount such as `200 F / 2` counts as whole francs, and that only very long numbers are refused as too long
+- that a bullet or a label before a division changes nobody's share
+- that a second run changes nothing
+- that a crash, a power cut or a second run at the same time leaves the old note or the new one
+
+Slow models check the answers to generated notes, with names, doubts, units, quotients, percentages, `round`, shares, divisions, pay names, debts, settlements and coins.
 
 If an editor saves the note in the instant that the command replaces it, that edit is lost. So save first, then run the command, and then reload the note.
