@@ -3,7 +3,7 @@
 ## 8 January 2027, at ada701a
 
 I read the code and ran the built program:
-- About 80 notes written by hand, on the edges of coins, limits, doubts, labels, remarks, pay names and old answers.
+- 65 notes written by hand, on the edges of coins, limits, doubts, labels, remarks, pay names and old answers.
 - 4 000 drawn settlements, with losses, debts, limits and coins in either file, against a separate model of README.md's rules. All agreed.
 - 12 000 jumbles of keywords, signs and odd characters. None crashed, changed the clerk's text, or changed on a second run.
 - Links, pipes, a note as its own price file, text that isn't UTF-8, four runs at once, and an edit during a run. Nothing was lost.
