@@ -536,3 +536,29 @@ test "rounding keeps back no more than the limit" with scenarios {
     prices: with_limit + "\nsmallest coin = 25 F",
   )
 }
+
+test "a division that only subtracts a pay is refused" with scenarios {
+  expect_run(
+    `
+      proceeds = 100 000 F
+      Divide 60% of proceeds equally among boat => {60 000 francs: 60 000 for boat}
+      Divide proceeds - boat pay equally among Ibou and Awa => {40 000 francs: 20 000 for Ibou, 20 000 for Awa}
+      Settle up => {error: line 3 subtracts a pay: write its amount without that pay}
+      `,
+    exit_code: 1,
+  )
+}
+
+test "a subtracted pay is found through definitions, even if it's exceeded" with scenarios {
+  expect_run(
+    `
+      proceeds = 100 000 F
+      Divide 25% of proceeds equally among boat => {25 000 francs: 25 000 for boat}
+      costs = 5 000 F + boat pay
+      rest = proceeds minus costs => {70 000 francs}
+      Divide round(rest) equally among Ibou and Awa => {70 000 francs: 35 000 for Ibou, 35 000 for Awa}
+      Settle up => {error: line 5 subtracts a pay: write its amount without that pay}
+      `,
+    exit_code: 1,
+  )
+}
