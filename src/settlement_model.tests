@@ -9,7 +9,7 @@ type Coin = Int where -1 <= it <= 25
 
 // `rest` is a name that one of the files defines.
 type Operand = francs(Francs) | pay(Party) | rest
-data Sum { first: Operand, less: Operand }
+data Sum { first: Operand, less: Operand, more: Operand = :francs(0) }
 
 data Portion { party: Party, weight: Weight }
 type Portions = List<Portion> where 1 <= it.size <= 2
@@ -28,7 +28,7 @@ fn Operand.typed(self) -> Text {
   }
 }
 
-fn Sum.typed(self) -> Text { "{@first.typed()} - {@less.typed()}" }
+fn Sum.typed(self) -> Text { "{@first.typed()} - {@less.typed()} + {@more.typed()}" }
 
 fn Line.typed(self) -> Text {
   match self {
@@ -70,7 +70,7 @@ fn Trip.value(self, operand: Operand, depth: Int = 0) -> Int? {
 }
 
 fn Trip.total(self, sum: Sum, depth: Int = 0) -> Int? {
-  (try @value(sum.first, depth)) - (try @value(sum.less, depth))
+  (try @value(sum.first, depth)) - (try @value(sum.less, depth)) + (try @value(sum.more, depth))
 }
 
 fn Trip.divided(self, division: Division, depth: Int = 0) -> Int? {
@@ -79,7 +79,13 @@ fn Trip.divided(self, division: Division, depth: Int = 0) -> Int? {
 }
 
 fn Trip.uses(self, sum: Sum, party: Party) -> Bool {
-  [sum.first, sum.less].any(one => one == :pay(party) or (one == :rest and @uses(@rest, party)))
+  [sum.first, sum.less, sum.more].any(
+    one => one == :pay(party) or (one == :rest and @uses(@rest, party))
+  )
+}
+
+fn Trip.adds(self, sum: Sum, party: Party) -> Bool {
+  [sum.first, sum.more].any(one => one == :pay(party) or (one == :rest and @adds(@rest, party)))
 }
 
 fn known(francs: Int?) -> Int { francs else panic("no line has an error") }
@@ -112,8 +118,10 @@ fn Trip.refusals(self) -> List<Text> {
   var found = List<Text>()
   for at, line in @lines {
     match line {
-      :division(division) => if Party.all.count(party => @uses(division.amount, party)) > 1 {
+      :division(Division { amount, .. }) => if Party.all.count(party => @adds(amount, party)) > 1 {
         found.push("line {at + 1} divides the pay of two parties: divide each on its own line")
+      } else if Party.all.any(party => @uses(amount, party) and not @adds(amount, party)) {
+        found.push("line {at + 1} subtracts a pay: write its amount without that pay")
       }
       :debt(party, _) => if not @parties().has(party) {
         found.push("line {at + 1} has a debt for \"{party.name}\", who has no share")
@@ -242,6 +250,24 @@ test "a chain of divisions agrees with the model" (
     ]
   for ordered in [lines.reversed(), lines] {
     expect_agreement(Trip { lines: ordered, rest, limit, coin, are_names_in_note })
+  }
+}
+
+test "every mix of two pays in an amount agrees with the model" {
+  operands: List<Operand> = [:francs(4), :pay(:crew), :pay(:boat), :rest]
+  (first, less, more) = (each(operands), each(operands), each(operands))
+  lines = [
+    division(:francs(90), 0, [:crew, :boat], 3),
+    Line.division(Division {
+      amount: Sum { first, less, more },
+      portions: [Portion { party: :awa, weight: 1 }],
+    }),
+  ]
+  for rest_first in operands[..3] {
+    for rest_less in operands[..3] {
+      rest = Sum { first: rest_first, less: rest_less }
+      expect_agreement(Trip { lines, rest, limit: none, coin: none, are_names_in_note: true })
+    }
   }
 }
 
