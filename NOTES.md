@@ -16,6 +16,7 @@
 10. Cash and debts are whole francs, never negative, and no more than the limit is kept back.
 11. No settlement rests on an error or a doubt.
 12. Each party's cash is a multiple of the smallest coin, and less than one coin from its unrounded cash.
+13. No settlement takes money out of a pay that a division only subtracts.
 
 ## Other rules
 Lines
@@ -73,7 +74,9 @@ Amounts
 
 Settling
 - Every `settle up` in a note has the same answer.
-- A division comes wholly out of a pay that its amount names, whatever else is in the amount. A pay that only its shares use doesn't count.
+- A division comes wholly out of a pay that its amount names outside what it subtracts, whatever else is in the amount. A pay that only its shares use doesn't count.
+- What follows a minus is subtracted, even under a second minus, as in `a - (b - boat pay)`. So is a whole product with a minus sign on one factor, as in `-50% of boat pay`. Only the written signs count, so a name whose value is below 0 subtracts nothing.
+- `crew pay - boat pay` is refused for subtracting a pay. An amount is only refused as the pay of two parties if both stand outside what it subtracts, and then that error comes first.
 - A pay is followed through the definitions of both files. A division in the price file is in no settlement, but is followed as the definition of its pay names.
 - What's divided out of one pay is added up, losses included, before it's compared with that pay. The error spells the party as its division does.
 - A debtor with no share is refused even if the debt is 0. A share of 0 is a share.

@@ -78,10 +78,19 @@ If neither file defines them, the limit is 100% and nothing is rounded. Even the
 The settlement shows an error if a division, a debt, the limit or the coin has one or is in doubt. It also refuses:
 - a debtor who is party to no division, as a misspelled one is
 - any `owes` or `divide` in your own words that isn't a debt's or a division's, so put story that has those words behind a `#`
+- a division whose amount uses a party's pay only within what it subtracts, directly or through definitions
 - a division whose amount uses the pay of two parties
 - dividing more than a pay
 - a limit that isn't from 0% to 100%
 - a coin that isn't whole francs above 0
+
+**To divide the rest, give the first part a name, and subtract that.** `proceeds - boat pay` doesn't say whose money it is, so a settlement refuses it. `crew pay - 2% of crew pay` is fine, and comes out of the crew's pay.
+
+    proceeds = 100 000 F
+    boat part = 60% of proceeds
+    Divide boat part equally among boat => {60 000 francs: 60 000 for boat}
+    Divide proceeds - boat part equally among Ibou and Awa => {40 000 francs: 20 000 for Ibou, 20 000 for Awa}
+    Settle up => {100 000 francs in cash: 60 000 for boat, 20 000 for Ibou, 20 000 for Awa}
 
 ## Setting today's price
 
@@ -125,7 +134,7 @@ Proved, for every run that finishes:
 - **Settling.**
   - A settlement only gets a value if each division and debt that it covers has one. The same goes for the limit and the coin, if they're defined, and neither may be in doubt. That it covers all of the note's divisions and debts, and refuses a stray `owes` or `divide`, is only tested.
   - A party earns its shares, less what's divided out of its pay. All earnings add up to what's divided out of nobody's pay. That may differ from the trip's proceeds, since money that you divide twice counts twice.
-  - No more than a pay is divided out of it, and no more than 0 if it's a loss. Finding whose pay a division comes out of is only tested.
+  - No more than a pay is divided out of it, and no more than 0 if it's a loss. Finding whose pay a division comes out of, and refusing one that only subtracts a pay, are only tested.
   - A debt is accepted just when it's whole francs and not below 0, a coin when it's whole francs above 0, and a limit when it's a percentage from 0% to 100%.
 - **Each party's cash.** These hold for each party's own figures. That the answer lists every party with those figures, its total, and what happens if the limit or the coin isn't defined, are only tested.
   - Its cash, plus what it's due, less what it still owes, is exactly its earnings less its debts. Cash, what's due and what's owed are whole francs and never negative, and nobody both owes and is due.

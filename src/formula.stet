@@ -24,6 +24,32 @@ pub fn Formula.names(self) -> List<Name> {
   }
 }
 
+// The names that stand outside all that it subtracts. A second minus doesn't undo the first.
+pub fn Formula.unsubtracted_names(self) -> List<Name> {
+  if @is_negated() { return [] }
+  match self {
+    :amount(_) | :negated(_) => []
+    :name(name) => [name]
+    :rounded(inner) => inner.unsubtracted_names()
+    :chain(first, steps) => first.unsubtracted_names()
+      + steps.flat_map(step => match step.operator {
+        :minus => List<Name>()
+        :plus | :times | :over => step.operand.unsubtracted_names()
+      })
+  }
+}
+
+// A minus sign on one factor is on the whole product, as in "-50% of boat pay".
+fn Formula.is_negated(self) -> Bool {
+  match self {
+    :amount(_) | :name(_) => false
+    :negated(_) => true
+    :rounded(inner) => inner.is_negated()
+    :chain(first, steps) => steps.all(step => step.operator is :times | :over)
+      and (first.is_negated() or steps.any(step => step.operand.is_negated()))
+  }
+}
+
 pub fn Formula.joins_amounts(self) -> Bool {
   match self {
     :amount(_) | :name(_) => false

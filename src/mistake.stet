@@ -33,6 +33,7 @@ pub type Mistake =
   | may_be_debt(line: Int)
   | may_be_division(line: Int)
   | two_payers(line: Int)
+  | subtracts_pay(line: Int)
   | pay_exceeded(party: Text)
 
 // How a line of the note may be setting a name from the price file.
@@ -86,6 +87,7 @@ pub fn Mistake.message(self) -> Text {
     :may_be_division(line) =>
       "line {line} may be a division: give it a line and a marker of its own"
     :two_payers(line) => "line {line} divides the pay of two parties: divide each on its own line"
+    :subtracts_pay(line) => "line {line} subtracts a pay: write its amount without that pay"
     :pay_exceeded(party) => "more than {quoted("{party} pay")} is divided"
   }
 }

@@ -34,13 +34,15 @@ fn Sheet.covered(self, at: Size) -> List<Size> {
 fn Sheet.settlement(self, outcomes: [Outcome<Value>]) -> Settlement {
   if @stray_word is some(mistake) { fail mistake }
 
-  payers = @payers()
+  payers = @pays_reached(amount => amount.unsubtracted_names())
+  pays_used = @pays_reached(amount => amount.names())
   var divisions = List<Division>(), debts = List<Debt>()
   for at, statement in @statements {
     if not is_settled(statement) { continue }
     line = statement.line
     if outcomes[at] is :worked_out(:payout(payout)) {
       if payers[at].size > 1 { fail Mistake.two_payers(line) }
+      if pays_used[at].size > payers[at].size { fail Mistake.subtracts_pay(line) }
       divisions.push(Division { payout, payer: payers[at].first() })
     } else if statement.body is :debt(debtor, _) and outcomes[at] is :worked_out(:amount(amount)) {
       debts.push(Debt { line, debtor, francs: account.as_debt(amount) })
@@ -64,19 +66,14 @@ fn Sheet.coin(self, outcomes: [Outcome<Value>]) -> Coin {
   Coin(amount)
 }
 
-// For each statement, the keys of the parties whose pay from the note's divisions its amount uses,
-// directly or through definitions.
-fn Sheet.payers(self) -> List<List<Text>> {
+// For each statement, the keys of the parties whose pay from the note's divisions its amount leads
+// to, directly or through definitions. `followed` picks the names to follow in each amount.
+fn Sheet.pays_reached(self, followed: fn(Formula) -> List<Name>) -> List<List<Text>> {
   var payers = List.filled(@statements.size, List<Text>())
   var definitions_used = List.filled(@statements.size, List<Size>())
   for at, statement in @statements {
-    names = if statement.body is :division(amount, _) {
-      amount.names()
-    } else {
-      statement.body.names()
-    }
-
-    for name in names {
+    amount = statement.body.amount() else continue
+    for name in followed(amount) {
       // If that fails, this statement has an error, so no division that's being settled uses it.
       found = @look_up(name) catch _ { continue }
       if @statements[found].source == :note and @statements[found].body is :division(_, _) {

@@ -435,6 +435,7 @@ fn settled(rest: Str, prices: Str) -> Text {
 }
 
 const untouched = "100 francs in cash: 60 for crew, 40 for boat"
+const subtracts_pay = "error: line 3 subtracts a pay: write its amount without that pay"
 const stray_divide = "error: line 3 may be a division: give it a line and a marker of its own"
 
 test settled {
@@ -445,6 +446,14 @@ test settled {
   "divide cook pay equally among Awa =>\ncook pay = 7 F", "" => "107 francs in cash: 60 for crew, 40 for boat, 7 for Awa"
   "divide 7 F by crew pay / boat pay for Awa =>", ""         => "107 francs in cash: 60 for crew, 40 for boat, 7 for Awa"
   "divide crew pay by 1 for sea pay =>\ndivide sea pay pay by 1 for Awa =>", "" => "100 francs in cash: 40 for boat, 60 for Awa"
+
+  // A pay that's only subtracted is refused, unless two others are divided.
+  "divide crew pay - boat pay equally among Awa =>", ""      => subtracts_pay
+  "divide 200 F - crew pay - boat pay equally among Awa =>", "" => subtracts_pay
+  "divide 9 F - (50 F - boat pay) equally among Awa =>", ""  => subtracts_pay
+  "divide crew pay + boat pay - crew pay equally among Awa =>", "" => "error: line 3 divides the pay of two parties: divide each on its own line"
+  "divide 9 F - cook pay equally among Awa =>", "cook pay = 7 F" => "102 francs in cash: 60 for crew, 40 for boat, 2 for Awa"
+  "crew owes 45 F - boat pay =>", ""                         => "95 francs in cash: 55 for crew (earned 60, still owes 0), 40 for boat"
 
   // Only the errors of what it covers stop it.
   "loop = loop + crew pay + boat pay =>", "divide 9 kg by a =>\nAwa owes 1 kg =>" => untouched

@@ -54,6 +54,16 @@ pub fn Body.names(self) -> List<Name> {
   }
 }
 
+// The formula that it works out or divides, if any.
+pub fn Body.amount(self) -> read Formula? {
+  match self {
+    :formula(formula) | :formula_or_shares(formula, _) | :formula_or_debt(formula, _) => formula
+    :division(amount, _) | :debt(_, amount) => amount
+    :shares(_) | :settlement => none
+    :unreadable_division(_) | :unreadable_debt(_) | :unreadable(_) => none
+  }
+}
+
 // `name` is what it defines. If it has a marker, `answer_at` is the passage that its answer
 // follows. One that `is_tentative` is story after all, unless every name in it is defined.
 pub data Statement {
