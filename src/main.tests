@@ -562,3 +562,55 @@ test "a subtracted pay is found through definitions, even if it's exceeded" with
     exit_code: 1,
   )
 }
+
+test "the price file can put the limit in doubt" with scenarios {
+  expect_run(
+    `
+      Divide 40 000 F equally among Ibou => {40 000 francs: 40 000 for Ibou}
+      Ibou owes 25 000 F => {25 000 francs}
+      Settle up => {error: line 1 of the price file may be setting "repayment limit": put just that name before its equals sign}
+      `,
+    exit_code: 1,
+    prices: "Today the repayment limit = 50%\n",
+  )
+}
+
+test "the price file can put the coin in doubt, but no name that's defined" with scenarios {
+  expect_run(
+    `
+      repayment limit = 50%
+      fuel = 40 L × pump price => {39 600 francs}
+      Divide 39 091 F equally among Moussa => {39 091 francs: 39 091 for Moussa}
+      Settle up => {error: line 5 of the price file may be setting "smallest coin": put that on a line of its own}
+      `,
+    exit_code: 1,
+    prices: `
+      pump price = 990 F/L
+      agreed shares = 60% for crew, 25% for boat and 15% for engine
+      Today the repayment limit = 25%
+      Last year the pump price = 900 F/L
+      Boats = 8. In Kayar: smallest coin = 50 F
+      `,
+  )
+}
+
+test "the rest is divided by name, and the price file's old coin raises no doubt" with scenarios {
+  expect_run(
+    `
+      proceeds = 100 000 F
+      boat part = 40% of proceeds
+      Divide boat part equally among boat => {40 000 francs: 40 000 for boat}
+      Divide proceeds - boat part equally among crew => {60 000 francs: 60 000 for crew}
+      dues = 2% of crew pay
+      Divide crew pay - dues equally among Ibou and Awa => {58 800 francs: 29 400 for Ibou, 29 400 for Awa}
+      Settle up => {100 000 francs in cash: 40 000 for boat, 1 200 for crew, 29 400 for Ibou, 29 400 for Awa}
+      `,
+    prices: `
+      pump price = 990 F/L
+      agreed shares = 60% for crew, 25% for boat and 15% for engine
+      # last year the repayment limit = 25%
+      old smallest coin = 5 F
+      spare change = old smallest coin × 2
+      `,
+  )
+}
