@@ -70,3 +70,40 @@ test doubting_line {
   "Mbour pump price = 5 F/L => and pump price = 6"           => 1
   "Kayar => Dakar: new pump price = 5\nnew pump price =>"    => 1
 }
+
+// A line is made of these, with the limit or the coin for each _.
+const scraps: List<Text> = [
+  "_ ", "Today the _ ", "_ (Kayar) ", "old _ ", "= 50% ", "= 5 F ", "equals ", "= old _ ", "= _ ",
+  "Boats = 8", ". ", ": ", ", ", "- ", "# ", "=> ", "=> paid ", "× 2 ", "\n", "\nold _ × 2 =>\n",
+]
+
+// The settlement is the note's last line, so `own` and `prices` both begin on line 1.
+fn settlement(own: Str, prices: Str) -> Text {
+  sheet.fill("{own}\ndivide 91 F equally among Awa =>\nAwa owes 70 F =>\nsettle up =>", prices).text
+      .cut_last('\n').1
+    else panic("the note has several lines")
+}
+
+test "a limit or a coin is heeded just the same in either file" (picks: List<u8>, slip: u8) {
+  drawn = picks.map(pick => scraps[Int(pick) % scraps.size]).join("")
+  for name in ["repayment limit", "smallest coin"] {
+    for ending in ["", "{scraps[Int(slip) % 4]}= 50%"] {
+      lines = (drawn + ending).replace("_", name)
+      (in_note, in_prices) = (settlement(lines, ""), settlement("", lines))
+
+      expect in_prices.replace(" of the price file", "") == in_note
+      if in_note.contains("\{error: line ") {
+        expect in_prices.contains(" of the price file may be setting ")
+      }
+    }
+  }
+}
+
+test "the note's doubt is named first, and a definition in either file ends the price file's" {
+  (name, value) = each(("repayment limit", "50%"), ("smallest coin", "5 F"))
+  (sound, slip) = ("{name} = {value}", each("Today the {name} = 1", "a = 8. Today: {name} = 1"))
+  expect settlement("\n{slip}", slip) == settlement("\n{slip}", "")
+  expect settlement(sound, slip) == settlement(sound, "")
+  expect settlement("", "{slip}\n{sound}") == settlement(sound, "")
+  expect sheet.fill("{name} =>", slip) == sheet.fill("{name} =>", "")
+}
