@@ -17,6 +17,7 @@
 11. No settlement rests on an error or a doubt.
 12. Each party's cash is a multiple of the smallest coin, and less than one coin from its unrounded cash.
 13. No settlement takes money out of a pay that a division only subtracts.
+14. No settlement goes without a limit or a coin that a line of either file puts in doubt.
 
 ## Other rules
 Lines
@@ -43,15 +44,16 @@ Names
 - A name that's defined twice in one file is an error wherever it's used. That includes the pay of a party to two divisions.
 - The note's definition hides the price file's, even if it can't be read, and the price file's own formulas use it too.
 - In a division, the first `equally among`, or `by` that isn't part of `divided by` or `multiplied by`, ends the amount, so a name such as `fuel paid by Awa` can't be used there.
-- A mistake in the price file only shows on the lines that use it. If that file can't be read, the note is left as it is.
+- A mistake in the price file only shows on the lines that use it, or on a settlement whose limit or coin it puts in doubt. If that file can't be read, the note is left as it is.
 
 Doubts
 - The `=` of an arrow isn't an equals sign. So `The pump price rose => we rowed` raises no doubt, and `Kayar => Dakar: pump price = …`, which defines nothing, does.
 - A calculation only uses the names that are written in it, and none if it can't be read. What follows a later equals sign is no calculation, so `Crew = 8. Today: pump price = pump price + 10 F/L` raises a doubt.
 - A division's or a debt's use of a name only excuses the equals signs after its marker. `settle up` excuses none on its line, but counts as another line that uses `repayment limit` and `smallest coin`.
-- If neither file defines one of those two names, the same lines put it in doubt as if the price file did, but only for `settle up`. Any other line that uses it is told that it isn't defined.
+- If neither file defines one of those two names, the same lines, in either file, put it in doubt as if the price file defined it, but only for `settle up`. Any other line that uses it is told that it isn't defined.
 - The place of a later sign's name runs back over an arrow. So `fuel = 10 L × Mbour pump price => paid, balance = 0` puts `pump price` in doubt, and with a full stop after `paid` it doesn't.
 - A doubt's error names the first line that raises it. It says `put that on a line of its own` if only a later sign on that line does.
+- A settlement names the note's line ahead of the price file's, even if one is about the limit and the other about the coin.
 - The other line that uses a longer name may be in the price file. Story doesn't count.
 - While a division in the note can't be read, or its shares can't be found or are in doubt, it may be meant to pay anyone. So each name that ends in `pay`, and that only the price file defines, is in doubt. Its error gives the first such division's mistake.
 - A line that uses a name in doubt shows that before any other mistake, for the first such name, spelled as on that line. It's listed on the terminal even if it has no marker.

@@ -73,7 +73,7 @@ If either file defines `smallest coin`, each party's cash is rounded to the near
 
 **If the limit leaves some of a party's debt unpaid, its cash is never rounded down,** since that would keep back more than the limit. So Ibou's 253 francs become 275, and not 250.
 
-If neither file defines them, the limit is 100% and nothing is rounded. Even then, a slip such as `Today the repayment limit = 50%` or `smallest coin (Kayar) = 50 F` puts that name in doubt for the settlement.
+If neither file defines them, the limit is 100% and nothing is rounded. Even then, a slip such as `Today the repayment limit = 50%` or `smallest coin (Kayar) = 50 F` in either file puts that name in doubt for the settlement. The price file raises no other doubts.
 
 The settlement shows an error if a division, a debt, the limit or the coin has one or is in doubt. It also refuses:
 - a debtor who is party to no division, as a misspelled one is

@@ -1,12 +1,17 @@
-// Finds the prices that a note may be setting, as "Today the pump price = …" may, though it doesn't
+// Finds the prices that a file may be setting, as "Today the pump price = …" may, though it doesn't
 // define them.
 import ./mistake { Doubt }
 import ./note { Passage }
-import ./statement { Equation, Statement, settlement_names }
+import ./statement { Equation, Source, Statement, settlement_names }
 
-// Returns the first line that raises each doubt, by the key of its name. `prices` has the keys that
-// can be in doubt, and `statements` has the calculations of both files.
-pub fn find(passages: [Passage], statements: [Statement], prices: Set<Text>) -> Map<Text, Doubt> {
+// Returns the first line of `source` that raises each doubt, by the key of its name. `prices` has
+// the keys that can be in doubt, and `statements` has the calculations of both files.
+pub fn find(
+  source: Source,
+  passages: [Passage],
+  statements: [Statement],
+  prices: Set<Text>,
+) -> Map<Text, Doubt> {
   var user_counts = Map<Text, Int>()
   for statement in statements {
     for key in Set.of(statement.body.names().map(name => name.key)) { user_counts.increment(key) }
@@ -17,13 +22,14 @@ pub fn find(passages: [Passage], statements: [Statement], prices: Set<Text>) -> 
 
   word_counts = Set.of(prices.map(key => key.words().count()))
   var doubts = Map<Text, Doubt>()
-  for equation in statement.read_equations(passages, statements) {
+  for equation in statement.read_equations(source, passages, statements) {
     for at, head in [equation.head] + equation.later_heads {
       is_first = at == 0
       if is_first and is_used_elsewhere(equation, user_counts) { continue }
       for key in phrases(head, word_counts) {
         if prices.has(key) and not is_excused(equation, at, key) and not doubts.has(key) {
-          doubts[key] = if is_first { :equation(equation.line) } else { :later_sign(equation.line) }
+          place = source.place(equation.line)
+          doubts[key] = if is_first { :equation(place) } else { :later_sign(place) }
         }
       }
     }

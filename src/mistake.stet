@@ -36,10 +36,10 @@ pub type Mistake =
   | subtracts_pay(line: Int)
   | pay_exceeded(party: Text)
 
-// How a line of the note may be setting a name from the price file.
+// How a line may be setting a name that it doesn't define.
 pub type Doubt =
-  | equation(line: Int)               // The name is among the words before its first equals sign.
-  | later_sign(line: Int)             // It's only among those before a later one.
+  | equation(place: Text)             // The name is among the words before its first equals sign.
+  | later_sign(place: Text)           // It's only among those before a later one.
   | division(line: Int, fault: Text)  // It's a pay name, and the line's parties can't be found.
 
 pub fn Mistake.message(self) -> Text {
@@ -59,10 +59,10 @@ pub fn Mistake.message(self) -> Text {
     :unknown_name(name) => "{quoted(name)} isn't defined"
     :defined_twice(name, first, second) =>
       "{quoted(name)} is defined twice, on {first} and {second}"
-    :in_doubt(name, :equation(line)) =>
-      "line {line} may be setting {quoted(name)}: put just that name before its equals sign"
-    :in_doubt(name, :later_sign(line)) =>
-      "line {line} may be setting {quoted(name)}: put that on a line of its own"
+    :in_doubt(name, :equation(place)) =>
+      "{place} may be setting {quoted(name)}: put just that name before its equals sign"
+    :in_doubt(name, :later_sign(place)) =>
+      "{place} may be setting {quoted(name)}: put that on a line of its own"
     :in_doubt(name, :division(line, fault)) => "line {line} may be setting {quoted(name)}: {fault}"
     :not_an_amount(name) => "{quoted(name)} is a list of shares, and not an amount"
     :not_shares(name) => "{quoted(name)} isn't a list of shares, like: 3 for crew, 1 for boat"

@@ -90,7 +90,7 @@ fn Sheet.new(passages: [Passage], prices: [Passage]) -> Sheet {
     for key in Set.of(parties.map(party => shares.pay_key(party))) { sheet.define(key, at) }
   }
 
-  sheet.find_doubts(passages)
+  sheet.find_doubts(passages, prices)
   if sheet.statements.find_where(statement => statement.body is :settlement) is some(first) {
     sheet.first_settlement = first
     sheet.stray_word = statement.find_stray_word(passages, sheet.statements)
@@ -99,21 +99,31 @@ fn Sheet.new(passages: [Passage], prices: [Passage]) -> Sheet {
   sheet
 }
 
-fn Sheet.find_doubts(edit self, passages: [Passage]) {
+fn Sheet.find_doubts(edit self, passages: [Passage], price_file: [Passage]) {
   var prices = Set<Text>()
   for key, found in @definitions {
     if @statements[found[0]].source == :price_file { prices.add(key) }
   }
 
   // Without one of its names, a settlement would quietly fall back on a default.
+  var defaulted = Set<Text>()
   if @statements.any(statement => statement.body is :settlement) {
     for name in settlement_names {
-      if not @definitions.has(name.key) { prices.add(name.key) }
+      if not @definitions.has(name.key) { defaulted.add(name.key) }
     }
   }
 
+  prices.add_all(defaulted)
   if prices.is_empty() { return }
-  @doubts = doubt.find(passages, @statements.filter(statement => not @is_story(statement)), prices)
+  calculations = @statements.filter(statement => not @is_story(statement))
+  @doubts = doubt.find(:note, passages, calculations, prices)
+
+  // A settlement tells of one doubt, and the note's comes first.
+  if not defaulted.is_empty() and not settlement_names.any(name => @doubts.has(name.key)) {
+    for key, why in doubt.find(:price_file, price_file, calculations, defaulted) {
+      @doubts[key] = why
+    }
+  }
 
   // A division's shares may be in doubt themselves, so this has to come second.
   division = @first_with_unknown_parties() else return
@@ -173,12 +183,7 @@ fn Sheet.look_up(self, name: Name) -> Size {
   found[0]
 }
 
-fn Sheet.place(self, at: Size) -> Text {
-  match @statements[at].source {
-    :note => "line {@statements[at].line}"
-    :price_file => "line {@statements[at].line} of the price file"
-  }
-}
+fn Sheet.place(self, at: Size) -> Text { @statements[at].source.place(@statements[at].line) }
 
 fn Sheet.names_used(self, at: Size) -> List<Name> {
   claim if @statements[at].body is :settlement {

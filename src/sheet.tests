@@ -476,7 +476,10 @@ test settled {
   "Today the repayment limit = 9%", ""                       => `error: line 3 may be setting "repayment limit": put just that name before its equals sign`
   "Crew = 8. Today: repayment limit = 9%", ""                => `error: line 3 may be setting "repayment limit": put that on a line of its own`
   "old repayment limit = 9%\nold repayment limit =>", ""     => untouched
-  "# repayment limit = 9%", "Today the repayment limit = 9%" => untouched
+  "# repayment limit = 9%", ""                               => untouched
+  "# repayment limit = 9%", "Today the repayment limit = 9%" => `error: line 1 of the price file may be setting "repayment limit": put just that name before its equals sign`
+  "old repayment limit =>", "old repayment limit = 9%"       => untouched
+  "smallest coin (Kayar) = 5 F", "Today the repayment limit = 9%" => `error: line 3 may be setting "smallest coin": put just that name before its equals sign`
 
   // The coin is found as the limit is.
   "The Smallest Coin = 20 F", "smallest coin = 1 kg"         => untouched

@@ -24,6 +24,13 @@ pub const settlement_names: List<Name> = [limit_name, coin_name]
 
 pub type Source = note | price_file
 
+pub fn Source.place(self, line: Int) -> Text {
+  match self {
+    :note => "line {line}"
+    :price_file => "line {line} of the price file"
+  }
+}
+
 // One entry in a list of shares, as in "60% for the crew".
 pub data Term { size: Formula, party: Name }
 
@@ -201,11 +208,15 @@ pub data Equation {
 // line's equals signs stand before it.
 pub data MarkedUse { keys: Set<Text>, signs_before: Int }
 
-// `passages` are the note's, and `statements` has what was read from them.
-pub fn read_equations(passages: [Passage], statements: [Statement]) -> List<Equation> {
+// `passages` are those of `source`, and `statements` has what was read from them.
+pub fn read_equations(
+  source: Source,
+  passages: [Passage],
+  statements: [Statement],
+) -> List<Equation> {
   var first_on_line = Map<Int, Size>()
   for at, statement in reverse statements {
-    if statement.source == :note { first_on_line[statement.line] = at }
+    if statement.source == source { first_on_line[statement.line] = at }
   }
 
   var equations = List<Equation>()
