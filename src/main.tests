@@ -614,3 +614,15 @@ test "the rest is divided by name, and the price file's old coin raises no doubt
       `,
   )
 }
+
+test "a receipt's number doesn't hide its line" with scenarios {
+  expect_run(`
+    Trip #12: pump price = 1 050 F/L
+    fuel = 40 L × pump price => {42 000 francs} # Awa owes nothing for it
+    Sale #2: divide 90 000 F - fuel equally among Ibou and Awa => {48 000 francs: 24 000 for Ibou, 24 000 for Awa} paid
+    Receipt #12: Ibou owes 5 000 F => {5 000 francs} for rice
+    #13: Awa owes 700 F => cancelled
+    ice = 9 000 F => {9 000 francs} bill #7 #Awa owes nothing
+    Settle up => {43 000 francs in cash: 19 000 for Ibou (earned 24 000, still owes 0), 24 000 for Awa}
+    `)
+}
