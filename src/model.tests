@@ -310,7 +310,7 @@ test "a note agrees with the model however its lines are worded" (
   expect_agreement(Model { ..model, prices: full_prices(figures) })
 }
 
-// Anything may surround the name but a colon, a full stop or a #, which would part it from its
+// Anything may surround the name but a colon, a full stop or a remark, which would part it from its
 // equals sign.
 const fillers: List<Text> = [
   "Today",
@@ -325,6 +325,7 @@ const fillers: List<Text> = [
   "1)",
   "a)",
   "8",
+  "bill #8",
   "1,500",
   "two",
   "times",

@@ -40,7 +40,7 @@ test "a bullet changes no answer, however it's spaced" (indent: List<u8>, gap: u
 // Story that a label may be made of.
 const label_words: List<Text> = [
   "Today", "We landed at 5", "5:30", "St. Louis", ".", ":", ",", "(", "-", "2)", "8/1/2027", "12.5",
-  "100 F +", "we divide", "by", "for", "agreed shares", "crew pay", "é",
+  "100 F +", "we divide", "by", "for", "agreed shares", "crew pay", "é", "Receipt #12", "n°#7",
 ]
 
 // Sound or broken, with a bare marker or with words after it.
@@ -124,13 +124,15 @@ const trip = `
   new ice price = 2 000 F per crate
   6 crates at ice price =>
   divide 100 001 F - fuel by 60% for crew and 40% for boat => # on Friday
+  Bill #7: crew owes 5 F => for rice
+  #8: crew pay = 1 F
   crew pay =>
   `
 
 test "what can't be seen changes no answer" (pick: u16, count: u8) {
   prices = "pump price = 990 F/L\nice price = 1 500 F per crate"
   expected = answers(trip, prices)
-  expect expected.size == 7
+  expect expected.size == 8
 
   unseen = "{invisibles[Int(pick) % invisibles.size]}".repeat(1 + Int(count) % 2)
   for (at, next) in unicode.char_indices(trip) {
@@ -233,6 +235,52 @@ test "a remark's story changes no answer, and gets none" (picks: List<u8>) {
       filled = sheet.fill("{start} {remark} => home{ending}{last_line}", prices)
       expect filled == sheet.Filled { ..plain, text: plain.text.replace("#", "{remark} => home") }
     }
+  }
+}
+
+// Each has a _ where a number may stand in a label or in story.
+const numbered_lines: List<Text> = [
+  "Trip _: pump price = 5 F/L",
+  "Trip _ pump price = 5 F/L",
+  "Crew = 8, bill _. Today: pump price = 5 F/L",
+  "bait = 5 F => bill _, pump price = 5 F/L",
+  "Receipt _: Awa owes 5 F => for rice",
+  "Receipt _ says Awa owes 5 F",
+  "(_) Then divide 9 F equally among Awa",
+  "Sale _. Divide 9 F equally among Awa => paid",
+  "Truck _ => Dakar: divide 9 F equally among Awa => paid",
+  "Kayar => _: Awa owes 5 F => for rice",
+  "Kayar => Dakar, bill _: Awa owes 5 F => for rice",
+  "Kayar => _",
+  "Bill _: Awa owes 5 F # Ibou owes 6 F => no => ",
+  "- - _: Awa owes 5 F => for rice",
+]
+
+const settling = "\n1 L × pump price =>\ndivide 50 F equally among Awa =>\nsettle up =>"
+
+test "a # before a number changes no answer in a label or in story" (number: u16) {
+  for line in numbered_lines {
+    for start in [""] + bullets.map(bullet => "{bullet} ") {
+      text = start + line + settling
+      expect answers(text.replace("_", "#{number}"), "pump price = 9 F/L")
+        == answers(text.replace("_", "{number}"), "pump price = 9 F/L")
+    }
+  }
+}
+
+test "a # that begins a line hides it, even before a number" (number: u16, indent: List<u8>) {
+  expected = answers(settling, "pump price = 9 F/L")
+  for line in numbered_lines.filter(line => not line.ends_with("=> ")) {
+    for start in [""] + bullets.map(bullet => "{bullet} ") {
+      remark = "{spacing(indent)}{start}#{number}: {line.replace("_", "#1")}"
+      expect answers(remark + settling, "pump price = 9 F/L") == expected
+    }
+  }
+}
+
+test "a # before a number can't be read in a calculation" (number: u8) {
+  for setting in settings {
+    expect answer_in(setting, "9 F #{number}").starts_with("\{error: expected ")
   }
 }
 
