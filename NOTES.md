@@ -11,7 +11,7 @@
 5. No answer is stale. Each is worked out from today's figures, and a line that depends on an error shows an error.
 6. If the command is cut off, I have the old note or the new one, and never a part.
 7. No answer is worked out from a price that's in doubt, whichever equals sign raised the doubt, and even by way of another formula in the price file.
-8. A bullet or a label before a division changes nobody's share.
+8. A bullet or a label before a division or a debt changes nobody's share or cash.
 9. Each party's cash, plus what it's due, less what it still owes, is exactly its earnings less its debts. All earnings add up to what's divided out of nobody's pay.
 10. Cash and debts are whole francs, never negative, and no more than the limit is kept back.
 11. No settlement rests on an error or a doubt.
@@ -24,6 +24,7 @@ Lines
 - The marker is `=>`, and the answer goes in braces after it, so that it can be told from anything that the clerk typed there. Only plain spaces and tabs may stand between the two. With anything else there, even a no-break space, the old answer is the clerk's text, and is never updated.
 - An arrow with the clerk's words after it, as in `Kayar => Dakar`, is story, unless it already has an answer, or follows a definition, a division, or a calculation that can be read, joins two or more amounts and uses only defined names. A list of shares isn't such a calculation. A figure typed after an arrow is the clerk's own, and is never updated.
 - Such an arrow, with words after it and no old answer, is always story in a `#` remark. It's story too after a date: figures joined by `/` or `-`, with no space even inside a figure, after any bullet and before any full stop. So `5-6 => at sea` is story, and `100 000/4 => each` isn't.
+- After an arrow, `#12` counts as words, so `Kayar => #12` is story.
 - A bare marker or an old answer in a remark is the line's marker, even if story arrows come before it there. If the line has nothing but a remark, after any bullet, each one gets `error: this line is a remark: remove its marker`.
 - A name is all that stands before the first `=` or `equals`, back to a colon, a full stop or the line's start. So `Today: pump price = …` defines `pump price`, and `Today the pump price = …` only puts it in doubt, as README.md says.
 - A dash or a star, and then a space, at the start of a line is a bullet and not a minus sign. Digits, a `)` or a full stop, and a space there are a bullet too. A tab or a no-break space counts as a space. A line has only one bullet, so a dash after it is a minus sign.

@@ -43,6 +43,8 @@ Put one calculation on a line. It may use names from above it, from below it or 
 
 An arrow with words after it is a marker if it follows a definition, a division, a debt, `settle up`, or a calculation that joins two or more amounts and whose names are all defined. So `40 L × pump price => paid by Awa` gets an answer, and `Kayar - Dakar => by truck` is story. So is such an arrow after a date, as in `8/1/2027 => Dakar`, or in a `#` remark. A bare marker or an old answer is always answered, so take it off a line that you put behind a `#`.
 
+A `#` directly before a digit begins no remark, so `Receipt #12: Ibou owes 5 000 F =>` is a debt. It may stand in a label or in story, but `ice = 9 000 F #12` can't be read. **Any other `#` hides the rest of its line, and so does one that begins the line, after any bullet.** So `Receipt # 12: Ibou owes … => for rice` and `#12: Ibou owes … => for rice` are left out of a settlement, with no warning.
+
 **`Then divide …` pays nobody, and neither does a division with no marker,** or one on a line that defines a name or has another calculation before it. If the price file has a `crew pay`, it stays in use, so check that each division got its answer. A settlement refuses such a note.
 
 NOTES.md has the finer rules.
@@ -146,7 +148,7 @@ Three things that those proofs rest on are checked on every run, which stops bef
 
 Also only tested:
 - that an amount such as `200 F / 2` counts as whole francs, and that only very long numbers are refused as too long
-- that a bullet or a label before a division changes nobody's share
+- that a bullet or a label before a division or a debt changes nobody's share or cash
 - that a second run changes nothing
 - that a crash, a power cut or a second run at the same time leaves the old note or the new one
 

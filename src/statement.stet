@@ -166,13 +166,14 @@ fn LineReader.read(edit self, text: Str, has_arrow: Bool, is_asking: Bool) -> (N
   claim if has_arrow and is_asking { result is not none }
 
   if @progress is :unread {
-    @progress = :opening(line_tokens(text))
+    @is_in_remark = is_all_remark(text)
+    @progress = :opening(if @is_in_remark { [] } else { line_tokens(text) })
   } else if @progress is :story and has_arrow and not @is_in_remark {
     if instruction_after_story(text) is some(body) { @progress = :instruction(body) }
   }
 
   // A calculation waits for the end of its remark's story, since its marker may come after that.
-  @is_in_remark = @is_in_remark or text.has('#')
+  @is_in_remark = @is_in_remark or token.has_remark(text)
   if @is_in_remark and has_arrow and not is_asking { return none }
 
   found = match @progress {
@@ -259,7 +260,9 @@ fn own_text(passages: [Passage]) -> Text { passages.map(passage => passage.text)
 
 fn keys(names: [Name]) -> Set<Text> { Set.of(names.map(name => name.key)) }
 
-fn whole_line_tokens(line: Str) -> List<Token> { token.tokenize(line.replace(note.marker, arrow)) }
+fn whole_line_tokens(line: Str) -> List<Token> {
+  if is_all_remark(line) { [] } else { token.tokenize(line.replace(note.marker, arrow)) }
+}
 
 fn heads_after_definition(line: Str, body: Body) -> List<Text> {
   // A body that can be read has no equals sign, so most lines needn't be read a second time.
@@ -299,6 +302,11 @@ fn without_bullet(line: Str) -> Str {
   (_, unindented) = unicode.split_prefix_where(line, c => c.is_space())
   (first_word, rest) = unicode.split_prefix_where(unindented, c => not c.is_space())
   if is_bullet(first_word, rest) { rest } else { line }
+}
+
+// A # that begins a line, after any bullet, begins a remark even before a digit.
+fn is_all_remark(line: Str) -> Bool {
+  line.has('#') and unicode.trim(without_bullet(token.visible(line))).starts_with("#")
 }
 
 // Leaves out a list's bullet, the marker, and the full stop of a sentence.
@@ -404,7 +412,7 @@ pub fn find_stray_word(passages: [Passage], statements: [Statement]) -> Mistake?
 
   for index, text in own_text(passages).lines() {
     line = index + 1
-    tokens = token.tokenize(text)
+    tokens = whole_line_tokens(text)
     debts = if debt_lines.has(line) { 1 } else { 0 }
     divisions = if division_lines.has(line) { 1 } else { 0 }
     if tokens.count(is_owes) > debts { return :may_be_debt(line) }

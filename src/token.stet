@@ -38,11 +38,26 @@ fn run_end(
   end
 }
 
-// A # begins a remark, which has no tokens.
+// A # directly before a digit means "number", as in "Receipt #12".
+fn begins_remark(chars: [Char], at: Size) -> Bool {
+  chars[at] == '#' and not (chars.get(at + 1) is some(next) and next.is_digit())
+}
+
+pub fn has_remark(text: Str) -> Bool {
+  if not text.has('#') { return false }
+  chars = visible(text).char_list()
+  for at in 0..chars.size {
+    if begins_remark(chars, at) { return true }
+  }
+
+  false
+}
+
+// A remark has no tokens.
 pub fn tokenize(line: Str) -> List<Token> {
   chars = visible(line).char_list()
   var tokens = List<Token>(), at = 0
-  while chars.get(at) is some(first) and first != '#' {
+  while chars.get(at) is some(first) and not begins_remark(chars, at) {
     if first.is_space() {
       at += 1
       continue

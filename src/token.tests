@@ -9,4 +9,5 @@ test keys {
   "\u{feff}PÊCHE pe\u{302}che" => "pêche|pêche"
   "prix d’essence"             => "prix|d'essence"
   "ice # bought in Kayar"      => "ice"
+  "bill #7 #\u{ad}8 ##9"       => "bill|#|7|#|8"
 }
