@@ -626,3 +626,17 @@ test "a receipt's number doesn't hide its line" with scenarios {
     Settle up => {43 000 francs in cash: 19 000 for Ibou (earned 24 000, still owes 0), 24 000 for Awa}
     `)
 }
+
+test "a long dash is a bullet" with scenarios {
+  expect_run(
+    """
+      — 40 L × pump price => \{39 600 francs} paid by Awa
+      — Divide 100 000 F by agreed shares => \{100 000 francs: 60 000 for crew, 25 000 for boat, 15 000 for engine} paid
+      \u{2010} each = crew pay / 5 => \{12 000 francs}
+      \u{2011} ice = 9 000 F
+      \u{2012} boat owes ice => \{9 000 francs}
+      \u{2015} Settle up => \{91 000 francs in cash: 60 000 for crew, 16 000 for boat (earned 25 000, still owes 0), 15 000 for engine} on the beach
+      """,
+    prices: with_crew_pay,
+  )
+}
