@@ -10,7 +10,10 @@ fn first_chars(count: Int) -> List<Char> {
 // Every space that Unicode has, but the one that ends a line.
 const spaces: List<Char> = first_chars(0x3001).filter(c => c.is_space() and c != '\n')
 
-const bullets: List<Text> = ["-", "*", "•", "–", "1)", "25)", "1.", "250."]
+// The hyphens and dashes of Unicode's general punctuation, from U+2010 to U+2015.
+const dashes: List<Text> = first_chars(0x2016).filter(c => Int(c) >= 0x2010).map(c => "{c}")
+
+const bullets: List<Text> = ["-", "*", "•", "1)", "25)", "1.", "250."] + dashes
 
 fn answers(text: Str, prices: Str) -> List<Text> {
   note.cut(sheet.fill(text, prices).text)
@@ -102,6 +105,38 @@ test "a bullet or a label changes no other instruction's answer" (picks: List<u8
         expect found == expected
       }
     }
+  }
+}
+
+test "a bullet or a label before a division or a debt changes nobody's cash" (
+  picks: List<u8>,
+  gap: u8,
+) {
+  // A settlement refuses a stray "divide".
+  words = label_words.filter(word => word != "we divide")
+  label = picks.map(pick => words[Int(pick) % words.size]).join(" ")
+  space = spacing([gap])
+  starts = bullets.flat_map(bullet => [bullet + space, "{bullet}{space}{label}: "])
+    + ["{label}:", "{label}.{space}", "Kayar => Dakar, {label}: "]
+  for start in starts {
+    text = """
+      settle up =>
+      {start}Divide 90 F by 2 for crew and 1 for boat => paid
+      {start}Divide crew pay - 10 F equally among Awa => paid
+      {start}Awa owes 20 F => for rice
+      """
+    expect answers(text, "crew pay = 7 F")[0]
+      == `{70 francs in cash: 10 for crew, 30 for boat, 30 for Awa (earned 50, still owes 0)}`
+  }
+}
+
+test "of the longer dashes, only the en dash is a minus sign" {
+  for dash in dashes.filter(dash => dash != "–") {
+    expect answers("5 {dash} 2 =>\n{dash}5 =>\n- {dash} 5 =>", "") == [
+      "\{error: expected an operator such as + or × before \"{dash}\"}",
+      "\{error: expected a number or a name before \"{dash}\"}",
+      "\{error: expected a number or a name before \"{dash}\"}",
+    ]
   }
 }
 
