@@ -27,7 +27,7 @@ Lines
 - After an arrow, `#12` counts as words, so `Kayar => #12` is story.
 - A bare marker or an old answer in a remark is the line's marker, even if story arrows come before it there. If the line has nothing but a remark, after any bullet, each one gets `error: this line is a remark: remove its marker`.
 - A name is all that stands before the first `=` or `equals`, back to a colon, a full stop or the line's start. So `Today: pump price = …` defines `pump price`, and `Today the pump price = …` only puts it in doubt, as README.md says.
-- A dash or a star, and then a space, at the start of a line is a bullet and not a minus sign. Digits, a `)` or a full stop, and a space there are a bullet too. A tab or a no-break space counts as a space. A line has only one bullet, so a dash after it is a minus sign.
+- A dash or a star, and then a space, at the start of a line is a bullet and not a minus sign. That dash is `-`, or any from U+2010 to U+2015. Digits, a `)` or a full stop, and a space there are a bullet too. A tab or a no-break space counts as a space. A line has only one bullet, so `-` or `–` after it is a minus sign. The other dashes in that range can't be read in a calculation.
 - Invisible characters, such as soft hyphens and direction marks, are kept in the note, and are passed over in reading a calculation.
 - A second marker on a line gets an error.
 - A division only counts if its line has a marker and defines nothing. Its `divide` begins the line, after any bullet, or directly follows a colon or a full stop before the marker. The first such `divide` counts, even if what follows it can't be read. No other calculation can follow story, but for a debt or `settle up`.

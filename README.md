@@ -38,7 +38,7 @@ Put one calculation on a line. It may use names from above it, from below it or 
 | What someone got | `crew pay`, as in `divide crew pay by 2 for Moussa and 1 for Ibou =>` |
 | A debt | `Ibou owes 5 L × pump price =>`, in whole francs |
 | Each person's cash | `settle up =>` |
-| A list | `- ice = 9 000 F`, `1) ice = 9 000 F` or `1. ice = 9 000 F` |
+| A list | `- ice = 9 000 F`, `— ice = 9 000 F`, `1) ice = 9 000 F` or `1. ice = 9 000 F` |
 | A remark | `ice = 9 000 F  # from Awa's shop`, or any words after the answer |
 
 An arrow with words after it is a marker if it follows a definition, a division, a debt, `settle up`, or a calculation that joins two or more amounts and whose names are all defined. So `40 L × pump price => paid by Awa` gets an answer, and `Kayar - Dakar => by truck` is story. So is such an arrow after a date, as in `8/1/2027 => Dakar`, or in a `#` remark. A bare marker or an old answer is always answered, so take it off a line that you put behind a `#`.

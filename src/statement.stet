@@ -10,7 +10,18 @@ import ./syntax
 import ./token { Token, key_at }
 import ./units { Units }
 
-const bullets: List<Text> = ["-", "*", "•", "–"]
+const bullets: List<Text> = [
+  "-",
+  "*",
+  "•",
+  "\u{2010}",
+  "\u{2011}",
+  "\u{2012}",
+  "\u{2013}",
+  "\u{2014}",
+  "\u{2015}",
+]
+
 const digits = ascii_set("0123456789")
 
 // Stands in for each "=>" when a whole line is read, so that its "=" isn't an equals sign.
