@@ -640,3 +640,18 @@ test "a long dash is a bullet" with scenarios {
     prices: with_crew_pay,
   )
 }
+
+test "three digits after a comma or a full stop are refused in a long figure too" with scenarios {
+  expect_run(
+    `
+      sales = 1500,000 F => {error: write 1 500 000 if you mean thousands, or 1 500.0000 if you mean decimals}
+      sales / 2 => {error: depends on line 1: write 1 500 000 if you mean thousands, or 1 500.0000 if you mean decimals}
+      1 500.000 F => {error: write 1 500 000 if you mean thousands, or 1 500.0000 if you mean decimals}
+      12345.678 kg => {error: write 12 345 678 if you mean thousands, or 12 345.6780 if you mean decimals}
+      1 500 000 F + 1 500.0000 F => {1 501 500 francs}
+      1500,25 F => {1 500.25 francs}
+      0,125 kg × 8 => {1 kg}
+      `,
+    exit_code: 1,
+  )
+}
