@@ -20,6 +20,45 @@ test figure {
 
 expect read_figure("9".repeat(6000)) fails :too_many_digits
 
+fn without_spaces(text: Str) -> Text { text.replace(" ", "") }
+
+// A figure that could be meant in thousands is never read, and the clerk can type either advice.
+fn expect_both_offered(whole: Str, mark: Str, last: Str) {
+  digits = without_spaces(whole)
+  advice = figure("{whole}{mark}{last}").trim_prefix("write ").trim_suffix(" if you mean decimals")
+  (thousands, decimals) = advice.cut_text(" if you mean thousands, or ")
+  expect decimals is not none
+  expect read_figure(thousands) == Fraction.from_digits(digits + last, "")
+  expect read_figure(decimals else "") == Fraction.from_digits(digits, last)
+}
+
+test "only three digits after a mark are refused, unless the figure begins with 0" (
+  number: u64,
+  after: u16,
+) {
+  for size in 1..="{number}".size {
+    digits = copy "{number}"[..size]
+    for whole in [copy digits, digits.with_commas().replace(",", " "), "0{digits}"] {
+      for mark in [",", "."] {
+        for count in 1..=5 {
+          last = copy Int(after).zero_pad(5)[5 - count..]
+          if count == 3 and not whole.starts_with("0") {
+            expect_both_offered(whole, mark, last)
+          } else {
+            expect read_figure("{whole}{mark}{last}")
+              == Fraction.from_digits(without_spaces(whole), last)
+          }
+        }
+      }
+    }
+  }
+}
+
+test "no form is offered that's too long to read" {
+  expect_both_offered("9".repeat(4996), ",", "500")
+  expect read_figure("9".repeat(4997) + ",500") fails :too_many_digits
+}
+
 // The number, and then the count of tokens that it took.
 fn leading(text: Str) -> Text? {
   leading_number(token.tokenize(text)).map(((number, size)) => "{number.written()}; {size}")
