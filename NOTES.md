@@ -60,7 +60,7 @@ Doubts
 - A line that uses a name in doubt shows that before any other mistake, for the first such name, spelled as on that line. It's listed on the terminal even if it has no marker.
 
 Amounts
-- `1,500` and `1.500` are errors and never a guess, since French and English writers read them differently.
+- A figure with exactly three digits after its comma or full stop, such as `1,500` or `1 500.000`, is an error and never a guess, since French and English writers read it differently. One that begins with 0, such as `0,125`, is read as decimals.
 - Crates never turn into kilograms unless a line multiplies them by a weight per crate, since that depends on the fish.
 - Arithmetic is exact. An answer shows at most two decimals, and says "about" if that hides some. Other lines use the exact value.
 - `round(…)` gives the nearest whole number, and takes a half away from zero.

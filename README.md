@@ -27,7 +27,7 @@ Put one calculation on a line. It may use names from above it, from below it or 
 |-|-|
 | A name | `pump price = 990 F/L`, or `The pump price equals 990 francs per liter.` It needs no marker. |
 | Arithmetic | `+ - * × x / ÷` and brackets, or `plus`, `minus`, `times` and `divided by` |
-| Numbers | `1 500 000`, `12.5`, `12,5`, `forty-five`, `2 million`. Never `1,500` or `1.500`. `1/2 of sales` is fine, but write `0.5%` and `0.5 crate`, since `1/2%` and `1/2 crate` are refused. |
+| Numbers | `1 500 000`, `12.5`, `12,5`, `forty-five`, `2 million`. Never `1,500`, `1.500` or `1500,000`, though `0,125` is fine. `1/2 of sales` is fine, but write `0.5%` and `0.5 crate`, since `1/2%` and `1/2 crate` are refused. |
 | Units | `francs`, `F`, `FCFA`; `kilograms`, `kilos`, `kg`; `liters`, `litres`, `L`; `crates`, `caisses` |
 | A sale | `12 crates of sardinella at 9 000 F per crate =>` |
 | Crates as kilograms | `12 crates × 25 kg per crate =>` |

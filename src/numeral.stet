@@ -92,9 +92,12 @@ fn read_figure(text: Str) -> Fraction {
   }
 
   // A guess between 1 500 and 1.5 could be wrong by a thousand times.
-  if decimals.size == 3 and whole.size <= 3 and not whole.starts_with("0") {
-    fail Mistake.ambiguous_figure(whole, decimals)
+  digits = groups.join("")
+  if decimals.size == 3 and not whole.starts_with("0") {
+    // Both forms that the error offers have to be readable, and this is the longer.
+    if Fraction.from_digits(digits, "{decimals}0") is none { fail Mistake.too_many_digits }
+    fail Mistake.ambiguous_figure(digits.with_commas().replace(",", " "), decimals)
   }
 
-  Fraction.from_digits(groups.join(""), decimals) else fail Mistake.too_many_digits
+  Fraction.from_digits(digits, decimals) else fail Mistake.too_many_digits
 }
