@@ -1,7 +1,7 @@
 # Notes
 
 ## Open questions about the spec
-- May rounding to a coin keep back more than the repayment limit? The ticket on coins takes francs paid short off what a party still owes. But a party that gets cash and still owes is already at the limit, so that would always break rule 10, which the ticket doesn't name. So for now its cash goes up to the next coin, even if the one below is nearer. With 36 902 earned, 25 000 owed, a limit of 50% and a coin of 25, Ibou gets 18 475 and still owes 6 573. The nearest coin would give him 18 450, and keep back 18 452 where the limit is 18 451.
+None.
 
 ## Rules that must always hold
 1. My own words and figures never change. Only the answers after the markers do, and a second run changes nothing.
@@ -13,7 +13,7 @@
 7. No answer is worked out from a price that's in doubt, whichever equals sign raised the doubt, and even by way of another formula in the price file.
 8. A bullet or a label before a division or a debt changes nobody's share or cash.
 9. Each party's cash, plus what it's due, less what it still owes, is exactly its earnings less its debts. All earnings add up to what's divided out of nobody's pay.
-10. Cash and debts are whole francs, never negative, and no more than the limit is kept back.
+10. Cash and debts are whole francs, never negative, and no more than the limit is kept back, even by rounding to a coin.
 11. No settlement rests on an error or a doubt.
 12. Each party's cash is a multiple of the smallest coin, and less than one coin from its unrounded cash.
 13. No settlement takes money out of a pay that a division only subtracts.
@@ -84,5 +84,6 @@ Settling
 - What's divided out of one pay is added up, losses included, before it's compared with that pay. The error spells the party as its division does.
 - A debtor with no share is refused even if the debt is 0. A share of 0 is a share.
 - The limit has to be a percentage, so `0.5` and `1/2` are refused.
+- A party that gets cash and still owes is already at the limit, so its cash goes up to the next coin, even if the one below is nearer.
 - Francs that are due to a party repay no debt, so they don't count as kept back. A party that owes nothing more gets the nearest coin, whatever the limit.
 - A stray `divide` or `owes` is that whole word, even in a name or after a division's marker. The error names the first line that has either.
