@@ -92,6 +92,20 @@ grep -qF '{300 000 francs in cash: 50 000 for crew, 5 for hand 0 (earned 10, is 
 expect_exit 1 coins
 grep -qF 'settle up => {error: line 200006 may be setting "smallest coin"' coins
 
+# The same doubt at the end of a long price file.
+{ chain; echo 'Today the smallest coin = 5 F'; } > prices
+expect_exit 1 debtors --prices prices
+grep -qF 'settle up => {error: line 100001 of the price file may be setting "smallest coin"' debtors
+
+# The running total of 50,000 pays is subtracted, on a line with 100,000 numbers in its label.
+awk 'BEGIN {
+  printf "Receipts"
+  for (i = 0; i < 100000; i++) printf " #%d,", i
+  print " paid: divide 90 000 F - total 50000 equally among Awa =>"
+}' >> debtors
+expect_exit 1 debtors
+grep -qF 'settle up => {error: line 200006 subtracts a pay' debtors
+
 # 30,000 trips in one note, each of which ends by settling up.
 awk 'BEGIN {
   for (i = 0; i < 30000; i++) print "divide 9 F equally among Awa =>\nAwa owes 2 F =>\nsettle up =>"
