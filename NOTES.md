@@ -8,16 +8,13 @@ None.
 2. Shares are whole francs and add up exactly to the amount divided, and nobody is a franc or more from their exact share.
 3. Amounts in different units are never added or subtracted. I see an error instead.
 4. A circular definition gives an error, and never a number.
-5. No answer is stale. Each is worked out from today's figures, and a line that depends on an error shows an error.
+5. No answer is stale. Each is worked out from today's figures, and a line or a settlement that depends on an error shows an error.
 6. If the command is cut off, I have the old note or the new one, and never a part.
-7. No answer is worked out from a price that's in doubt, whichever equals sign raised the doubt, and even by way of another formula in the price file.
+7. No answer or settlement rests on a name that's in doubt, whichever equals sign raised the doubt, and even by way of another formula in the price file. Nor does a settlement go without a limit or a coin that a line of either file puts in doubt.
 8. A bullet or a label before a division or a debt changes nobody's share or cash.
 9. Each party's cash, plus what it's due, less what it still owes, is exactly its earnings less its debts. All earnings add up to what's divided out of nobody's pay.
-10. Cash and debts are whole francs, never negative, and no more than the limit is kept back, even by rounding to a coin.
-11. No settlement rests on an error or a doubt.
-12. Each party's cash is a multiple of the smallest coin, and less than one coin from its unrounded cash.
-13. No settlement takes money out of a pay that a division only subtracts.
-14. No settlement goes without a limit or a coin that a line of either file puts in doubt.
+10. Cash and debts are whole francs, and never negative. Each party's cash is a multiple of the smallest coin, and less than one coin from its unrounded cash. No more than the limit is kept back, even by that rounding.
+11. No settlement takes money out of a pay that a division only subtracts.
 
 ## Other rules
 Lines
