@@ -37,10 +37,28 @@ test "the price file is read, and never written" with scenarios {
 }
 
 test "nothing is written if the price file can't be read" with scenarios {
+  text = each(trip, "fuel = 40 L × pump price => \{39 600 francs}\n")
+  command = each("trip -p prices", "trip --prices prices --print")
   with_tool(() => {
-    expect run_command("trip -p prices")
+    write_file("trip", text)
+    expect run_command(command)
       == CommandResult { exit_code: 2, stderr: "catchnotes: \"prices\": no such file or folder\n" }
-    expect read_file("trip") == trip
+    expect read_file("trip") == text
+  })
+}
+
+test "a note keeps its byte order mark, its line endings and its own braces" with scenarios {
+  (first, last) = ("\u{feff}\{Friday} Calm sea.\r\n", "Home by dark.")
+  typed = "{first}fuel = 40 L × pump price =>\t \{36 000 francs} \{paid by Awa}\r\n"
+    + "\tfuel / 8 => 5 000 F by hand\r\n{last}"
+  filled = "{first}fuel = 40 L × pump price => \{39 600 francs} \{paid by Awa}\r\n"
+    + "\tfuel / 8 => \{4 950 francs} 5 000 F by hand\r\n{last}"
+  with_tool(() => {
+    write_file("prices", "pump price = 990 F/L\n")
+    write_file("trip", typed)
+    expect run_command("trip --prices prices --print") == CommandResult { stdout: filled }
+    expect run_command("trip --prices prices") == CommandResult {}
+    expect read_file("trip") == filled
   })
 }
 
@@ -113,9 +131,12 @@ const price_file = `
   agreed shares = 60% for crew, 25% for boat and 15% for engine
   `
 
-// Starts from `filled` without its answers, and checks the printed note, the saved note and a
-// second run. Each error in the note has to be listed on the terminal too.
-fn expect_run(filled: Str, exit_code: u8 = 0, prices: Str = price_file) {
+// Starts from `filled` with `old_answer` in place of each of its answers, and checks the printed
+// note, the saved note and a second run. Each error in the note has to be listed on the terminal.
+fn expect_run(filled: Str, exit_code: u8 = 0, prices: Str = price_file, old_answer: Str = "") {
+  typed = note.cut(filled)
+    .map(passage => passage.text + if passage.old_answer.is_empty() { "" } else { old_answer })
+    .join("")
   var stderr = ""
   for index, line in filled.lines() {
     if line.cut_text("\{error: ").1 is some(rest) {
@@ -125,7 +146,7 @@ fn expect_run(filled: Str, exit_code: u8 = 0, prices: Str = price_file) {
 
   with_tool(() => {
     write_file("prices", prices)
-    write_file("trip", note.cut(filled).map(passage => passage.text).join(""))
+    write_file("trip", typed)
     expect run_command("trip --prices prices --print")
       == CommandResult { exit_code, stdout: filled, stderr }
     for _ in 0..2 {
@@ -651,6 +672,95 @@ test "three digits after a comma or a full stop are refused in a long figure too
       1 500 000 F + 1 500.0000 F => {1 501 500 francs}
       1500,25 F => {1 500.25 francs}
       0,125 kg × 8 => {1 kg}
+      `,
+    exit_code: 1,
+  )
+}
+
+test "no old answer outlives a circle, a clash of units or a name that's defined twice"
+    with scenarios {
+  expect_run(
+    `
+      tax = 5% of profit => {error: circular definition: "profit" needs itself}
+      profit = 9 000 F - tax => {error: circular definition: "tax" needs itself}
+      catch = 3 crates + 20 kg => {error: incompatible units: crates and kg}
+      sales = catch × 400 F/kg => {error: depends on line 3: incompatible units: crates and kg}
+      ice = 500 F
+      Ice = 600 F
+      ice × 2 => {error: "ice" is defined twice, on line 5 and line 6}
+      Fuel equals forty-five liters times the pump price => {44 550 francs}
+      fuel / 7 => {about 6 364.29 francs}
+      `,
+    exit_code: 1,
+    old_answer: ` {99 francs}`,
+  )
+}
+
+test "a line that reads two ways is a formula only if its names are defined" with scenarios {
+  expect_run(
+    `
+      hands = 3
+      custom = hands for crew and 1 for boat => {75% for crew, 25% for boat}
+      food for crew = 500 F
+      tea for crew and boat = 200 F
+      tea for crew and boat + food for crew => {700 francs}
+      Divide 1 001 F by custom => {1 001 francs: 751 for crew, 250 for boat}
+      Awa owes = 700 F
+      Awa owes - 500 F => {200 francs} after today
+      Ibou owes - 500 F => {error: a debt has to be whole francs, and not below 0}
+      Ibou owes food for crew => {500 francs}
+      `,
+    exit_code: 1,
+  )
+}
+
+test "two parties' pay is refused ahead of a pay that's subtracted" with scenarios {
+  expect_run(
+    `
+      Divide 100 000 F by agreed shares => {100 000 francs: 60 000 for crew, 25 000 for boat, 15 000 for engine}
+      Divide crew pay + boat pay - engine pay equally among Ibou and Awa => {70 000 francs: 35 000 for Ibou, 35 000 for Awa}
+      Settle up => {error: line 2 divides the pay of two parties: divide each on its own line}
+      `,
+    exit_code: 1,
+  )
+}
+
+test "each settlement refuses a total of two pays that's subtracted" with scenarios {
+  expect_run(
+    `
+      Settle up => {error: line 4 subtracts a pay: write its amount without that pay}
+      Divide 100 000 F by agreed shares => {100 000 francs: 60 000 for crew, 25 000 for boat, 15 000 for engine}
+      owners = boat pay + engine pay
+      Divide crew pay - owners equally among Ibou and Awa => {20 000 francs: 10 000 for Ibou, 10 000 for Awa}
+      Settle up => {error: line 4 subtracts a pay: write its amount without that pay}
+      `,
+    exit_code: 1,
+  )
+}
+
+test "the note's doubt about the coin comes ahead of the price file's about the limit"
+    with scenarios {
+  expect_run(
+    `
+      Divide 40 010 F equally among Ibou => {40 010 francs: 40 010 for Ibou}
+      smallest coin (Kayar) = 50 F
+      smallest coin × 2 => {error: "smallest coin" isn't defined}
+      Settle up => {error: line 2 may be setting "smallest coin": put just that name before its equals sign}
+      `,
+    exit_code: 1,
+    prices: "Today the repayment limit = 50%\n",
+  )
+}
+
+test "arrows, remarks and numbers with a # may share a line" with scenarios {
+  expect_run(
+    `
+      Kayar => Dakar: divide 901 F equally among Ibou and Awa # cash => bank => {901 francs: 451 for Ibou, 450 for Awa}
+      — #4 Kayar => Dakar => {error: this line is a remark: remove its marker}
+      Ibou pay + 1 F => {452 francs} and Awa pay => {error: a line can have only one calculation}
+      Awa pay => #12
+      Bill #7: Awa owes 50 F => {50 francs} #8
+      Settle up => {851 francs in cash: 451 for Ibou, 400 for Awa (earned 450, still owes 0)}
       `,
     exit_code: 1,
   )
