@@ -1,5 +1,4 @@
 // Finds the calculations among the lines of a story.
-import unicode
 import ./amount { Amount }
 import ./formula { Formula, Name }
 import ./fraction { Fraction }
@@ -9,23 +8,7 @@ import ./numeral
 import ./syntax
 import ./token { Token, key_at }
 import ./units { Units }
-
-const bullets: List<Text> = [
-  "-",
-  "*",
-  "•",
-  "\u{2010}",
-  "\u{2011}",
-  "\u{2012}",
-  "\u{2013}",
-  "\u{2014}",
-  "\u{2015}",
-]
-
-const digits = ascii_set("0123456789")
-
-// Stands in for each "=>" when a whole line is read, so that its "=" isn't an equals sign.
-const arrow = "⇒"
+import ./words
 
 pub const limit_name = Name { text: "repayment limit", key: "repayment limit" }
 pub const coin_name = Name { text: "smallest coin", key: "smallest coin" }
@@ -97,13 +80,13 @@ pub data Statement {
 pub fn asks_for_answer(passages: [Passage], at: Size) -> Bool {
   claim if passages[at].text.ends_with("=>") and not passages[at].old_answer.is_empty() { result }
   claim if passages[at].text.ends_with("=>")
-      and token.tokenize(passages.get(at + 1)?.text else "").is_empty() {
+      and words.after_arrow(passages.get(at + 1)?.text else "").tokens().is_empty() {
     result
   }
 
   passages[at].text.ends_with(note.marker)
     and (not passages[at].old_answer.is_empty()
-      or token.tokenize(passages.get(at + 1)?.text else "").is_empty())
+      or words.after_arrow(passages.get(at + 1)?.text else "").tokens().is_empty())
 }
 
 // Each statement's answer goes after a marker on its own line, and no two share a marker.
@@ -176,15 +159,19 @@ type LineReader { progress: Progress = :unread, is_in_remark: Bool = false }
 fn LineReader.read(edit self, text: Str, has_arrow: Bool, is_asking: Bool) -> (Name?, Body)? {
   claim if has_arrow and is_asking { result is not none }
 
-  if @progress is :unread {
-    @is_in_remark = is_all_remark(text)
-    @progress = :opening(if @is_in_remark { [] } else { line_tokens(text) })
+  before_arrow = text.trim_suffix(note.marker)
+  is_first = @progress is :unread
+  own = if is_first { words.at_line_start(before_arrow) } else { words.after_arrow(before_arrow) }
+  if is_first {
+    var tokens = own.tokens()
+    tokens.truncate(without_full_stop(tokens).size)
+    @progress = :opening(tokens)
   } else if @progress is :story and has_arrow and not @is_in_remark {
-    if instruction_after_story(text) is some(body) { @progress = :instruction(body) }
+    if instruction_after_story(own.tokens()) is some(body) { @progress = :instruction(body) }
   }
 
   // A calculation waits for the end of its remark's story, since its marker may come after that.
-  @is_in_remark = @is_in_remark or token.has_remark(text)
+  @is_in_remark = @is_in_remark or own.has_remark
   if @is_in_remark and has_arrow and not is_asking { return none }
 
   found = match @progress {
@@ -244,7 +231,7 @@ pub fn read_equations(
         is_definition: true,
         used: keys(statements[found].body.names()),
       })
-    } else if split_at_equals(whole_line_tokens(text)) is some((head, rest)) {
+    } else if split_at_equals(words.whole_line_tokens(text)) is some((head, rest)) {
       equations.push(Equation {
         line,
         head: joined_keys(head),
@@ -263,7 +250,7 @@ fn marked_use(statement: Statement, passages: [Passage]) -> MarkedUse {
   end = statement.answer_at else panic("a statement that defines nothing has a marker")
   line_above = passages[..end].find_last_where(passage => passage.text.ends_with("\n"))
   start = if line_above is some(at) { at + 1 } else { 0 }
-  signs_before = whole_line_tokens(own_text(passages[start..=end])).count(is_equals)
+  signs_before = words.whole_line_tokens(own_text(passages[start..=end])).count(is_equals)
   MarkedUse { keys: keys(statement.body.names()), signs_before }
 }
 
@@ -271,20 +258,16 @@ fn own_text(passages: [Passage]) -> Text { passages.map(passage => passage.text)
 
 fn keys(names: [Name]) -> Set<Text> { Set.of(names.map(name => name.key)) }
 
-fn whole_line_tokens(line: Str) -> List<Token> {
-  if is_all_remark(line) { [] } else { token.tokenize(line.replace(note.marker, arrow)) }
-}
-
 fn heads_after_definition(line: Str, body: Body) -> List<Text> {
   // A body that can be read has no equals sign, so most lines needn't be read a second time.
   after_arrow = line.cut_text(note.marker).1 else ""
   if body is not :unreadable(_) | :unreadable_division(_) and after_arrow.is_blank() { return [] }
-  copy heads_in(whole_line_tokens(line))[1..]
+  copy heads_in(words.whole_line_tokens(line))[1..]
 }
 
 // Reads what follows the first equals sign of a line that isn't a definition.
 fn read_right_side(tokens: [Token]) -> Body {
-  end = tokens.find_where(token => token.key == arrow) else tokens.size
+  end = tokens.find_where(token => token.key == words.arrow) else tokens.size
   read_body(without_full_stop(tokens[..end]))
 }
 
@@ -301,33 +284,6 @@ fn heads_in(tokens: [Token]) -> List<Text> {
 
 fn joined_keys(tokens: [Token]) -> Text { tokens.map(token => token.key).join(" ") }
 
-// A line's number, as in "1)" or "1.", is a bullet too. With nothing after it, "1." is a sentence.
-fn is_bullet(word: Str, rest: Str) -> Bool {
-  number_end = word.skip(0, digits)
-  mark = word[number_end..]
-  bullets.has(word) or (number_end > 0 and (mark == ")" or (mark == "." and not rest.is_empty())))
-}
-
-// Only a line's first word can be a bullet, so a dash after it is a minus sign.
-fn without_bullet(line: Str) -> Str {
-  (_, unindented) = unicode.split_prefix_where(line, c => c.is_space())
-  (first_word, rest) = unicode.split_prefix_where(unindented, c => not c.is_space())
-  if is_bullet(first_word, rest) { rest } else { line }
-}
-
-// A # that begins a line, after any bullet, begins a remark even before a digit.
-fn is_all_remark(line: Str) -> Bool {
-  line.has('#') and unicode.trim(without_bullet(token.visible(line))).starts_with("#")
-}
-
-// Leaves out a list's bullet, the marker, and the full stop of a sentence.
-fn line_tokens(text: Str) -> List<Token> {
-  line = token.visible(text.trim_suffix(note.marker))
-  var tokens = token.tokenize(without_bullet(line))
-  tokens.truncate(without_full_stop(tokens).size)
-  tokens
-}
-
 fn without_full_stop(tokens: [Token]) -> [Token] {
   if key_at(tokens, tokens.size - 1) == "." { tokens[..tokens.size - 1] } else { tokens }
 }
@@ -343,7 +299,7 @@ fn read_line(tokens: [Token], has_arrow: Bool, is_asking: Bool) -> (Name?, Body)
 
     // As in "divide proceeds = 900 F by agreed shares", where the equals sign is in the division.
     division = if has_arrow { after_divide(tokens) } else { none }
-    if division is some(words) and words.size > rest.size and body is :unreadable(mistake) {
+    if division is some(divided) and divided.size > rest.size and body is :unreadable(mistake) {
       return (some(name), :unreadable_division(mistake))
     }
 
@@ -385,7 +341,7 @@ fn without_lead_in(tokens: [Token]) -> [Token] {
 // An instruction is a division, a debt or a settlement. A division is tried first, so that no label
 // can hide one.
 fn read_instruction(tokens: [Token]) -> Body? {
-  if after_divide(tokens) is some(words) { return division_body(words) }
+  if after_divide(tokens) is some(rest) { return division_body(rest) }
   sentence = without_lead_in(tokens)
   if sentence is [first, second] and first.key == "settle" and second.key == "up" {
     return :settlement
@@ -423,7 +379,7 @@ pub fn find_stray_word(passages: [Passage], statements: [Statement]) -> Mistake?
 
   for index, text in own_text(passages).lines() {
     line = index + 1
-    tokens = whole_line_tokens(text)
+    tokens = words.whole_line_tokens(text)
     debts = if debt_lines.has(line) { 1 } else { 0 }
     divisions = if division_lines.has(line) { 1 } else { 0 }
     if tokens.count(is_owes) > debts { return :may_be_debt(line) }
@@ -442,9 +398,8 @@ fn after_divide(tokens: [Token]) -> [Token]? {
   none
 }
 
-// `text` follows an arrow that's story, so an instruction in it needs a lead-in.
-fn instruction_after_story(text: Str) -> Body? {
-  tokens = token.tokenize(text.trim_suffix(note.marker))
+// `tokens` follow an arrow that's story, so an instruction among them needs a lead-in.
+fn instruction_after_story(tokens: [Token]) -> Body? {
   lead_in = try tokens.find_where(ends_lead_in)
   read_instruction(without_full_stop(tokens[lead_in..]))
 }

@@ -1,20 +1,10 @@
-// Splits any line, story or not, into words, figures and signs.
+// Splits any text, story or not, into words, figures and signs.
 import unicode
 
 pub type TokenKind = word | figure | sign
 
 // `text` is as the clerk typed it, and `key` is what's compared.
 pub data Token { kind: TokenKind, text: Text, key: Text, follows_space: Bool }
-
-// Leaves out what the clerk can't see, such as a soft hyphen or a byte order mark.
-pub fn visible(line: Str) -> Text {
-  var text = ""
-  for c in line.chars {
-    if not unicode.is_default_ignorable(c) { text.push_char(c) }
-  }
-
-  text
-}
 
 // An accent may be typed as a character of its own, after its letter.
 fn is_in_word(c: Char) -> Bool {
@@ -38,26 +28,10 @@ fn run_end(
   end
 }
 
-// A # directly before a digit means "number", as in "Receipt #12".
-fn begins_remark(chars: [Char], at: Size) -> Bool {
-  chars[at] == '#' and not (chars.get(at + 1) is some(next) and next.is_digit())
-}
-
-pub fn has_remark(text: Str) -> Bool {
-  if not text.has('#') { return false }
-  chars = visible(text).char_list()
-  for at in 0..chars.size {
-    if begins_remark(chars, at) { return true }
-  }
-
-  false
-}
-
-// A remark has no tokens.
-pub fn tokenize(line: Str) -> List<Token> {
-  chars = visible(line).char_list()
+pub fn tokenize(words: Str) -> List<Token> {
+  chars = words.char_list()
   var tokens = List<Token>(), at = 0
-  while chars.get(at) is some(first) and not begins_remark(chars, at) {
+  while chars.get(at) is some(first) {
     if first.is_space() {
       at += 1
       continue
