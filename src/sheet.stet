@@ -9,9 +9,10 @@ import ./mistake { Doubt, Mistake }
 import ./note { Answer, Passage }
 import ./plan { Plan }
 import ./settlement { Debt, Division, Settlement }
+import ./share_list { Term }
 import ./shares { Agreement, Payout, Share }
 import ./solver { Outcome }
-import ./statement { Statement, Term, coin_name, limit_name, settlement_names }
+import ./statement { Statement, coin_name, limit_name, settlement_names }
 
 pub data Problem { line: Int, message: Text }
 

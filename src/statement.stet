@@ -1,13 +1,12 @@
 // Finds the calculations among the lines of a story.
-import ./amount { Amount }
-import ./formula { Formula, Name }
-import ./fraction { Fraction }
+import ./body { Body }
+import ./formula { Name }
+import ./grammar
 import ./mistake { Mistake }
 import ./note { Passage }
-import ./numeral
+import ./punctuation { is_equals, split_at_equals, without_full_stop }
 import ./syntax
-import ./token { Token, key_at }
-import ./units { Units }
+import ./token { Token }
 import ./words
 
 pub const limit_name = Name { text: "repayment limit", key: "repayment limit" }
@@ -22,46 +21,6 @@ pub fn Source.place(self, line: Int) -> Text {
   match self {
     :note => "line {line}"
     :price_file => "line {line} of the price file"
-  }
-}
-
-// One entry in a list of shares, as in "60% for the crew".
-pub data Term { size: Formula, party: Name }
-
-pub type Terms = listed(List<Term>) | named(Name)
-
-pub type Body =
-  | formula(Formula)
-  | shares(List<Term>)
-  | formula_or_shares(Formula, List<Term>)  // "hands for crew and 1 for boat" may be one name.
-  | division(amount: Formula, by: Terms)
-  | unreadable_division(Mistake)
-  | debt(debtor: Name, amount: Formula)
-  | unreadable_debt(Mistake)
-  | formula_or_debt(Formula, Body)  // "Ibou owes" may be a name, or the start of one.
-  | settlement
-  | unreadable(Mistake)
-
-// The names that are written in it.
-pub fn Body.names(self) -> List<Name> {
-  match self {
-    :formula(formula) | :formula_or_shares(formula, _) | :formula_or_debt(formula, _) =>
-      formula.names()
-    :shares(terms) => terms.flat_map(term => term.size.names())
-    :division(amount, :listed(terms)) => amount.names() + terms.flat_map(term => term.size.names())
-    :division(amount, :named(name)) => amount.names() + [name]
-    :debt(_, amount) => amount.names()
-    :settlement | :unreadable_division(_) | :unreadable_debt(_) | :unreadable(_) => []
-  }
-}
-
-// The formula that it works out or divides, if any.
-pub fn Body.amount(self) -> read Formula? {
-  match self {
-    :formula(formula) | :formula_or_shares(formula, _) | :formula_or_debt(formula, _) => formula
-    :division(amount, _) | :debt(_, amount) => amount
-    :shares(_) | :settlement => none
-    :unreadable_division(_) | :unreadable_debt(_) | :unreadable(_) => none
   }
 }
 
@@ -167,7 +126,9 @@ fn LineReader.read(edit self, text: Str, has_arrow: Bool, is_asking: Bool) -> (N
     tokens.truncate(without_full_stop(tokens).size)
     @progress = :opening(tokens)
   } else if @progress is :story and has_arrow and not @is_in_remark {
-    if instruction_after_story(own.tokens()) is some(body) { @progress = :instruction(body) }
+    if grammar.instruction_after_story(own.tokens()) is some(body) {
+      @progress = :instruction(body)
+    }
   }
 
   // A calculation waits for the end of its remark's story, since its marker may come after that.
@@ -268,7 +229,7 @@ fn heads_after_definition(line: Str, body: Body) -> List<Text> {
 // Reads what follows the first equals sign of a line that isn't a definition.
 fn read_right_side(tokens: [Token]) -> Body {
   end = tokens.find_where(token => token.key == words.arrow) else tokens.size
-  read_body(without_full_stop(tokens[..end]))
+  grammar.read_body(without_full_stop(tokens[..end]))
 }
 
 // What stands in the place of a name, before each equals sign.
@@ -284,10 +245,6 @@ fn heads_in(tokens: [Token]) -> List<Text> {
 
 fn joined_keys(tokens: [Token]) -> Text { tokens.map(token => token.key).join(" ") }
 
-fn without_full_stop(tokens: [Token]) -> [Token] {
-  if key_at(tokens, tokens.size - 1) == "." { tokens[..tokens.size - 1] } else { tokens }
-}
-
 // Returns none for story. An arrow with words after it, as in "Kayar => Dakar", isn't asking for an
 // answer, and only counts as a marker after a definition, an instruction or a formula that joins
 // amounts and isn't a date.
@@ -295,10 +252,10 @@ fn read_line(tokens: [Token], has_arrow: Bool, is_asking: Bool) -> (Name?, Body)
   claim if has_arrow and is_asking { result is not none }
 
   if split_at_equals(tokens) is some((head, rest)) and syntax.read_name(head) is some(name) {
-    body = read_body(rest)
+    body = grammar.read_body(rest)
 
     // As in "divide proceeds = 900 F by agreed shares", where the equals sign is in the division.
-    division = if has_arrow { after_divide(tokens) } else { none }
+    division = if has_arrow { grammar.after_divide(tokens) } else { none }
     if division is some(divided) and divided.size > rest.size and body is :unreadable(mistake) {
       return (some(name), :unreadable_division(mistake))
     }
@@ -307,7 +264,7 @@ fn read_line(tokens: [Token], has_arrow: Bool, is_asking: Bool) -> (Name?, Body)
   }
 
   if not has_arrow { return none }
-  if read_instruction(tokens) is some(body) { return (none, body) }
+  if grammar.read_instruction(tokens) is some(body) { return (none, body) }
 
   if not is_asking {
     if is_date(tokens) { return none }
@@ -315,7 +272,7 @@ fn read_line(tokens: [Token], has_arrow: Bool, is_asking: Bool) -> (Name?, Body)
     return if formula.joins_amounts() { (none, :formula(formula)) } else { none }
   }
 
-  (none, if tokens.any(is_equals) { :unreadable(:bad_name) } else { read_body(tokens) })
+  (none, if tokens.any(is_equals) { :unreadable(:bad_name) } else { grammar.read_body(tokens) })
 }
 
 // Figures joined by "/" or "-" with no spaces, as in "8/1/2027" or "5-6".
@@ -327,42 +284,6 @@ fn is_date(tokens: [Token]) -> Bool {
 
   tokens.size >= 3 and tokens.size % 2 == 1
 }
-
-fn is_equals(token: Token) -> Bool { token.key is "=" | "equals" }
-
-// Story may lead up to a name or an instruction, if it ends with one of these. It can't lead up to
-// any other calculation, or "100 000 F : 5" would be 5.
-fn ends_lead_in(token: Token) -> Bool { token.key is ":" | "." }
-
-fn without_lead_in(tokens: [Token]) -> [Token] {
-  if tokens.find_last_where(ends_lead_in) is some(end) { tokens[end + 1..] } else { tokens }
-}
-
-// An instruction is a division, a debt or a settlement. A division is tried first, so that no label
-// can hide one.
-fn read_instruction(tokens: [Token]) -> Body? {
-  if after_divide(tokens) is some(rest) { return division_body(rest) }
-  sentence = without_lead_in(tokens)
-  if sentence is [first, second] and first.key == "settle" and second.key == "up" {
-    return :settlement
-  }
-
-  debt = try read_debt(sentence)
-  Body.formula_or_debt(syntax.read_formula(tokens), debt) catch _ { debt }
-}
-
-// As in "Ibou owes 5 L × pump price".
-fn read_debt(tokens: [Token]) -> Body? {
-  at = try tokens.find_where(is_owes)
-  debtor = try syntax.read_name(tokens[..at])
-  rest = tokens[at + 1..]
-  if rest.is_empty() { return none }
-  Body.debt(debtor, syntax.read_formula(rest)) catch mistake { :unreadable_debt(mistake) }
-}
-
-fn is_owes(token: Token) -> Bool { token.key == "owes" }
-
-fn is_divide(token: Token) -> Bool { token.key == "divide" }
 
 // The mistake of the note's first line with an "owes" that isn't a debt's own, or a "divide" that
 // begins no division.
@@ -382,123 +303,9 @@ pub fn find_stray_word(passages: [Passage], statements: [Statement]) -> Mistake?
     tokens = words.whole_line_tokens(text)
     debts = if debt_lines.has(line) { 1 } else { 0 }
     divisions = if division_lines.has(line) { 1 } else { 0 }
-    if tokens.count(is_owes) > debts { return :may_be_debt(line) }
-    if tokens.count(is_divide) > divisions { return :may_be_division(line) }
+    if tokens.count(grammar.is_owes) > debts { return :may_be_debt(line) }
+    if tokens.count(grammar.is_divide) > divisions { return :may_be_division(line) }
   }
 
   none
-}
-
-// Returns what follows the first "divide" that can begin a division.
-fn after_divide(tokens: [Token]) -> [Token]? {
-  for at, token in tokens {
-    if is_divide(token) and (at == 0 or ends_lead_in(tokens[at - 1])) { return tokens[at + 1..] }
-  }
-
-  none
-}
-
-// `tokens` follow an arrow that's story, so an instruction among them needs a lead-in.
-fn instruction_after_story(tokens: [Token]) -> Body? {
-  lead_in = try tokens.find_where(ends_lead_in)
-  read_instruction(without_full_stop(tokens[lead_in..]))
-}
-
-// Returns what stands in the place of a name, and what follows its equals sign.
-fn split_at_equals(tokens: [Token]) -> ([Token], [Token])? {
-  equals = try tokens.find_where(is_equals)
-  (without_lead_in(tokens[..equals]), tokens[equals + 1..])
-}
-
-// A definition that can't be read still defines its name, so that a line which uses it shows an
-// error, and doesn't quietly get its amount from somewhere else.
-fn read_body(tokens: [Token]) -> Body {
-  // A name may have "for" in it too, as in "food for crew", so a formula is tried first.
-  may_be_list = tokens.count(token => token.key == "for") >= 2
-  formula = syntax.read_formula(tokens) catch mistake {
-    if not may_be_list { return :unreadable(mistake) }
-    return Body.shares(read_terms(tokens)) catch in_list { :unreadable(in_list) }
-  }
-
-  if not may_be_list { return :formula(formula) }
-  terms = read_terms(tokens) catch _ { return :formula(formula) }
-  :formula_or_shares(formula, terms)
-}
-
-fn division_body(tokens: [Token]) -> Body {
-  read_division(tokens) catch mistake { :unreadable_division(mistake) }
-}
-
-// Reads what follows "divide", as in "the proceeds by the agreed shares".
-fn read_division(tokens: [Token]) -> Body {
-  for at, token in tokens {
-    if token.key == "equally" and key_at(tokens, at + 1) == "among" {
-      amount = syntax.read_formula(tokens[..at])
-      return :division(amount, :listed(read_equal_terms(tokens[at + 2..])))
-    }
-
-    if token.key != "by" or key_at(tokens, at - 1) is "divided" | "multiplied" { continue }
-    amount = syntax.read_formula(tokens[..at])
-    rest = tokens[at + 1..]
-    is_list = rest.count(each_token => each_token.key == "for") >= 2
-    if not is_list and syntax.read_name(rest) is some(name) {
-      return :division(amount, :named(name))
-    }
-
-    return :division(amount, :listed(read_terms(rest)))
-  }
-
-  fail Mistake.bad_division
-}
-
-// As in "3 shares for the crew, 1 for the boat and 1 for the engine".
-fn read_terms(tokens: [Token]) -> List<Term> {
-  var terms = List<Term>(), rest = tokens
-  loop {
-    // The size may have an "and" of its own, as in "one hundred and five", but the party may not.
-    first_for = rest.find_where(token => token.key == "for") else fail Mistake.bad_list
-    length = rest[first_for..].find_where(is_joiner) else {
-      terms.push(read_term(rest))
-      return terms
-    }
-
-    end = first_for + length
-    terms.push(read_term(rest[..end]))
-    rest = after_joiner(rest[end..])
-  }
-}
-
-fn is_joiner(token: Token) -> Bool { token.key is "," | "and" }
-
-// `tokens` begin with a comma, an "and" or both.
-fn after_joiner(tokens: [Token]) -> [Token] {
-  tokens[if tokens[0].key == "," and key_at(tokens, 1) == "and" { 2 } else { 1 }..]
-}
-
-// As in "Ibou, Cheikh and Lamine", who get 1 each.
-fn read_equal_terms(tokens: [Token]) -> List<Term> {
-  // In "Ibou 2 for Cheikh", a share would be taken for more of a party's name.
-  if tokens.any(token => token.key == "for") { fail Mistake.bad_parties }
-
-  size = Formula.amount(Amount { number: Fraction.whole(1), kind: :measure(Units {}) })
-  var terms = List<Term>(), rest = tokens
-  loop {
-    end = rest.find_where(is_joiner) else rest.size
-    terms.push(Term { size, party: syntax.read_name(rest[..end]) else fail Mistake.bad_parties })
-    if end == rest.size { return terms }
-    rest = after_joiner(rest[end..])
-  }
-}
-
-fn read_term(tokens: [Token]) -> Term {
-  at = tokens.find_where(token => token.key == "for") else panic("a term has a `for`")
-  party = syntax.read_name(tokens[at + 1..]) else fail Mistake.bad_list
-
-  // With a comma missing, the next share would be taken for more of this party's name.
-  if tokens[at + 1..].any(token => token.key == "for") { fail Mistake.bad_list }
-
-  has_noun = key_at(tokens, at - 1) is "share" | "shares" | "part" | "parts"
-    and numeral.leading_number(tokens) is some((_, size))
-    and size == at - 1
-  Term { size: syntax.read_formula(tokens[..if has_noun { at - 1 } else { at }]), party }
 }
