@@ -1,8 +1,10 @@
 // Finds the prices that a file may be setting, as "Today the pump price = …" may, though it doesn't
 // define them.
+import ./equation { Equation }
+import ./limit_and_coin { settlement_names }
 import ./mistake { Doubt }
 import ./note { Passage }
-import ./statement { Equation, Source, Statement, settlement_names }
+import ./statement { Source, Statement }
 
 // Returns the first line of `source` that raises each doubt, by the key of its name. `prices` has
 // the keys that can be in doubt, and `statements` has the calculations of both files.
@@ -22,8 +24,8 @@ pub fn find(
 
   word_counts = Set.of(prices.map(key => key.words().count()))
   var doubts = Map<Text, Doubt>()
-  for equation in statement.read_equations(source, passages, statements) {
-    for at, head in [equation.head] + equation.later_heads {
+  for equation in equation.read_all(source, passages, statements) {
+    for at, head in equation.heads {
       is_first = at == 0
       if is_first and is_used_elsewhere(equation, user_counts) { continue }
       for key in phrases(head, word_counts) {
@@ -47,8 +49,9 @@ fn is_excused(equation: Equation, sign: Int, key: Str) -> Bool {
 
 // If another line uses the name that this one defines, the clerk meant it as a name of its own.
 fn is_used_elsewhere(equation: Equation, user_counts: Map<Text, Int>) -> Bool {
-  own_count = if equation.used.has(equation.head) { 1 } else { 0 }
-  equation.is_definition and user_counts.get(equation.head) is some(count) and count > own_count
+  name = equation.heads[0]
+  own_count = if equation.used.has(name) { 1 } else { 0 }
+  equation.is_definition and user_counts.get(name) is some(count) and count > own_count
 }
 
 // Each run of whole words in `text` that has one of these lengths.

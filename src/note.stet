@@ -69,6 +69,9 @@ pub fn cut(note: Str) -> List<Passage> {
   passages
 }
 
+// All that the clerk typed, without the old answers.
+pub fn own_text(passages: [Passage]) -> Text { passages.map(passage => passage.text).join("") }
+
 spec fn answered(passages: [Passage], answers: [Answer?], count: Int) -> [u8] {
   if not (0 < count <= min(passages.size, answers.size)) { return [] }
   own = answered(passages, answers, count - 1) + passages[count - 1].text.bytes

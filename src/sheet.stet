@@ -5,6 +5,7 @@ import ./account { Coin, Limit }
 import ./amount { Amount }
 import ./doubt
 import ./formula { Formula, Name }
+import ./limit_and_coin { coin_name, limit_name, settlement_names }
 import ./mistake { Doubt, Mistake }
 import ./note { Answer, Passage }
 import ./plan { Plan }
@@ -12,7 +13,8 @@ import ./settlement { Debt, Division, Settlement }
 import ./share_list { Term }
 import ./shares { Agreement, Payout, Share }
 import ./solver { Outcome }
-import ./statement { Statement, coin_name, limit_name, settlement_names }
+import ./statement { Statement }
+import ./stray_word
 
 pub data Problem { line: Int, message: Text }
 
@@ -94,7 +96,7 @@ fn Sheet.new(passages: [Passage], prices: [Passage]) -> Sheet {
   sheet.find_doubts(passages, prices)
   if sheet.statements.find_where(statement => statement.body is :settlement) is some(first) {
     sheet.first_settlement = first
-    sheet.stray_word = statement.find_stray_word(passages, sheet.statements)
+    sheet.stray_word = stray_word.find_first(passages, sheet.statements)
   }
 
   sheet

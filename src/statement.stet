@@ -9,12 +9,6 @@ import ./syntax
 import ./token { Token }
 import ./words
 
-pub const limit_name = Name { text: "repayment limit", key: "repayment limit" }
-pub const coin_name = Name { text: "smallest coin", key: "smallest coin" }
-
-// A settlement uses these names, though they aren't written there, and needn't be defined.
-pub const settlement_names: List<Name> = [limit_name, coin_name]
-
 pub type Source = note | price_file
 
 pub fn Source.place(self, line: Int) -> Text {
@@ -152,99 +146,6 @@ fn refusal(mistake: Mistake, is_asking: Bool) -> (Name?, Body)? {
   if is_asking { (none, :unreadable(mistake)) } else { none }
 }
 
-// A line with an equals sign, even one that's story. `head` has the keys of what stands in the
-// place of its name, with spaces between them, and `later_heads` has the same for each later sign.
-// `used` has the keys of the names in the calculation that follows its first sign.
-pub data Equation {
-  line: Int,
-  head: Text,
-  later_heads: List<Text>,
-  is_definition: Bool,
-  used: Set<Text>,
-  marked: MarkedUse? = none,
-}
-
-// The keys of the names in a calculation that has a marker and defines nothing, and how many of its
-// line's equals signs stand before it.
-pub data MarkedUse { keys: Set<Text>, signs_before: Int }
-
-// `passages` are those of `source`, and `statements` has what was read from them.
-pub fn read_equations(
-  source: Source,
-  passages: [Passage],
-  statements: [Statement],
-) -> List<Equation> {
-  var first_on_line = Map<Int, Size>()
-  for at, statement in reverse statements {
-    if statement.source == source { first_on_line[statement.line] = at }
-  }
-
-  var equations = List<Equation>()
-  for index, text in own_text(passages).lines() {
-    line = index + 1
-    at = first_on_line.get(line)
-    if at is some(found) and statements[found].name is some(name) {
-      later_heads = heads_after_definition(text, statements[found].body)
-      equations.push(Equation {
-        line,
-        head: name.key,
-        later_heads,
-        is_definition: true,
-        used: keys(statements[found].body.names()),
-      })
-    } else if split_at_equals(words.whole_line_tokens(text)) is some((head, rest)) {
-      equations.push(Equation {
-        line,
-        head: joined_keys(head),
-        later_heads: heads_in(rest),
-        is_definition: false,
-        used: keys(read_right_side(rest).names()),
-        marked: at.map(found => marked_use(statements[found], passages)),
-      })
-    }
-  }
-
-  equations
-}
-
-fn marked_use(statement: Statement, passages: [Passage]) -> MarkedUse {
-  end = statement.answer_at else panic("a statement that defines nothing has a marker")
-  line_above = passages[..end].find_last_where(passage => passage.text.ends_with("\n"))
-  start = if line_above is some(at) { at + 1 } else { 0 }
-  signs_before = words.whole_line_tokens(own_text(passages[start..=end])).count(is_equals)
-  MarkedUse { keys: keys(statement.body.names()), signs_before }
-}
-
-fn own_text(passages: [Passage]) -> Text { passages.map(passage => passage.text).join("") }
-
-fn keys(names: [Name]) -> Set<Text> { Set.of(names.map(name => name.key)) }
-
-fn heads_after_definition(line: Str, body: Body) -> List<Text> {
-  // A body that can be read has no equals sign, so most lines needn't be read a second time.
-  after_arrow = line.cut_text(note.marker).1 else ""
-  if body is not :unreadable(_) | :unreadable_division(_) and after_arrow.is_blank() { return [] }
-  copy heads_in(words.whole_line_tokens(line))[1..]
-}
-
-// Reads what follows the first equals sign of a line that isn't a definition.
-fn read_right_side(tokens: [Token]) -> Body {
-  end = tokens.find_where(token => token.key == words.arrow) else tokens.size
-  grammar.read_body(without_full_stop(tokens[..end]))
-}
-
-// What stands in the place of a name, before each equals sign.
-fn heads_in(tokens: [Token]) -> List<Text> {
-  var heads = List<Text>(), rest = tokens
-  while split_at_equals(rest) is some((head, after)) {
-    heads.push(joined_keys(head))
-    rest = after
-  }
-
-  heads
-}
-
-fn joined_keys(tokens: [Token]) -> Text { tokens.map(token => token.key).join(" ") }
-
 // Returns none for story. An arrow with words after it, as in "Kayar => Dakar", isn't asking for an
 // answer, and only counts as a marker after a definition, an instruction or a formula that joins
 // amounts and isn't a date.
@@ -283,29 +184,4 @@ fn is_date(tokens: [Token]) -> Bool {
   }
 
   tokens.size >= 3 and tokens.size % 2 == 1
-}
-
-// The mistake of the note's first line with an "owes" that isn't a debt's own, or a "divide" that
-// begins no division.
-pub fn find_stray_word(passages: [Passage], statements: [Statement]) -> Mistake? {
-  var debt_lines = Set<Int>(), division_lines = Set<Int>()
-  for statement in statements {
-    if statement.source != :note { continue }
-    if statement.body is :debt(_, _) | :unreadable_debt(_) {
-      debt_lines.add(statement.line)
-    } else if statement.body is :division(_, _) | :unreadable_division(_) {
-      division_lines.add(statement.line)
-    }
-  }
-
-  for index, text in own_text(passages).lines() {
-    line = index + 1
-    tokens = words.whole_line_tokens(text)
-    debts = if debt_lines.has(line) { 1 } else { 0 }
-    divisions = if division_lines.has(line) { 1 } else { 0 }
-    if tokens.count(grammar.is_owes) > debts { return :may_be_debt(line) }
-    if tokens.count(grammar.is_divide) > divisions { return :may_be_division(line) }
-  }
-
-  none
 }
