@@ -8,20 +8,17 @@ pub type Terms = listed(List<Term>) | named(Name)
 pub type Body =
   | formula(Formula)
   | shares(List<Term>)
-  | formula_or_shares(Formula, List<Term>)  // "hands for crew and 1 for boat" may be one name.
   | division(amount: Formula, by: Terms)
   | unreadable_division(Mistake)
   | debt(debtor: Name, amount: Formula)
   | unreadable_debt(Mistake)
-  | formula_or_debt(Formula, Body)  // "Ibou owes" may be a name, or the start of one.
   | settlement
   | unreadable(Mistake)
 
 // The names that are written in it.
 pub fn Body.names(self) -> List<Name> {
   match self {
-    :formula(formula) | :formula_or_shares(formula, _) | :formula_or_debt(formula, _) =>
-      formula.names()
+    :formula(formula) => formula.names()
     :shares(terms) => terms.flat_map(term => term.size.names())
     :division(amount, :listed(terms)) => amount.names() + terms.flat_map(term => term.size.names())
     :division(amount, :named(name)) => amount.names() + [name]
@@ -33,7 +30,7 @@ pub fn Body.names(self) -> List<Name> {
 // The formula that it works out or divides, if any.
 pub fn Body.amount(self) -> read Formula? {
   match self {
-    :formula(formula) | :formula_or_shares(formula, _) | :formula_or_debt(formula, _) => formula
+    :formula(formula) => formula
     :division(amount, _) | :debt(_, amount) => amount
     :shares(_) | :settlement => none
     :unreadable_division(_) | :unreadable_debt(_) | :unreadable(_) => none

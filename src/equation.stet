@@ -77,10 +77,11 @@ fn heads_in(tokens: [Token]) -> List<Text> {
   heads
 }
 
-// `tokens` follow the first equals sign of a line that isn't a definition.
+// `tokens` follow the first equals sign of a line that isn't a definition. If they read two ways,
+// they're taken for a formula.
 fn names_in(tokens: [Token]) -> List<Name> {
   end = tokens.find_where(token => token.key == words.arrow) else tokens.size
-  grammar.read_body(without_full_stop(tokens[..end])).names()
+  grammar.read_body(without_full_stop(tokens[..end])).decide(_ => true).names()
 }
 
 fn marked_use(statement: Statement, passages: [Passage]) -> MarkedUse {

@@ -66,27 +66,13 @@ fn Sheet.new(passages: [Passage], prices: [Passage]) -> Sheet {
     }
   }
 
-  statements = statement.read_all(:note, passages) + statement.read_all(:price_file, prices)
+  statements = statement.read_all(passages, prices)
   var sheet = Sheet { statements, definitions: Map(), doubts: Map() }
   for at in 0..sheet.statements.size {
     if sheet.statements[at].name is some(name) { sheet.define(name.key, at) }
   }
 
-  // A line that reads both ways is a list of shares or a debt, unless its names with "for" or
-  // "owes" are all defined.
-  for edit statement in sheet.statements {
-    if statement.body is :formula_or_shares(formula, terms)
-        and formula.names()
-          .any(name => name.key.contains(" for ") and not sheet.definitions.has(name.key)) {
-      statement.body = :shares(terms)
-    } else if statement.body is :formula_or_debt(formula, debt)
-        and formula.names()
-          .any(name => name.key.words().has("owes") and not sheet.definitions.has(name.key)) {
-      statement.body = debt
-    }
-  }
-
-  // Who is paid may depend on a list of shares that has a name, so this has to come after both.
+  // Who is paid may depend on a list of shares that has a name, so this has to come second.
   paid =
     List.filled_by(sheet.statements.size, at => sheet.parties_paid(at) catch _ { List<Name>() })
   for at, parties in paid {
@@ -172,8 +158,8 @@ fn Sheet.parties_paid(self, at: Size) -> List<Name> {
       terms.map(term => term.party)
     }
     :unreadable_division(mistake) => fail mistake
-    :formula(_) | :shares(_) | :formula_or_shares(_, _) | :unreadable(_) => []
-    :debt(_, _) | :unreadable_debt(_) | :formula_or_debt(_, _) | :settlement => []
+    :formula(_) | :shares(_) | :unreadable(_) => []
+    :debt(_, _) | :unreadable_debt(_) | :settlement => []
   }
 }
 
@@ -343,8 +329,7 @@ fn Sheet.work_out(self, at: Size, outcomes: [Outcome<Value>]) -> Value {
   if @statements[at].name is some(name) { _ = @look_up(name) }
 
   match @statements[at].body {
-    :formula(formula) | :formula_or_shares(formula, _) | :formula_or_debt(formula, _) =>
-      :amount(@amount(formula, outcomes))
+    :formula(formula) => :amount(@amount(formula, outcomes))
     :shares(terms) => :agreement(@agreement(terms, outcomes))
     :division(formula, :listed(terms)) =>
       :payout(@agreement(terms, outcomes).divide(@amount(formula, outcomes)))

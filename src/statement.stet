@@ -5,6 +5,7 @@ import ./grammar
 import ./mistake { Mistake }
 import ./note { Passage }
 import ./punctuation { is_equals, split_at_equals, without_full_stop }
+import ./reading { Reading }
 import ./syntax
 import ./token { Token }
 import ./words
@@ -20,14 +21,19 @@ pub fn Source.place(self, line: Int) -> Text {
 
 // `name` is what it defines. If it has a marker, `answer_at` is the passage that its answer
 // follows. One that `is_tentative` is story after all, unless every name in it is defined.
-pub data Statement {
+pub data Found<B> {
   source: Source,
   line: Int,
   name: Name?,
-  body: Body,
+  body: B,
   answer_at: Size?,
-  is_tentative: Bool = false,
+  is_tentative: Bool,
 }
+
+pub type Statement = Found<Body>
+
+// A statement that may still read two ways.
+type Draft = Found<Reading>
 
 // Whether a passage ends in a marker that has an old answer, or no words, after it.
 pub fn asks_for_answer(passages: [Passage], at: Size) -> Bool {
@@ -43,7 +49,7 @@ pub fn asks_for_answer(passages: [Passage], at: Size) -> Bool {
 }
 
 // Each statement's answer goes after a marker on its own line, and no two share a marker.
-pub spec fn are_in_place(statements: [Statement], passages: [Passage]) -> Bool {
+pub spec fn are_in_place<B>(statements: [Found<B>], passages: [Passage]) -> Bool {
   every i, statement in statements {
     if statement.source == :note and statement.answer_at is some(at) {
       at < passages.size
@@ -57,7 +63,7 @@ pub spec fn are_in_place(statements: [Statement], passages: [Passage]) -> Bool {
 }
 
 // One of the note's statements is sure to be answered after this passage.
-pub spec fn has_answer_at(statements: [Statement], at: Int) -> Bool {
+pub spec fn has_answer_at<B>(statements: [Found<B>], at: Int) -> Bool {
   any statement in statements {
     statement.source == :note
       and statement.answer_at is some(own)
@@ -66,15 +72,35 @@ pub spec fn has_answer_at(statements: [Statement], at: Int) -> Bool {
   }
 }
 
+// The note's statements, and then the price file's.
+pub fn read_all(passages: [Passage], price_file: [Passage]) -> List<Statement> {
+  claim are_in_place(result, passages)
+  claim every at in 0..passages.size {
+    if asks_for_answer(passages, at) returns true { has_answer_at(result, at) }
+  }
+
+  drafts = read_drafts(:note, passages) + read_drafts(:price_file, price_file)
+  defined = Set.of(drafts.filter_map(draft => draft.name.map(name => name.key)))
+  var statements = List<Statement>()
+  for draft in take drafts { statements.push(decided(draft, defined)) }
+  statements
+}
+
+fn decided(take draft: Draft, defined: Set<Text>) -> Statement {
+  Draft { source, line, name, body: reading, answer_at, is_tentative } = take draft
+  body = reading.decide(used => defined.has(used.key))
+  Statement { source, line, name, body, answer_at, is_tentative }
+}
+
 // Old answers are never read, so nothing can be worked out from a stale one.
-pub fn read_all(source: Source, passages: [Passage]) -> List<Statement> {
+fn read_drafts(source: Source, passages: [Passage]) -> List<Draft> {
   claim every statement in result { statement.source == source }
   claim are_in_place(result, passages)
   claim every at in 0..passages.size {
     if source == :note and asks_for_answer(passages, at) returns true { has_answer_at(result, at) }
   }
 
-  var statements = List<Statement>(), line = 1, reader = LineReader {}
+  var statements = List<Draft>(), line = 1, reader = LineReader {}
   for at, passage in passages {
     invariant line == 1 + passages[..at].count(done => done.text.ends_with("\n"))
     invariant every statement in statements {
@@ -85,8 +111,8 @@ pub fn read_all(source: Source, passages: [Passage]) -> List<Statement> {
     is_asking = asks_for_answer(passages, at)
     if reader.read(passage.text, has_arrow, is_asking) is some((name, body)) {
       answer_at = if has_arrow { some(Size(at)) } else { none }
-      is_tentative = not is_asking and name is none and body is :formula(_)
-      statements.push(Statement { source, line, name, body, answer_at, is_tentative })
+      is_tentative = not is_asking and name is none and body is :sure(:formula(_))
+      statements.push(Draft { source, line, name, body, answer_at, is_tentative })
     }
 
     if passage.text.ends_with("\n") {
@@ -103,13 +129,13 @@ type Progress =
   | unread
   | opening(List<Token>)  // These stand before its first arrow.
   | story                 // Its arrows so far were story, so an instruction may still follow.
-  | instruction(Body)
+  | instruction(Reading)
   | done
 
 type LineReader { progress: Progress = :unread, is_in_remark: Bool = false }
 
 // Reads a line's next passage, and returns the statement that ends there, if any.
-fn LineReader.read(edit self, text: Str, has_arrow: Bool, is_asking: Bool) -> (Name?, Body)? {
+fn LineReader.read(edit self, text: Str, has_arrow: Bool, is_asking: Bool) -> (Name?, Reading)? {
   claim if has_arrow and is_asking { result is not none }
 
   before_arrow = text.trim_suffix(note.marker)
@@ -142,14 +168,14 @@ fn LineReader.read(edit self, text: Str, has_arrow: Bool, is_asking: Bool) -> (N
   found
 }
 
-fn refusal(mistake: Mistake, is_asking: Bool) -> (Name?, Body)? {
-  if is_asking { (none, :unreadable(mistake)) } else { none }
+fn refusal(mistake: Mistake, is_asking: Bool) -> (Name?, Reading)? {
+  if is_asking { (none, :sure(:unreadable(mistake))) } else { none }
 }
 
 // Returns none for story. An arrow with words after it, as in "Kayar => Dakar", isn't asking for an
 // answer, and only counts as a marker after a definition, an instruction or a formula that joins
 // amounts and isn't a date.
-fn read_line(tokens: [Token], has_arrow: Bool, is_asking: Bool) -> (Name?, Body)? {
+fn read_line(tokens: [Token], has_arrow: Bool, is_asking: Bool) -> (Name?, Reading)? {
   claim if has_arrow and is_asking { result is not none }
 
   if split_at_equals(tokens) is some((head, rest)) and syntax.read_name(head) is some(name) {
@@ -157,8 +183,10 @@ fn read_line(tokens: [Token], has_arrow: Bool, is_asking: Bool) -> (Name?, Body)
 
     // As in "divide proceeds = 900 F by agreed shares", where the equals sign is in the division.
     division = if has_arrow { grammar.after_divide(tokens) } else { none }
-    if division is some(divided) and divided.size > rest.size and body is :unreadable(mistake) {
-      return (some(name), :unreadable_division(mistake))
+    if division is some(divided)
+        and divided.size > rest.size
+        and body is :sure(:unreadable(mistake)) {
+      return (some(name), :sure(:unreadable_division(mistake)))
     }
 
     return (some(name), body)
@@ -170,10 +198,11 @@ fn read_line(tokens: [Token], has_arrow: Bool, is_asking: Bool) -> (Name?, Body)
   if not is_asking {
     if is_date(tokens) { return none }
     formula = syntax.read_formula(tokens) catch _ { return none }
-    return if formula.joins_amounts() { (none, :formula(formula)) } else { none }
+    return if formula.joins_amounts() { (none, :sure(:formula(formula))) } else { none }
   }
 
-  (none, if tokens.any(is_equals) { :unreadable(:bad_name) } else { grammar.read_body(tokens) })
+  if tokens.any(is_equals) { return refusal(:bad_name, is_asking) }
+  (none, grammar.read_body(tokens))
 }
 
 // Figures joined by "/" or "-" with no spaces, as in "8/1/2027" or "5-6".

@@ -1,6 +1,6 @@
 // For each statement: its line, its name, ? if it gets an answer, and why it can't be read.
 fn found(text: Str) -> Text {
-  read_all(:note, note.cut(text))
+  read_all(note.cut(text), [])
     .map(statement => {
       mark = if statement.answer_at is none { "" } else { "?" }
       why = if statement.body is :unreadable(mistake) { " {mistake.message()}" } else { "" }
