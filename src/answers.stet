@@ -67,7 +67,7 @@ fn Sheet.is_answered(self, statement: Statement) -> Bool {
     result
   }
 
-  statement.source == :note and not @is_story(statement)
+  statement.source == :note and not @definitions.is_story(statement)
 }
 
 // A line without a marker has no place for its error, but the clerk still has to hear of it, unless
@@ -107,7 +107,8 @@ fn Sheet.answer(self, at: Size, outcomes: [Outcome<Value>]) -> Text {
     // Only a later settlement needs the first, and it has the same answer.
     :blocked(origin) if @statements[origin].body is :settlement =>
       "error: {@fault(origin, outcomes[origin])}"
-    :blocked(origin) => "error: depends on {@place(origin)}: {@fault(origin, outcomes[origin])}"
+    :blocked(origin) =>
+      "error: depends on {@statements[origin].place()}: {@fault(origin, outcomes[origin])}"
   }
 }
 

@@ -3,6 +3,7 @@ part answers, settling
 
 import ./account { Coin, Limit }
 import ./amount { Amount }
+import ./definitions { Definitions }
 import ./doubt
 import ./formula { Formula, Name }
 import ./limit_and_coin { coin_name, limit_name, settlement_names }
@@ -51,7 +52,7 @@ pub fn fill(text: Str, prices: Str) -> Filled {
 // of the first line that may be a debt or a division, and isn't read as one.
 type Sheet {
   statements: List<Statement>,
-  definitions: Map<Text, List<Size>>,
+  definitions: Definitions,
   doubts: Map<Text, Doubt>,
   first_settlement: Size? = none,
   stray_word: Mistake? = none,
@@ -67,18 +68,8 @@ fn Sheet.new(passages: [Passage], prices: [Passage]) -> Sheet {
   }
 
   statements = statement.read_all(passages, prices)
-  var sheet = Sheet { statements, definitions: Map(), doubts: Map() }
-  for at in 0..sheet.statements.size {
-    if sheet.statements[at].name is some(name) { sheet.define(name.key, at) }
-  }
-
-  // Who is paid may depend on a list of shares that has a name, so this has to come second.
-  paid =
-    List.filled_by(sheet.statements.size, at => sheet.parties_paid(at) catch _ { List<Name>() })
-  for at, parties in paid {
-    for key in Set.of(parties.map(party => shares.pay_key(party))) { sheet.define(key, at) }
-  }
-
+  definitions = Definitions(statements)
+  var sheet = Sheet { statements, definitions, doubts: Map() }
   sheet.find_doubts(passages, prices)
   if sheet.statements.find_where(statement => statement.body is :settlement) is some(first) {
     sheet.first_settlement = first
@@ -89,10 +80,7 @@ fn Sheet.new(passages: [Passage], prices: [Passage]) -> Sheet {
 }
 
 fn Sheet.find_doubts(edit self, passages: [Passage], price_file: [Passage]) {
-  var prices = Set<Text>()
-  for key, found in @definitions {
-    if @statements[found[0]].source == :price_file { prices.add(key) }
-  }
+  var prices = @definitions.keys_from(:price_file, @statements)
 
   // Without one of its names, a settlement would quietly fall back on a default.
   var defaulted = Set<Text>()
@@ -104,7 +92,7 @@ fn Sheet.find_doubts(edit self, passages: [Passage], price_file: [Passage]) {
 
   prices.add_all(defaulted)
   if prices.is_empty() { return }
-  calculations = @statements.filter(statement => not @is_story(statement))
+  calculations = @statements.filter(statement => not @definitions.is_story(statement))
   @doubts = doubt.find(:note, passages, calculations, prices)
 
   // A settlement tells of one doubt, and the note's comes first.
@@ -131,48 +119,19 @@ fn Sheet.doubt_for(self, at: Size, name: Name) -> Doubt? {
 fn Sheet.first_with_unknown_parties(self) -> Doubt? {
   for at, statement in @statements {
     if statement.source != :note { continue }
-    _ = @parties_paid(at) catch mistake { return :division(statement.line, mistake.message()) }
+    if statement.body is :division(_, :named(name)) and @doubt_for(at, name) is some(why) {
+      return :division(statement.line, Mistake.in_doubt(name.text, why).message())
+    }
+
+    _ = @definitions.parties_paid(statement, @statements) catch mistake {
+      return :division(statement.line, mistake.message())
+    }
   }
 
   none
 }
 
-// A name that the note defines hides the price file's.
-fn Sheet.define(edit self, key: Str, at: Size) {
-  edit found = @definitions.get_or_insert(key, [])
-  if found.first() is some(first) and @statements[first].source != @statements[at].source {
-    if @statements[at].source == :price_file { return }
-    found.clear()
-  }
-
-  found.push(at)
-}
-
-// Fails for a division whose parties can't be found.
-fn Sheet.parties_paid(self, at: Size) -> List<Name> {
-  match @statements[at].body {
-    :division(_, :listed(terms)) => terms.map(term => term.party)
-    :division(_, :named(name)) => {
-      if @doubt_for(at, name) is some(why) { fail Mistake.in_doubt(name.text, why) }
-      :shares(terms) = @statements[@look_up(name)].body else fail Mistake.not_shares(name.text)
-      terms.map(term => term.party)
-    }
-    :unreadable_division(mistake) => fail mistake
-    :formula(_) | :shares(_) | :unreadable(_) => []
-    :debt(_, _) | :unreadable_debt(_) | :settlement => []
-  }
-}
-
-fn Sheet.look_up(self, name: Name) -> Size {
-  found = @definitions.get(name.key) else fail Mistake.unknown_name(name.text)
-  if found is [first, second, ..] {
-    fail Mistake.defined_twice(name.text, @place(first), @place(second))
-  }
-
-  found[0]
-}
-
-fn Sheet.place(self, at: Size) -> Text { @statements[at].source.place(@statements[at].line) }
+fn Sheet.look_up(self, name: Name) -> Size { @definitions.look_up(name, @statements) }
 
 fn Sheet.names_used(self, at: Size) -> List<Name> {
   claim if @statements[at].body is :settlement {
@@ -184,11 +143,6 @@ fn Sheet.names_used(self, at: Size) -> List<Name> {
   body = @statements[at].body
   if body is not :settlement { return body.names() }
   settlement_names.filter(name => @definitions.has(name.key) or @doubts.has(name.key))
-}
-
-// "Kayar - Dakar => by truck" reads as a calculation, and only its names show that it isn't one.
-fn Sheet.is_story(self, statement: Statement) -> Bool {
-  statement.is_tentative and statement.body.names().any(name => not @definitions.has(name.key))
 }
 
 // The name isn't in doubt, and is defined just once.

@@ -30,6 +30,8 @@ pub data Found<B> {
   is_tentative: Bool,
 }
 
+pub fn Found.place(self) -> Text { @source.place(@line) }
+
 pub type Statement = Found<Body>
 
 // A statement that may still read two ways.
