@@ -1,5 +1,6 @@
 // Describes each line that has an equals sign, even one that's story, for doubt.stet to judge.
 import ./body { Body }
+import ./definitions { Definitions }
 import ./formula { Name }
 import ./grammar
 import ./note { Passage }
@@ -24,10 +25,17 @@ pub data Equation {
 pub data MarkedUse { keys: Set<Text>, signs_before: Int }
 
 // `passages` are those of `source`, and `statements` has what was read from them.
-pub fn read_all(source: Source, passages: [Passage], statements: [Statement]) -> List<Equation> {
+pub fn read_all(
+  source: Source,
+  passages: [Passage],
+  statements: [Statement],
+  definitions: Definitions,
+) -> List<Equation> {
   var first_on_line = Map<Int, Size>()
   for at, statement in reverse statements {
-    if statement.source == source { first_on_line[statement.line] = at }
+    if statement.source == source and not definitions.is_story(statement) {
+      first_on_line[statement.line] = at
+    }
   }
 
   var equations = List<Equation>()

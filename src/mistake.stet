@@ -36,11 +36,21 @@ pub type Mistake =
   | subtracts_pay(line: Int)
   | pay_exceeded(party: Text)
 
-// How a line may be setting a name that it doesn't define.
-pub type Doubt =
-  | equation(place: Text)             // The name is among the words before its first equals sign.
-  | later_sign(place: Text)           // It's only among those before a later one.
-  | division(line: Int, fault: Text)  // It's a pay name, and the line's parties can't be found.
+// The line that may be setting a name that it doesn't define.
+pub data Doubt { place: Text, cause: Cause }
+
+pub type Cause =
+  | first_sign             // The name is among the words before the line's first equals sign.
+  | later_sign             // It's only among those before a later one.
+  | division(fault: Text)  // It's a pay name, and the line's parties can't be found.
+
+fn Cause.advice(self) -> Str {
+  match self {
+    :first_sign => "put just that name before its equals sign"
+    :later_sign => "put that on a line of its own"
+    :division(fault) => fault
+  }
+}
 
 pub fn Mistake.message(self) -> Text {
   match self {
@@ -59,11 +69,7 @@ pub fn Mistake.message(self) -> Text {
     :unknown_name(name) => "{quoted(name)} isn't defined"
     :defined_twice(name, first, second) =>
       "{quoted(name)} is defined twice, on {first} and {second}"
-    :in_doubt(name, :equation(place)) =>
-      "{place} may be setting {quoted(name)}: put just that name before its equals sign"
-    :in_doubt(name, :later_sign(place)) =>
-      "{place} may be setting {quoted(name)}: put that on a line of its own"
-    :in_doubt(name, :division(line, fault)) => "line {line} may be setting {quoted(name)}: {fault}"
+    :in_doubt(name, why) => "{why.place} may be setting {quoted(name)}: {why.cause.advice()}"
     :not_an_amount(name) => "{quoted(name)} is a list of shares, and not an amount"
     :not_shares(name) => "{quoted(name)} isn't a list of shares, like: 3 for crew, 1 for boat"
     :mixed_units(left, right) => "incompatible units: {left} and {right}"

@@ -4,10 +4,10 @@ part answers, settling
 import ./account { Coin, Limit }
 import ./amount { Amount }
 import ./definitions { Definitions }
-import ./doubt
+import ./doubt { Doubts }
 import ./formula { Formula, Name }
 import ./limit_and_coin { coin_name, limit_name, settlement_names }
-import ./mistake { Doubt, Mistake }
+import ./mistake { Mistake }
 import ./note { Answer, Passage }
 import ./plan { Plan }
 import ./settlement { Debt, Division, Settlement }
@@ -47,19 +47,18 @@ pub fn fill(text: Str, prices: Str) -> Filled {
   Filled { text: note.join(passages, answers), problems: sheet.problems(outcomes) }
 }
 
-// `definitions` has, for the key of each name, the statements that define it. If the name is in
-// doubt, `doubts` has the line that may be setting it. If there's a settlement, `stray_word` tells
-// of the first line that may be a debt or a division, and isn't read as one.
+// If there's a settlement, `stray_word` tells of the first line that may be a debt or a division,
+// and isn't read as one.
 type Sheet {
   statements: List<Statement>,
   definitions: Definitions,
-  doubts: Map<Text, Doubt>,
-  first_settlement: Size? = none,
-  stray_word: Mistake? = none,
+  doubts: Doubts,
+  first_settlement: Size?,
+  stray_word: Mistake?,
 }
   claim if @first_settlement is some(first) { @statements.get(first)?.body is some(:settlement) }
 
-fn Sheet.new(passages: [Passage], prices: [Passage]) -> Sheet {
+fn Sheet.new(passages: [Passage], price_file: [Passage]) -> Sheet {
   claim statement.are_in_place(result.statements, passages)
   claim every at in 0..passages.size {
     if statement.asks_for_answer(passages, at) returns true {
@@ -67,87 +66,36 @@ fn Sheet.new(passages: [Passage], prices: [Passage]) -> Sheet {
     }
   }
 
-  statements = statement.read_all(passages, prices)
+  statements = statement.read_all(passages, price_file)
   definitions = Definitions(statements)
-  var sheet = Sheet { statements, definitions, doubts: Map() }
-  sheet.find_doubts(passages, prices)
-  if sheet.statements.find_where(statement => statement.body is :settlement) is some(first) {
-    sheet.first_settlement = first
-    sheet.stray_word = stray_word.find_first(passages, sheet.statements)
-  }
-
-  sheet
-}
-
-fn Sheet.find_doubts(edit self, passages: [Passage], price_file: [Passage]) {
-  var prices = @definitions.keys_from(:price_file, @statements)
-
-  // Without one of its names, a settlement would quietly fall back on a default.
-  var defaulted = Set<Text>()
-  if @statements.any(statement => statement.body is :settlement) {
-    for name in settlement_names {
-      if not @definitions.has(name.key) { defaulted.add(name.key) }
-    }
-  }
-
-  prices.add_all(defaulted)
-  if prices.is_empty() { return }
-  calculations = @statements.filter(statement => not @definitions.is_story(statement))
-  @doubts = doubt.find(:note, passages, calculations, prices)
-
-  // A settlement tells of one doubt, and the note's comes first.
-  if not defaulted.is_empty() and not settlement_names.any(name => @doubts.has(name.key)) {
-    for key, why in doubt.find(:price_file, price_file, calculations, defaulted) {
-      @doubts[key] = why
-    }
-  }
-
-  // A division's shares may be in doubt themselves, so this has to come second.
-  division = @first_with_unknown_parties() else return
-  for key in prices {
-    if shares.is_pay_key(key) and not @doubts.has(key) { @doubts[key] = division }
-  }
-}
-
-// A name that neither file defines is only in doubt for a settlement. To other lines, it's unknown.
-fn Sheet.doubt_for(self, at: Size, name: Name) -> Doubt? {
-  why = try @doubts.get(name.key)
-  if @definitions.has(name.key) or @statements[at].body is :settlement { why } else { none }
-}
-
-// Such a division of the note's may be meant to pay anyone.
-fn Sheet.first_with_unknown_parties(self) -> Doubt? {
-  for at, statement in @statements {
-    if statement.source != :note { continue }
-    if statement.body is :division(_, :named(name)) and @doubt_for(at, name) is some(why) {
-      return :division(statement.line, Mistake.in_doubt(name.text, why).message())
-    }
-
-    _ = @definitions.parties_paid(statement, @statements) catch mistake {
-      return :division(statement.line, mistake.message())
-    }
-  }
-
-  none
+  doubts = Doubts(statements, definitions, passages, price_file)
+  first_settlement = statements.find_where(statement => statement.body is :settlement)
+  stray = if first_settlement is none { none } else { stray_word.find_first(passages, statements) }
+  Sheet { statements, definitions, doubts, first_settlement, stray_word: stray }
 }
 
 fn Sheet.look_up(self, name: Name) -> Size { @definitions.look_up(name, @statements) }
 
 fn Sheet.names_used(self, at: Size) -> List<Name> {
   claim if @statements[at].body is :settlement {
-    every name in [limit_name, coin_name] {
-      result.has(name) == (@definitions.has(name.key) or @doubts.has(name.key))
-    }
+    every name in [limit_name, coin_name] { result.has(name) == @definitions.has(name.key) }
   }
 
   body = @statements[at].body
   if body is not :settlement { return body.names() }
-  settlement_names.filter(name => @definitions.has(name.key) or @doubts.has(name.key))
+  settlement_names.filter(name => @definitions.has(name.key))
 }
 
 // The name isn't in doubt, and is defined just once.
 spec fn Sheet.is_sure_of(self, name: Name) -> Bool {
   not @doubts.has(name.key) and @definitions.get(name.key) is some([_])
+}
+
+// So is each name that the statement uses. If it's a settlement, the limit and the coin aren't in
+// doubt either, whether or not they're defined.
+spec fn Sheet.is_sure_of_all(self, at: Size) -> Bool {
+  (every name in @names_used(at) { @is_sure_of(name) })
+    and if @statements[at].body is :settlement { @doubts.settlement is none }
 }
 
 // `needs` has the definition of each name that the statement uses, none of which is in doubt, and
@@ -166,13 +114,11 @@ spec fn Sheet.are_needs_of(self, at: Size, needs: [Size]) -> Bool {
 // The definition of each name that a statement uses, and then what it covers. A doubt is told
 // before any other mistake.
 fn Sheet.needs(self, at: Size) -> List<Size> {
-  claim succeeds == every name in @names_used(at) { @is_sure_of(name) }
+  claim succeeds == @is_sure_of_all(at)
   claim if succeeds { @are_needs_of(at, result) }
 
   names = @names_used(at)
-  for name in names {
-    if @doubt_for(at, name) is some(why) { fail Mistake.in_doubt(name.text, why) }
-  }
+  if @doubts.error_for(@statements[at], names) is some(mistake) { fail mistake }
 
   var needs = List<Size>()
   for done, name in names {
@@ -215,10 +161,11 @@ fn Sheet.solve(self) -> List<Outcome<Value>> {
     }
   }
 
-  // A settlement only has a value if each of the note's divisions and debts has one.
+  // A settlement only has a value if each of the note's divisions and debts has one, and neither
+  // the limit nor the coin is in doubt.
   claim every at, statement in @statements {
     if statement.body is :settlement and result[at] is :worked_out(_) {
-      every other in 0..result.size {
+      @doubts.settlement is none and every other in 0..result.size {
         if is_settled(@statements[other]) { result[other] is :worked_out(_) }
       }
     }
@@ -232,10 +179,9 @@ fn Sheet.solve(self) -> List<Outcome<Value>> {
           and @work_out(at, seen) returns found
           and identical(found, value)
       }
-      :wrong(mistake) => (any name in @names_used(at) { not @is_sure_of(name) })
-        or any seen: List<Outcome<Value>> {
-          @is_ready(at, seen, result) and @work_out(at, seen) fails found and found == mistake
-        }
+      :wrong(mistake) => not @is_sure_of_all(at) or any seen: List<Outcome<Value>> {
+        @is_ready(at, seen, result) and @work_out(at, seen) fails found and found == mistake
+      }
       :circular(through) => if @names_used(at).get(through) is some(name) {
         @outcome_of(name, result) is some(:circular(_))
       } else {
@@ -254,9 +200,9 @@ fn Sheet.solve(self) -> List<Outcome<Value>> {
     invariant every later in at..@statements.size { not refusals.has(later) }
     invariant every done in 0..at {
       if refusals.has(done) {
-        needs[done].is_empty() and any name in @names_used(done) { not @is_sure_of(name) }
+        needs[done].is_empty() and not @is_sure_of_all(done)
       } else {
-        @are_needs_of(done, needs[done])
+        @is_sure_of_all(done) and @are_needs_of(done, needs[done])
       }
     }
 
