@@ -24,18 +24,16 @@ pub fn Formula.names(self) -> List<Name> {
   }
 }
 
-// The names that stand outside all that it subtracts. A second minus doesn't undo the first.
-pub fn Formula.unsubtracted_names(self) -> List<Name> {
-  if @is_negated() { return [] }
+// Each name, and whether it stands within anything that's subtracted. A second minus doesn't undo
+// the first.
+pub fn Formula.signed_names(self, is_under_minus: Bool = false) -> List<(Name, Bool)> {
+  is_subtracted = is_under_minus or @is_negated()
   match self {
-    :amount(_) | :negated(_) => []
-    :name(name) => [name]
-    :rounded(inner) => inner.unsubtracted_names()
-    :chain(first, steps) => first.unsubtracted_names()
-      + steps.flat_map(step => match step.operator {
-        :minus => List<Name>()
-        :plus | :times | :over => step.operand.unsubtracted_names()
-      })
+    :amount(_) => []
+    :name(name) => [(name, is_subtracted)]
+    :negated(inner) | :rounded(inner) => inner.signed_names(is_subtracted)
+    :chain(first, steps) => first.signed_names(is_subtracted)
+      + steps.flat_map(step => step.operand.signed_names(is_subtracted or step.operator == :minus))
   }
 }
 

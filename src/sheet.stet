@@ -1,5 +1,5 @@
 // Fills in a whole note: follows its names, works out each line, and words the answers.
-part answers, settling
+part answers, settlement_inputs
 
 import ./account { Coin, Limit }
 import ./amount { Amount }
@@ -9,8 +9,8 @@ import ./formula { Formula, Name }
 import ./limit_and_coin { coin_name, limit_name, settlement_names }
 import ./mistake { Mistake }
 import ./note { Answer, Passage }
-import ./plan { Plan }
-import ./settlement { Debt, Division, Settlement }
+import ./payer
+import ./settlement_totals { Debt, Division, Settlement }
 import ./share_list { Term }
 import ./shares { Agreement, Payout, Share }
 import ./solver { Outcome }
