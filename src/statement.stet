@@ -82,15 +82,20 @@ pub fn read_all(passages: [Passage], price_file: [Passage]) -> List<Statement> {
   }
 
   drafts = read_drafts(:note, passages) + read_drafts(:price_file, price_file)
-  defined = Set.of(drafts.filter_map(draft => draft.name.map(name => name.key)))
+  var defined = Set<Text>()
+  for draft in drafts {
+    if draft.name is some(name) and reading.is_deciding_name(name) { defined.add(name.key) }
+  }
+
   var statements = List<Statement>()
+  statements.reserve(drafts.size)
   for draft in take drafts { statements.push(decided(draft, defined)) }
   statements
 }
 
 fn decided(take draft: Draft, defined: Set<Text>) -> Statement {
-  Draft { source, line, name, body: reading, answer_at, is_tentative } = take draft
-  body = reading.decide(used => defined.has(used.key))
+  Draft { source, line, name, body: undecided, answer_at, is_tentative } = take draft
+  body = undecided.decide(used => defined.has(used.key))
   Statement { source, line, name, body, answer_at, is_tentative }
 }
 

@@ -61,7 +61,10 @@ fn before_remark(text: Str, begins_line: Bool) -> Words {
 
 // Leaves out what the clerk can't see, such as a soft hyphen or a byte order mark.
 fn visible(line: Str) -> Text {
+  if line.is_ascii() { return line }  // No ASCII character is left out.
+
   var text = ""
+  text.reserve(line.size)
   for c in line.chars {
     if not unicode.is_default_ignorable(c) { text.push_char(c) }
   }
