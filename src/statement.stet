@@ -81,16 +81,41 @@ pub fn read_all(passages: [Passage], price_file: [Passage]) -> List<Statement> {
     if asks_for_answer(passages, at) returns true { has_answer_at(result, at) }
   }
 
-  drafts = read_drafts(:note, passages) + read_drafts(:price_file, price_file)
-  var defined = Set<Text>()
-  for draft in drafts {
-    if draft.name is some(name) and reading.is_deciding_name(name) { defined.add(name.key) }
-  }
+  decide_all(read_drafts(:note, passages) + read_drafts(:price_file, price_file))
+}
 
+fn decide_all(take drafts: List<Draft>) -> List<Statement> {
+  claim result.size == (old drafts).size
+  claim every at in 0..result.size { is_placed_as(result[at], (old drafts)[at]) }
+
+  defined = deciding_keys(drafts)
   var statements = List<Statement>()
   statements.reserve(drafts.size)
-  for draft in take drafts { statements.push(decided(draft, defined)) }
+  for done, draft in take drafts {
+    invariant statements.size == done
+    invariant every at in 0..done { is_placed_as(statements[at], (old drafts)[at]) }
+
+    statements.push(decided(draft, defined))
+  }
+
   statements
+}
+
+spec fn is_placed_as(statement: Statement, draft: Draft) -> Bool {
+  statement.source == draft.source
+    and statement.line == draft.line
+    and statement.answer_at == draft.answer_at
+    and statement.is_tentative == draft.is_tentative
+}
+
+// The keys of the names that are defined, as far as they can change how a line is read.
+fn deciding_keys(drafts: [Draft]) -> Set<Text> {
+  var keys = Set<Text>()
+  for draft in drafts {
+    if draft.name is some(name) and reading.is_deciding_name(name) { keys.add(name.key) }
+  }
+
+  keys
 }
 
 fn decided(take draft: Draft, defined: Set<Text>) -> Statement {
