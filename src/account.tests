@@ -1,7 +1,4 @@
-import ./syntax
-import ./token
-
-fn worked_out(text: Str) -> Amount { syntax.read_formula(token.tokenize(text)).work_out(Map()) }
+import ./helpers { worked_out }
 
 fn ibou(earned: Int, debt: Str) -> Account {
   party = Name { text: "Ibou", key: "ibou" }

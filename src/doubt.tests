@@ -1,3 +1,4 @@
+import ./helpers { last_answer, picked, picked_text }
 import ./sheet
 
 const price_file = `
@@ -8,8 +9,8 @@ const price_file = `
 
 // The line of `text` that puts the pump price in doubt.
 fn doubting_line(text: Str) -> Int? {
-  lines = sheet.fill("{text}\npump price =>", price_file).text
-  rest = try lines.cut_text("\npump price => \{error: line ").1
+  answer = last_answer("{text}\npump price =>", price_file)
+  rest = try answer.strip_prefix("error: line ")
   rest.cut(' ').0.to_int() else panic("a doubt names its line")
 }
 
@@ -79,20 +80,18 @@ const scraps: List<Text> = [
 
 // The settlement is the note's last line, so `own` and `prices` both begin on line 1.
 fn settlement(own: Str, prices: Str) -> Text {
-  sheet.fill("{own}\ndivide 91 F equally among Awa =>\nAwa owes 70 F =>\nsettle up =>", prices).text
-      .cut_last('\n').1
-    else panic("the note has several lines")
+  last_answer("{own}\ndivide 91 F equally among Awa =>\nAwa owes 70 F =>\nsettle up =>", prices)
 }
 
 test "a limit or a coin is heeded just the same in either file" (picks: List<u8>, slip: u8) {
-  drawn = picks.map(pick => scraps[Int(pick) % scraps.size]).join("")
+  drawn = picked_text(scraps, picks)
   for name in ["repayment limit", "smallest coin"] {
-    for ending in ["", "{scraps[Int(slip) % 4]}= 50%"] {
+    for ending in ["", "{picked(scraps[..4], slip)}= 50%"] {
       lines = (drawn + ending).replace("_", name)
       (in_note, in_prices) = (settlement(lines, ""), settlement("", lines))
 
       expect in_prices.replace(" of the price file", "") == in_note
-      if in_note.contains("\{error: line ") {
+      if in_note.starts_with("error: line ") {
         expect in_prices.contains(" of the price file may be setting ")
       }
     }

@@ -1,4 +1,5 @@
 // Generated notes, checked against a slow model that shares nothing with the program.
+import ./helpers { picked_text }
 import ./sheet
 
 table Label | text: Str {
@@ -341,9 +342,7 @@ const fillers: List<Text> = [
   "\u{a0}",
 ]
 
-fn filler(picks: [u8]) -> Text {
-  picks.map(pick => fillers[Int(pick) % fillers.size]).join(" ")
-}
+fn filler(picks: [u8]) -> Text { picked_text(fillers, picks, " ") }
 
 const old_prices = "pump price = 777 F/L\ncan = 1 L × pump price"
 

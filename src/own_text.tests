@@ -1,4 +1,5 @@
 // Whatever the clerk types is kept, even braces, and a second run changes nothing.
+import ./helpers { picked_text }
 import ./sheet
 
 // Leaves out each pair of braces that's directly after a marker. It's written from README.md, and
@@ -56,13 +57,9 @@ const scraps_with_braces: List<Text> = [
   "#",
 ]
 
-fn typed(picks: [u8], from: [Text]) -> Text {
-  picks.map(pick => from[Int(pick) % from.size]).join("")
-}
-
 test "whatever is typed is kept, and a second run changes nothing" (picks: List<u8>) {
   for from in [scraps, scraps_with_braces, scraps + scraps_with_braces] {
-    expect_kept(typed(picks, from))
+    expect_kept(picked_text(from, picks))
   }
 }
 

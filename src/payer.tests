@@ -1,6 +1,5 @@
 // A division never costs a party money that it only subtracts, however its amount is put together.
-import ./note
-import ./sheet
+import ./helpers { answers }
 
 // Each is put around the amount so far, which stands for its _.
 table Layer      | typed: Str                 | has_minus: Bool {
@@ -27,7 +26,7 @@ type Home = brackets | note | price_file | price_file_division
 type Layers = List<(Layer, Home)> where it.size <= 4
 
 // The answers of a division of the layers around `boat pay`, and of the settlement.
-fn answers(layers: Layers) -> (Text, Text) {
+fn answers_around(layers: Layers) -> (Text, Text) {
   var amount = "boat pay", definitions = "", prices = ""
   for at, (layer, home) in layers {
     amount = layer.typed.replace("_", amount)
@@ -48,17 +47,17 @@ fn answers(layers: Layers) -> (Text, Text) {
     divide 640 F equally among boat =>
     {definitions}
     """
-  found = note.cut(sheet.fill(text, prices).text).map(passage => passage.old_answer.trim())
-  (found[0], found[2])
+  found = answers(text, prices)
+  (found[0], found[1])
 }
 
 test "a pay that's under any minus is never divided, and any other pay is" (layers: Layers) {
-  (division, settlement) = answers(layers)
-  expect division.ends_with(" for Awa}")
+  (division, settlement) = answers_around(layers)
+  expect division.ends_with(" for Awa")
   if layers.any(((layer, _)) => layer.has_minus) {
-    expect settlement == `{error: line 1 subtracts a pay: write its amount without that pay}`
+    expect settlement == "error: line 1 subtracts a pay: write its amount without that pay"
   } else {
-    francs = division.trim_prefix("\{").cut(' ').0.to_int() else panic("it begins with its total")
+    francs = division.cut(' ').0.to_int() else panic("it begins with its total")
     expect settlement.contains(" {640 - francs} for boat")
   }
 }

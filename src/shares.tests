@@ -1,7 +1,4 @@
-import ./syntax
-import ./token
-
-fn worked_out(text: Str) -> Amount { syntax.read_formula(token.tokenize(text)).work_out(Map()) }
+import ./helpers { worked_out }
 
 // Gives the sizes, which have ; between them, to the parties a, b, c and d.
 fn agreement(sizes: Str) -> Agreement {

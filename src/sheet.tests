@@ -1,11 +1,4 @@
-// Checks that each answer in `expected` is written afresh, and over a stale one.
-fn expect_filled(expected: Str, prices: Str = "") {
-  passages = note.cut(expected)
-  for before in [none, some(Answer("999 francs"))] {
-    answers = passages.map(passage => if passage.old_answer.is_empty() { none } else { before })
-    expect fill(note.join(passages, answers), prices).text == expected
-  }
-}
+import ./helpers { answers, expect_filled }
 
 test "names are followed up and down the note" {
   expect_filled(`
@@ -430,8 +423,7 @@ test "an owes that's no debt is read as any other word is" {
 
 // The answer of a settlement on line 1, if line 2 pays 60 francs to the crew and 40 to the boat.
 fn settled(rest: Str, prices: Str) -> Text {
-  text = "settle up =>\ndivide 100 F by 3 for crew and 2 for boat =>\n{rest}"
-  note.cut(fill(text, prices).text)[0].old_answer.trim_chars(padding)
+  answers("settle up =>\ndivide 100 F by 3 for crew and 2 for boat =>\n{rest}", prices)[0]
 }
 
 const untouched = "100 francs in cash: 60 for crew, 40 for boat"
@@ -548,13 +540,10 @@ test "every settlement in a note has the same answer" {
 
 const example_trip: Str = embed "../examples/trip.txt"
 const example_prices: Str = embed "../examples/prices.txt"
-const padding = ascii_set(" \{}")
 
 test "the example trip" {
-  filled = fill(example_trip, example_prices)
-  expect filled.problems == []
-  answers = note.cut(filled.text).map(passage => passage.old_answer.trim_chars(padding))
-  expect answers.filter(answer => not answer.is_empty()) == [
+  expect fill(example_trip, example_prices).problems == []
+  expect answers(example_trip, example_prices) == [
     "39 600 francs",
     "9 000 francs",
     "575 kg",

@@ -1,6 +1,6 @@
 // The ways of typing a note that mean the same to its reader give the same answers.
 import unicode
-import ./note
+import ./helpers { answers, picked, picked_text }
 import ./sheet
 
 fn first_chars(count: Int) -> List<Char> {
@@ -15,15 +15,7 @@ const dashes: List<Text> = first_chars(0x2016).filter(c => Int(c) >= 0x2010).map
 
 const bullets: List<Text> = ["-", "*", "•", "1)", "25)", "1.", "250."] + dashes
 
-fn answers(text: Str, prices: Str) -> List<Text> {
-  note.cut(sheet.fill(text, prices).text)
-    .filter(passage => not passage.old_answer.is_empty())
-    .map(passage => passage.old_answer.trim())
-}
-
-fn spacing(picks: [u8]) -> Text {
-  Text.from_chars(picks.map(pick => spaces[Int(pick) % spaces.size]))
-}
+fn spacing(picks: [u8]) -> Text { Text.from_chars(picks.map(pick => picked(spaces, pick))) }
 
 test "a bullet changes no answer, however it's spaced" (indent: List<u8>, gap: u8, more: List<u8>) {
   items = [
@@ -36,7 +28,7 @@ test "a bullet changes no answer, however it's spaced" (indent: List<u8>, gap: u
   for bullet in bullets {
     start = "{spacing(indent)}{bullet}{spacing([gap])}{spacing(more)}"
     expect answers(items.map(item => start + item).join("\n"), "ice = 9 F")
-      == [`{7 francs}`, `{-3 francs}`, `{-3 francs}`, `{5 francs: 4 for crew, 1 for boat}`]
+      == ["7 francs", "-3 francs", "-3 francs", "5 francs: 4 for crew, 1 for boat"]
   }
 }
 
@@ -59,14 +51,14 @@ const divisions: List<Text> = [
 
 test "a bullet or a label before a division changes nobody's share" (picks: List<u8>, gap: u8) {
   prices = "agreed shares = 3 for crew, 1 for boat\ncrew pay = 7 F"
-  label = picks.map(pick => label_words[Int(pick) % label_words.size]).join(" ")
+  label = picked_text(label_words, picks, " ")
   space = spacing([gap])
   starts = bullets.map(bullet => bullet + space)
     + ["{label}:", "{label}.{space}", "3. {label}: "]
     + ["Ibou owes 5 F. {label}: ", "{label}: Ibou owes 5 F. ", "Settle up: "]
   for division in divisions {
     expected = answers("{division}\ncrew pay =>", prices)
-    expect expected.size == 2 and expected[1] != `{7 francs}`
+    expect expected.size == 2 and expected[1] != "7 francs"
     for start in starts {
       expect answers("{start}{division}\ncrew pay =>", prices) == expected
     }
@@ -87,7 +79,7 @@ const other_instructions: List<Text> = [
 ]
 
 test "a bullet or a label changes no other instruction's answer" (picks: List<u8>, gap: u8) {
-  label = picks.map(pick => label_words[Int(pick) % label_words.size]).join(" ")
+  label = picked_text(label_words, picks, " ")
   space = spacing([gap])
   starts = bullets.map(bullet => bullet + space)
     + ["{label}:", "{label}.{space}", "Kayar => Dakar, {label}: "]
@@ -96,7 +88,7 @@ test "a bullet or a label changes no other instruction's answer" (picks: List<u8
     expect expected.size == 1
 
     // But a settlement refuses a stray "divide", even in its own label.
-    refusal = `{error: line 1 may be a division: give it a line and a marker of its own}`
+    refusal = "error: line 1 may be a division: give it a line and a marker of its own"
     for start in starts {
       found = answers(start + line, "crew pay = 7 F")
       if line.lower_ascii().starts_with("settle") and start.contains("we divide") {
@@ -114,7 +106,7 @@ test "a bullet or a label before a division or a debt changes nobody's cash" (
 ) {
   // A settlement refuses a stray "divide".
   words = label_words.filter(word => word != "we divide")
-  label = picks.map(pick => words[Int(pick) % words.size]).join(" ")
+  label = picked_text(words, picks, " ")
   space = spacing([gap])
   starts = bullets.flat_map(bullet => [bullet + space, "{bullet}{space}{label}: "])
     + ["{label}:", "{label}.{space}", "Kayar => Dakar, {label}: "]
@@ -126,23 +118,23 @@ test "a bullet or a label before a division or a debt changes nobody's cash" (
       {start}Awa owes 20 F => for rice
       """
     expect answers(text, "crew pay = 7 F")[0]
-      == `{70 francs in cash: 10 for crew, 30 for boat, 30 for Awa (earned 50, still owes 0)}`
+      == "70 francs in cash: 10 for crew, 30 for boat, 30 for Awa (earned 50, still owes 0)"
   }
 }
 
 test "of the longer dashes, only the en dash is a minus sign" {
   for dash in dashes.filter(dash => dash != "–") {
     expect answers("5 {dash} 2 =>\n{dash}5 =>\n- {dash} 5 =>", "") == [
-      "\{error: expected an operator such as + or × before \"{dash}\"}",
-      "\{error: expected a number or a name before \"{dash}\"}",
-      "\{error: expected a number or a name before \"{dash}\"}",
+      "error: expected an operator such as + or × before \"{dash}\"",
+      "error: expected a number or a name before \"{dash}\"",
+      "error: expected a number or a name before \"{dash}\"",
     ]
   }
 }
 
 test "a dash with no space after it is a minus sign" (indent: List<u8>) {
   for dash in ["-", "–"] {
-    expect answers("{spacing(indent)}{dash}5 F + 2 F =>", "") == [`{-3 francs}`]
+    expect answers("{spacing(indent)}{dash}5 F + 2 F =>", "") == ["-3 francs"]
   }
 }
 
@@ -169,7 +161,7 @@ test "what can't be seen changes no answer" (pick: u16, count: u8) {
   expected = answers(trip, prices)
   expect expected.size == 8
 
-  unseen = "{invisibles[Int(pick) % invisibles.size]}".repeat(1 + Int(count) % 2)
+  unseen = "{picked(invisibles, pick)}".repeat(1 + Int(count) % 2)
   for (at, next) in unicode.char_indices(trip) {
     if next == '>' { continue }  // A marker is just its two characters.
     expect answers("{trip[..at]}{unseen}{trip[at..]}", prices) == expected
@@ -206,17 +198,17 @@ fn answer_in(setting: Str, amount: Str) -> Text {
 
 // A reader takes "1/2 crate" for half a crate, and arithmetic takes it for 1 over 2 crates.
 test "a fraction's bottom never takes a suffix for itself" (top: u8, bottom: u8, pick: u8) {
-  (a, b) = (figures[Int(top) % figures.size], figures[Int(bottom) % figures.size])
-  setting = settings[Int(pick) % settings.size]
+  (a, b) = (picked(figures, top), picked(figures, bottom))
+  setting = picked(settings, pick)
   for suffix in suffixes {
     expect answer_in(setting, "{a}/{b}{suffix}")
-      == "\{error: can't read {a}/{b}: write a number like 1 500 000 or 12.5}"
+      == "error: can't read {a}/{b}: write a number like 1 500 000 or 12.5"
   }
 }
 
 test "any other slash divides" (top: u8, bottom: u8, pick: u8, gap: u8) {
-  (a, b) = (figures[Int(top) % figures.size], figures[Int(bottom) % figures.size])
-  setting = settings[Int(pick) % settings.size]
+  (a, b) = (picked(figures, top), picked(figures, bottom))
+  setting = picked(settings, pick)
   space = spacing([gap])
   expect answer_in(setting, "{a}/{b}") == answer_in(setting, "{a} ÷ {b}")
   for suffix in suffixes {
@@ -262,7 +254,7 @@ const line_starts: List<Text> = [
 
 test "a remark's story changes no answer, and gets none" (picks: List<u8>) {
   prices = "pump price = 990 F/L\nice = 1 F\ncrew pay = 7 F"
-  remark = "#" + picks.map(pick => remark_scraps[Int(pick) % remark_scraps.size]).join("")
+  remark = "#" + picked_text(remark_scraps, picks)
   last_line = "\nice + crew pay + 1 L × pump price =>"
   for start in line_starts {
     for ending in ["", " =>", ` => {stale}`, ` => {stale} paid`] {
@@ -315,7 +307,7 @@ test "a # that begins a line hides it, even before a number" (number: u16, inden
 
 test "a # before a number can't be read in a calculation" (number: u8) {
   for setting in settings {
-    expect answer_in(setting, "9 F #{number}").starts_with("\{error: expected ")
+    expect answer_in(setting, "9 F #{number}").starts_with("error: expected ")
   }
 }
 
