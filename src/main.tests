@@ -4,14 +4,15 @@ import server/scenarios {
   CommandResult, check_all_or_nothing, check_concurrent, read_file, read_file_bytes, run_command,
   write_file,
 }
-import ./note
+import ./price_files { usual_prices, with_coin, with_crew_pay, with_limit }
+import ./whole_note { expect_run }
 
 const trip = "Calm sea.\nfuel = 40 L * pump price =>\npump price = 990 F/L\n"
 
 const filled_trip =
   "Calm sea.\nfuel = 40 L * pump price => \{39 600 francs}\npump price = 990 F/L\n"
 
-fn with_tool(scene: fn()) {
+pub fn with_tool(scene: fn()) {
   scenarios.run(main, autostart: false, files: [("trip", trip)], scene)
 }
 
@@ -121,38 +122,6 @@ test "an edit during a run is kept, but for one instant" with scenarios {
     expect endings.count(ending => ending == filled_trip) <= 5
     endings.dedup()
     expect endings == [some(filled_trip + "More."), some(filled_trip), some(trip + "More.")]
-  })
-}
-
-const price_file = `
-  pump price = 990 F/L
-  ice price = 1 500 F per crate
-  full tank = 60 L × pump price
-  agreed shares = 60% for crew, 25% for boat and 15% for engine
-  `
-
-// Starts from `filled` with `old_answer` in place of each of its answers, and checks the printed
-// note, the saved note and a second run. Each error in the note has to be listed on the terminal.
-fn expect_run(filled: Str, exit_code: u8 = 0, prices: Str = price_file, old_answer: Str = "") {
-  typed = note.cut(filled)
-    .map(passage => passage.text + if passage.old_answer.is_empty() { "" } else { old_answer })
-    .join("")
-  var stderr = ""
-  for index, line in filled.lines() {
-    if line.cut_text("\{error: ").1 is some(rest) {
-      stderr.add("trip:{index + 1}: error: {rest.cut('}').0}\n")
-    }
-  }
-
-  with_tool(() => {
-    write_file("prices", prices)
-    write_file("trip", typed)
-    expect run_command("trip --prices prices --print")
-      == CommandResult { exit_code, stdout: filled, stderr }
-    for _ in 0..2 {
-      expect run_command("trip --prices prices") == CommandResult { exit_code, stderr }
-      expect read_file("trip") == filled
-    }
   })
 }
 
@@ -288,8 +257,6 @@ test "a fraction before a percent sign, a scale or a unit is refused" with scena
   )
 }
 
-const with_crew_pay = price_file + "\ncrew pay = 5 000 F"
-
 test "a number with a full stop is a bullet" with scenarios {
   expect_run(
     `
@@ -344,8 +311,6 @@ test "a marker on a line that's all remark is told so" with scenarios {
   expect_run(`# bait = 500 F => {error: this line is a remark: remove its marker}`, exit_code: 1)
 }
 
-const with_limit = price_file + "\nrepayment limit = 50%"
-
 test "a trip is settled" with scenarios {
   expect_run(
     `
@@ -377,7 +342,7 @@ test "a settlement covers what's below it, and nothing in the price file" with s
       Lamine owes 0 F => {0 francs}
       # Lamine owes Awa a visit
       `,
-    prices: price_file + "\nLamine owes 500 F =>",
+    prices: usual_prices + "\nLamine owes 500 F =>",
   )
 }
 
@@ -464,11 +429,9 @@ test "a divide in a remark or in the price file isn't refused" with scenarios {
       divide 20 003 F equally among Awa and Ibou => {20 003 francs: 10 002 for Awa, 10 001 for Ibou}
       settle up => {20 003 francs in cash: 10 002 for Awa, 10 001 for Ibou}
       `,
-    prices: price_file + "\ndivide 500 F equally among Pape",
+    prices: usual_prices + "\ndivide 500 F equally among Pape",
   )
 }
-
-const with_coin = price_file + "\nsmallest coin = 25 F"
 
 test "a divide that begins no division is refused" with scenarios {
   expect_run(

@@ -1,4 +1,5 @@
 import ./helpers { answers, expect_filled }
+import ./price_files { agreed, faulty_prices, standing_pay }
 
 test "names are followed up and down the note" {
   expect_filled(`
@@ -66,16 +67,6 @@ test "mistakes on unmarked lines are reported, unless they may be story" {
   ]
 }
 
-const price_file = `
-  Prices agreed on 3 January
-  pump price = 990 F/L
-  ice price = 100 F/kg => {old}
-  fuel cost = fuel * pump price
-  bait price = 3 kg + 1 F
-  oil price = 1 F
-  oil price = 2 F
-  `
-
 test "a name comes from the price file, unless the note defines it" {
   expect_filled(
     `
@@ -84,7 +75,7 @@ test "a name comes from the price file, unless the note defines it" {
       fuel = 40 L
       Today: pump price = 1 000 F/L
       `,
-    price_file,
+    faulty_prices,
   )
 }
 
@@ -94,23 +85,21 @@ test "the price file isn't used in place of a definition that can't be read" {
       pump price = 1 000 F/L +
       40 L * pump price => {error: depends on line 1: expected a number or a name at the end}
       `,
-    price_file,
+    faulty_prices,
   )
 }
 
 test "a mistake in the price file only matters to the lines that use it" {
-  expect fill("ice price =>", price_file).problems == []
+  expect fill("ice price =>", faulty_prices).problems == []
   expect_filled(
     `
       bait price => {error: depends on line 5 of the price file: incompatible units: kg and francs}
       oil price => {error: "oil price" is defined twice, on line 6 of the price file and line 7 of the price file}
       fuel = fuel cost => {error: circular definition: "fuel cost" needs itself}
       `,
-    price_file,
+    faulty_prices,
   )
 }
-
-const agreed = "agreed shares = 60% for the crew, 25% for the boat, and 15% for the engine"
 
 test "proceeds are divided, and each party's pay has a name" {
   expect_filled(
@@ -255,7 +244,7 @@ test "each marker on a line that's all remark is told so" {
 }
 
 test "an answer before a remark gives way to an error if one of its names is lost" {
-  expect_filled(`ice price - 1 F/kg => {99 francs per kg} for Awa`, price_file)
+  expect_filled(`ice price - 1 F/kg => {99 francs per kg} for Awa`, faulty_prices)
   expect fill(`ice price - 1 F/kg => {99 francs per kg} for Awa`, "").text
     == `ice price - 1 F/kg => {error: "ice price" isn't defined} for Awa`
 }
@@ -281,8 +270,6 @@ test "pay from the note's own division is never in doubt" {
     agreed + "\ncrew pay = 500 F",
   )
 }
-
-const standing_pay = agreed + "\ncrew pay = 500 F\ncook pay = 50 F\nrepay = 7 F"
 
 test "the price file's pay doesn't stand in for a division that has gone wrong" {
   expect_filled(
@@ -371,7 +358,7 @@ test "a doubt is reported without a marker, and before a line's other mistakes" 
     pump price - Dakar => by truck
     `
   message = `error: line 1 may be setting "pump price": put just that name before its equals sign`
-  expect fill(text, price_file).problems
+  expect fill(text, faulty_prices).problems
     == [Problem { line: 2, message }, Problem { line: 3, message }]
 }
 
@@ -383,7 +370,7 @@ test "a doubt's advice is for the first sign that raises it" {
       pump price => {error: line 1 may be setting "pump price": put just that name before its equals sign}
       ice price => {error: line 1 may be setting "ice price": put that on a line of its own}
       `,
-    price_file,
+    faulty_prices,
   )
 }
 
@@ -402,7 +389,7 @@ test "a debt's answer is its amount, in whole francs" {
       Ibou owes rice => {error: "rice" isn't defined} since Monday
       Ibou owes 500 F for rice => {error: expected an operator such as + or × before "for"} today
       `,
-    price_file,
+    faulty_prices,
   )
 }
 
