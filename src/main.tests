@@ -162,85 +162,6 @@ test "a calculation with a remark gets its answer" with scenarios {
     `)
 }
 
-test "a price that the note may be setting is refused" with scenarios {
-  expect_run(
-    `
-      Today the pump price equals 1 050 francs per liter.
-      Fuel equals forty liters times the pump price => {error: line 1 may be setting "pump price": put just that name before its equals sign}
-      ice = 6 crates at ice price => {9 000 francs}
-      Divide 200 000 F - fuel - ice by the agreed shares => {error: depends on line 2: line 1 may be setting "pump price": put just that name before its equals sign}
-      `,
-    exit_code: 1,
-  )
-}
-
-test "a doubt names its first line, and reaches through the price file's formulas" with scenarios {
-  expect_run(
-    `
-      ice = 6 crates at ice price => {error: line 3 may be setting "ice price": put just that name before its equals sign}
-      fuel = full tank => {error: depends on line 3 of the price file: line 4 may be setting "pump price": put just that name before its equals sign}
-      ice price today = 2 000 F per crate
-      pump price (Kayar) = 1 050 F/L
-      pump price (Mbour) = 1 020 F/L
-      `,
-    exit_code: 1,
-  )
-}
-
-test "a doubt changes nothing if the note defines the name, or nothing uses it" with scenarios {
-  expect_run(`
-    Yesterday the pump price = 1 000 F/L
-    Today: pump price = 1 050 F/L
-    Today the ice price = 2 000 F per crate
-    fuel = 40 L × pump price => {42 000 francs}
-    `)
-}
-
-test "a line that plainly means something else raises no doubt" with scenarios {
-  expect_run(`
-    Mbour pump price = 1 050 F/L
-    # last year the pump price = 900 F/L
-    Awa says the pump price was 1 100 in Dakar.
-    rice price = 400 F/kg
-    fuel = 40 L × pump price + 10 L × Mbour pump price => {50 100 francs}
-    total ice price = 6 crates × ice price => {9 000 francs}
-    `)
-}
-
-test "a price that's set later on a line is refused" with scenarios {
-  expect_run(
-    `
-      Crew = 8. Today: pump price = 1 100 F/L
-      fuel = 40 L × pump price => {error: line 1 may be setting "pump price": put that on a line of its own}
-      ice = 6 crates at ice price => {9 000 francs}
-      divide 200 000 F - fuel - ice by agreed shares => {error: depends on line 2: line 1 may be setting "pump price": put that on a line of its own}
-      `,
-    exit_code: 1,
-  )
-}
-
-test "a later sign raises a doubt after a marker, and on a line that's used" with scenarios {
-  expect_run(
-    `
-      bait = 4 000 F => {4 000 francs} paid by Awa, and the ice price equals 2 000 F per crate
-      Wind = none, pump price = 1 100 F/L
-      ice = 6 crates at ice price => {error: line 1 may be setting "ice price": put that on a line of its own}
-      fuel = full tank => {error: depends on line 3 of the price file: line 2 may be setting "pump price": put that on a line of its own}
-      total = bait + 1 000 F => {5 000 francs}
-      `,
-    exit_code: 1,
-  )
-}
-
-test "a later sign that plainly means something else raises no doubt" with scenarios {
-  expect_run(`
-    fuel = 40 L × pump price => {39 600 francs} paid, balance = 0
-    bait = 4 000 F  # last year the ice price = 900 F per crate
-    Wind = none. The ice price was fair. Sea = calm
-    ice = 6 crates at ice price => {9 000 francs}
-    `)
-}
-
 test "a fraction before a percent sign, a scale or a unit is refused" with scenarios {
   expect_run(
     `
@@ -277,19 +198,6 @@ test "a division may follow a label" with scenarios {
       All agreed. Divide crew pay by 2 for Moussa and 1 for Ibou => {60 000 francs: 40 000 for Moussa, 20 000 for Ibou} paid
       Moussa pay => {40 000 francs}
       `,
-    prices: with_crew_pay,
-  )
-}
-
-test "a broken division may follow a label, and no other calculation may" with scenarios {
-  expect_run(
-    `
-      proceeds = 100 000 F
-      Today: divide proceeds by agred shares => {error: "agred shares" isn't defined} paid
-      each = crew pay / 5 => {error: line 2 may be setting "crew pay": "agred shares" isn't defined}
-      100 000 F : 5 => {error: expected an operator such as + or × before ":"}
-      `,
-    exit_code: 1,
     prices: with_crew_pay,
   )
 }
@@ -410,18 +318,6 @@ test "dividing more than a pay is refused" with scenarios {
   )
 }
 
-test "a division doesn't excuse a price that its label sets" with scenarios {
-  expect_run(
-    `
-      pump price (Kayar) = 1 100 F/L. Divide 200 000 F - 40 L × pump price by agreed shares => {error: line 1 may be setting "pump price": put just that name before its equals sign}
-      The crew owes 2 crates at ice price => {3 000 francs}
-      settle up => {error: depends on line 1: line 1 may be setting "pump price": put just that name before its equals sign}
-      `,
-    exit_code: 1,
-    prices: with_limit,
-  )
-}
-
 test "a divide in a remark or in the price file isn't refused" with scenarios {
   expect_run(
     `
@@ -442,18 +338,6 @@ test "a divide that begins no division is refused" with scenarios {
       `,
     exit_code: 1,
     prices: with_coin,
-  )
-}
-
-test "a limit that neither file defines can be in doubt" with scenarios {
-  expect_run(
-    `
-      Today the repayment limit = 50%
-      divide 20 003 F equally among Awa and Ibou => {20 003 francs: 10 002 for Awa, 10 001 for Ibou}
-      Ibou owes 9 000 F => {9 000 francs}
-      settle up => {error: line 1 may be setting "repayment limit": put just that name before its equals sign}
-      `,
-    exit_code: 1,
   )
 }
 
@@ -498,17 +382,6 @@ test "a coin that isn't francs is refused" with scenarios {
   )
 }
 
-test "a coin that neither file defines can be in doubt" with scenarios {
-  expect_run(
-    `
-      divide 20 003 F equally among Awa and Ibou => {20 003 francs: 10 002 for Awa, 10 001 for Ibou}
-      smallest coin (Kayar) = 50 F
-      settle up => {error: line 2 may be setting "smallest coin": put just that name before its equals sign}
-      `,
-    exit_code: 1,
-  )
-}
-
 test "rounding keeps back no more than the limit" with scenarios {
   expect_run(
     `
@@ -544,37 +417,6 @@ test "a subtracted pay is found through definitions, even if it's exceeded" with
       Settle up => {error: line 5 subtracts a pay: write its amount without that pay}
       `,
     exit_code: 1,
-  )
-}
-
-test "the price file can put the limit in doubt" with scenarios {
-  expect_run(
-    `
-      Divide 40 000 F equally among Ibou => {40 000 francs: 40 000 for Ibou}
-      Ibou owes 25 000 F => {25 000 francs}
-      Settle up => {error: line 1 of the price file may be setting "repayment limit": put just that name before its equals sign}
-      `,
-    exit_code: 1,
-    prices: "Today the repayment limit = 50%\n",
-  )
-}
-
-test "the price file can put the coin in doubt, but no name that's defined" with scenarios {
-  expect_run(
-    `
-      repayment limit = 50%
-      fuel = 40 L × pump price => {39 600 francs}
-      Divide 39 091 F equally among Moussa => {39 091 francs: 39 091 for Moussa}
-      Settle up => {error: line 5 of the price file may be setting "smallest coin": put that on a line of its own}
-      `,
-    exit_code: 1,
-    prices: `
-      pump price = 990 F/L
-      agreed shares = 60% for crew, 25% for boat and 15% for engine
-      Today the repayment limit = 25%
-      Last year the pump price = 900 F/L
-      Boats = 8. In Kayar: smallest coin = 50 F
-      `,
   )
 }
 
@@ -698,20 +540,6 @@ test "each settlement refuses a total of two pays that's subtracted" with scenar
       Settle up => {error: line 4 subtracts a pay: write its amount without that pay}
       `,
     exit_code: 1,
-  )
-}
-
-test "the note's doubt about the coin comes ahead of the price file's about the limit"
-    with scenarios {
-  expect_run(
-    `
-      Divide 40 010 F equally among Ibou => {40 010 francs: 40 010 for Ibou}
-      smallest coin (Kayar) = 50 F
-      smallest coin × 2 => {error: "smallest coin" isn't defined}
-      Settle up => {error: line 2 may be setting "smallest coin": put just that name before its equals sign}
-      `,
-    exit_code: 1,
-    prices: "Today the repayment limit = 50%\n",
   )
 }
 

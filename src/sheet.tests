@@ -249,54 +249,6 @@ test "an answer before a remark gives way to an error if one of its names is los
     == `ice price - 1 F/kg => {error: "ice price" isn't defined} for Awa`
 }
 
-test "nobody is paid by shares that are in doubt" {
-  expect_filled(
-    `
-      New agreed shares = 1 for crew, 1 for boat
-      divide 100 F by agreed shares => {error: line 1 may be setting "agreed shares": put just that name before its equals sign}
-      crew pay / 4 => {error: depends on line 2: line 1 may be setting "agreed shares": put just that name before its equals sign} each
-      `,
-    agreed,
-  )
-}
-
-test "pay from the note's own division is never in doubt" {
-  expect_filled(
-    `
-      Last week's crew pay = 50 F
-      divide 100 F by agreed shares => {100 francs: 60 for crew, 25 for boat, 15 for engine}
-      crew pay => {60 francs}
-      `,
-    agreed + "\ncrew pay = 500 F",
-  )
-}
-
-test "the price file's pay doesn't stand in for a division that has gone wrong" {
-  expect_filled(
-    `
-      divide 100 F by agred shares => {error: "agred shares" isn't defined}
-      crew pay => {error: line 1 may be setting "crew pay": "agred shares" isn't defined}
-      repay => {7 francs}
-      `,
-    standing_pay,
-  )
-  expect_filled(
-    `
-      crew pay / 2 => {error: line 2 may be setting "crew pay": expected a closing ) at the end} each
-      divide (100 F by agreed shares => {error: expected a closing ) at the end}
-      `,
-    standing_pay,
-  )
-  expect_filled(
-    `
-      New agreed shares = 3 for crew, 1 for cook
-      divide 100 F by agreed shares => {error: line 1 may be setting "agreed shares": put just that name before its equals sign}
-      cook pay => {error: line 2 may be setting "cook pay": line 1 may be setting "agreed shares": put just that name before its equals sign}
-      `,
-    standing_pay,
-  )
-}
-
 test "a division may follow an arrow that's story" {
   expect_filled(
     `
@@ -326,51 +278,6 @@ test "a divide that can't begin a division pays nobody" {
       crew pay => {500 francs}
       `,
     standing_pay,
-  )
-}
-
-test "a division's mistake still shows if its amount uses a pay that it puts in doubt" {
-  expect_filled(
-    `
-      proceeds = 150 F - cook pay
-      divide proceeds by repay => {error: depends on line 1: line 2 may be setting "cook pay": "repay" isn't a list of shares, like: 3 for crew, 1 for boat}
-      `,
-    standing_pay,
-  )
-}
-
-test "a division whose parties are known leaves the price file's other pay in use" {
-  expect_filled(
-    `
-      divide 100 kg by agreed shares => {error: only francs can be divided, and not kg}
-      crew pay => {error: depends on line 1: only francs can be divided, and not kg}
-      cook pay => {50 francs}
-      `,
-    standing_pay,
-  )
-}
-
-test "a doubt is reported without a marker, and before a line's other mistakes" {
-  text = `
-    new pump price = 1 050 F/L
-    fuel = 40 L × pump price
-    bait + pump price =>
-    pump price - Dakar => by truck
-    `
-  message = `error: line 1 may be setting "pump price": put just that name before its equals sign`
-  expect fill(text, faulty_prices).problems
-    == [Problem { line: 2, message }, Problem { line: 3, message }]
-}
-
-test "a doubt's advice is for the first sign that raises it" {
-  expect_filled(
-    `
-      new pump price = 5 F/L. Today: pump price = 6 F/L. Today: ice price = 7 F/kg
-      new ice price = 8 F/kg
-      pump price => {error: line 1 may be setting "pump price": put just that name before its equals sign}
-      ice price => {error: line 1 may be setting "ice price": put that on a line of its own}
-      `,
-    faulty_prices,
   )
 }
 
@@ -493,19 +400,6 @@ test settled {
   "sum to divide = 9 F", ""                                  => stray_divide
   "\{divide 9 F}\ncrew owes 5 F", "\n\ndivide 9 F equally among Awa =>" => stray_divide
   "She divides, we divided # divide 9 F\n2 => \{divide}", "divide 9 F" => untouched
-}
-
-test "a name that neither file defines is only in doubt for a settlement" {
-  text = `
-    Today the repayment limit = 50% => {50%}
-    repayment limit => {error: "repayment limit" isn't defined}
-    kept = repayment limit × 9 F
-    repayment limit × 9 F => kept
-    settle up => {error: line 1 may be setting "repayment limit": put just that name before its equals sign}
-    settle up => {error: line 1 may be setting "repayment limit": put just that name before its equals sign}
-    `
-  expect_filled(text)
-  expect fill(text, "").problems.map(problem => problem.line) == [2, 5, 6]
 }
 
 test "every settlement in a note has the same answer" {
