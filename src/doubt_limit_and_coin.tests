@@ -1,6 +1,7 @@
 // A slip in the limit or the coin stops a settlement, even if neither file defines that name.
 import server/scenarios
 import ./helpers { expect_filled, last_answer, picked, picked_text }
+import ./settle_up { settled, untouched }
 import ./sheet
 import ./whole_note { expect_run }
 
@@ -118,4 +119,25 @@ test "the note's doubt is named first, and a definition in either file ends the 
   expect settlement(sound, slip) == settlement(sound, "")
   expect settlement("", "{slip}\n{sound}") == settlement(sound, "")
   expect sheet.fill("{name} =>", slip) == sheet.fill("{name} =>", "")
+}
+
+test settled {
+  // The note's lines can put the price file's limit in doubt.
+  "new repayment limit = 9%", "repayment limit = 50%"               => `error: line 3 may be setting "repayment limit": put just that name before its equals sign`
+  "repayment limit (today) = 9%. Settle up =>", "repayment limit = 50%" => `error: line 3 may be setting "repayment limit": put just that name before its equals sign`
+  "settle up => with repayment limit = 9%", "repayment limit = 50%" => `error: line 3 may be setting "repayment limit": put just that name before its equals sign`
+
+  // It can be in doubt even if neither file defines it, with the usual excuses.
+  "Today the repayment limit = 9%", ""                              => `error: line 3 may be setting "repayment limit": put just that name before its equals sign`
+  "Crew = 8. Today: repayment limit = 9%", ""                       => `error: line 3 may be setting "repayment limit": put that on a line of its own`
+  "old repayment limit = 9%\nold repayment limit =>", ""            => untouched
+  "# repayment limit = 9%", ""                                      => untouched
+  "# repayment limit = 9%", "Today the repayment limit = 9%"        => `error: line 1 of the price file may be setting "repayment limit": put just that name before its equals sign`
+  "old repayment limit =>", "old repayment limit = 9%"              => untouched
+  "smallest coin (Kayar) = 5 F", "Today the repayment limit = 9%"   => `error: line 3 may be setting "smallest coin": put just that name before its equals sign`
+
+  // So can the coin.
+  "new smallest coin = 5 F", "smallest coin = 25 F"                 => `error: line 3 may be setting "smallest coin": put just that name before its equals sign`
+  "settle up => with smallest coin = 5 F", ""                       => `error: line 3 may be setting "smallest coin": put just that name before its equals sign`
+  "old smallest coin = 7 F\nsmallest coin = 5 F", ""                => untouched
 }

@@ -4,7 +4,7 @@ import server/scenarios {
   CommandResult, check_all_or_nothing, check_concurrent, read_file, read_file_bytes, run_command,
   write_file,
 }
-import ./price_files { usual_prices, with_coin, with_crew_pay, with_limit }
+import ./price_files { with_crew_pay }
 import ./whole_note { expect_run }
 
 const trip = "Calm sea.\nfuel = 40 L * pump price =>\npump price = 990 F/L\n"
@@ -219,228 +219,6 @@ test "a marker on a line that's all remark is told so" with scenarios {
   expect_run(`# bait = 500 F => {error: this line is a remark: remove its marker}`, exit_code: 1)
 }
 
-test "a trip is settled" with scenarios {
-  expect_run(
-    `
-      The Mame Coumba came home full.
-      proceeds = 342 001 F - 60 L × pump price - 8 crates at ice price => {270 601 francs}
-      Divide proceeds by agreed shares => {270 601 francs: 162 361 for crew, 67 650 for boat, 40 590 for engine}
-      food = 6 000 F
-      rest = crew pay - food
-      Divide the rest equally among Moussa, Ibou, Cheikh and Lamine => {156 361 francs: 39 091 for Moussa, 39 090 for Ibou, 39 090 for Cheikh, 39 090 for Lamine}
-      Divide boat pay by 2 for Awa and 1 for MOUSSA => {67 650 francs: 45 100 for Awa, 22 550 for MOUSSA}
-      Ibou owes 50 000 F => {50 000 francs} for rice
-      - cheikh owes 5 L × pump price => {4 950 francs}
-      Since Monday: Cheikh owes 1 000 F => {1 000 francs}
-      Settle up => {245 106 francs in cash: 6 000 for crew, 40 590 for engine, 61 641 for Moussa, 19 545 for Ibou (earned 39 090, still owes 30 455), 33 140 for Cheikh (earned 39 090, still owes 0), 39 090 for Lamine, 45 100 for Awa} on the beach
-      `,
-    prices: with_limit,
-  )
-}
-
-test "a settlement covers what's below it, and nothing in the price file" with scenarios {
-  expect_run(
-    `
-      1. settle up => {10 000 francs in cash: 0 for Ibou (earned 11 001, still owes 8 999), 0 for Cheikh (earned 10 001, still owes 0), 10 000 for Lamine, 0 for Pape (earned 0, still owes 700)}
-      2. divide 30 002 F equally among Ibou, Cheikh, and Lamine => {30 002 francs: 10 001 for Ibou, 10 001 for Cheikh, 10 000 for Lamine}
-      3. divide 1 000 F by 1 for Ibou, 0 for Pape and 0 for Modou => {1 000 francs: 1 000 for Ibou, 0 for Pape, 0 for Modou}
-      Ibou owes 20 000 F => {20 000 francs}
-      Cheikh owes Cheikh pay => {10 001 francs}
-      Pape owes 700 F => {700 francs}
-      Lamine owes 0 F => {0 francs}
-      # Lamine owes Awa a visit
-      `,
-    prices: usual_prices + "\nLamine owes 500 F =>",
-  )
-}
-
-test "a loss adds to a debt, and the note's limit comes first" with scenarios {
-  expect_run(
-    `
-      repayment limit = 25%
-      divide 30 599 F - 40 L × pump price equally among Ibou, Cheikh and Moussa => {-9 001 francs: -3 001 for Ibou, -3 000 for Cheikh, -3 000 for Moussa}
-      divide 13 003 F equally among Moussa => {13 003 francs: 13 003 for Moussa}
-      Ibou owes 2 000 F => {2 000 francs}
-      Moussa owes 8 000 F => {8 000 francs}
-      All agreed. Settle up => {7 503 francs in cash: 0 for Ibou (earned -3 001, still owes 5 001), 0 for Cheikh (earned -3 000, still owes 3 000), 7 503 for Moussa (earned 10 003, still owes 5 500)}
-      `,
-    prices: with_limit,
-  )
-}
-
-test "a debtor with no share is refused" with scenarios {
-  expect_run(
-    `
-      divide 10 000 F equally among Ndèye and Ibou => {10 000 francs: 5 000 for Ndèye, 5 000 for Ibou}
-      Ndeye owes 2 000 F => {2 000 francs}
-      settle up => {error: line 2 has a debt for "Ndeye", who has no share}
-      `,
-    exit_code: 1,
-    prices: with_limit,
-  )
-}
-
-test "an owes that isn't a debt's is refused" with scenarios {
-  expect_run(
-    `
-      divide 10 000 F equally among Ndèye and Ibou => {10 000 francs: 5 000 for Ndèye, 5 000 for Ibou}
-      Ibou still owes 2 000 F from Tabaski.
-      settle up => {error: line 2 may be a debt: give it a line and a marker of its own}
-      `,
-    exit_code: 1,
-    prices: with_limit,
-  )
-}
-
-test "a division of two parties' pay is refused" with scenarios {
-  expect_run(
-    `
-      divide 100 000 F by agreed shares => {100 000 francs: 60 000 for crew, 25 000 for boat, 15 000 for engine}
-      owners = boat pay + engine pay
-      divide owners equally among Awa and Moussa => {40 000 francs: 20 000 for Awa, 20 000 for Moussa}
-      settle up => {error: line 3 divides the pay of two parties: divide each on its own line}
-      `,
-    exit_code: 1,
-    prices: with_limit,
-  )
-}
-
-test "dividing more than a pay is refused" with scenarios {
-  expect_run(
-    `
-      divide 100 000 F by agreed shares => {100 000 francs: 60 000 for crew, 25 000 for boat, 15 000 for engine}
-      divide 10% of crew pay equally among Moussa => {6 000 francs: 6 000 for Moussa}
-      divide crew pay equally among Ibou and Cheikh => {60 000 francs: 30 000 for Ibou, 30 000 for Cheikh}
-      settle up => {error: more than "crew pay" is divided}
-      `,
-    exit_code: 1,
-    prices: with_limit,
-  )
-}
-
-test "a divide in a remark or in the price file isn't refused" with scenarios {
-  expect_run(
-    `
-      We divided the small fish on the beach. # divide the thiof tomorrow
-      divide 20 003 F equally among Awa and Ibou => {20 003 francs: 10 002 for Awa, 10 001 for Ibou}
-      settle up => {20 003 francs in cash: 10 002 for Awa, 10 001 for Ibou}
-      `,
-    prices: usual_prices + "\ndivide 500 F equally among Pape",
-  )
-}
-
-test "a divide that begins no division is refused" with scenarios {
-  expect_run(
-    `
-      divide 100 000 F by agreed shares => {100 000 francs: 60 000 for crew, 25 000 for boat, 15 000 for engine}
-      Then divide crew pay equally among Ibou and Awa => paid
-      settle up => {error: line 2 may be a division: give it a line and a marker of its own}
-      `,
-    exit_code: 1,
-    prices: with_coin,
-  )
-}
-
-test "cash is paid in coins, and pay names aren't rounded" with scenarios {
-  expect_run(
-    `
-      The Mame Coumba came home at dusk.
-      Divide 245 900 F by agreed shares => {245 900 francs: 147 540 for crew, 61 475 for boat, 36 885 for engine}
-      Divide crew pay by 2 for Moussa, 1 for Ibou and 1 for Cheikh => {147 540 francs: 73 770 for Moussa, 36 885 for Ibou, 36 885 for Cheikh}
-      Ibou owes 25 000 F => {25 000 francs}
-      Cheikh owes 5 L × pump price => {4 950 francs}
-      Settle up => {222 500 francs in cash: 61 475 for boat, 36 875 for engine (earned 36 885, is due 10), 73 775 for Moussa (earned 73 770, still owes 5), 18 450 for Ibou (earned 36 885, still owes 6 565), 31 925 for Cheikh (earned 36 885, is due 10)}
-      Moussa pay => {73 770 francs}
-      `,
-    prices: with_limit + "\nsmallest coin = 25 F",
-  )
-}
-
-test "half a coin goes up, and the note's coin comes first" with scenarios {
-  expect_run(
-    `
-      smallest coin = 100 F
-      divide 20 099 F equally among Awa and Ibou => {20 099 francs: 10 050 for Awa, 10 049 for Ibou}
-      divide 49 F equally among Pape => {49 francs: 49 for Pape}
-      divide 1 000 F - 2 234 F equally among Lamine => {-1 234 francs: -1 234 for Lamine}
-      divide 3 017 F equally among Modou => {3 017 francs: 3 017 for Modou}
-      Modou owes 5 000 F => {5 000 francs}
-      settle up => {20 100 francs in cash: 10 100 for Awa (earned 10 050, still owes 50), 10 000 for Ibou (earned 10 049, is due 49), 0 for Pape (earned 49, is due 49), 0 for Lamine (earned -1 234, still owes 1 234), 0 for Modou (earned 3 017, still owes 1 983)}
-      `,
-    prices: with_coin,
-  )
-}
-
-test "a coin that isn't francs is refused" with scenarios {
-  expect_run(
-    `
-      smallest coin = 25 => {25}
-      divide 20 003 F equally among Awa and Ibou => {20 003 francs: 10 002 for Awa, 10 001 for Ibou}
-      settle up => {error: "smallest coin" has to be whole francs, and above 0}
-      `,
-    exit_code: 1,
-  )
-}
-
-test "rounding keeps back no more than the limit" with scenarios {
-  expect_run(
-    `
-      divide 73 804 F equally among Ibou and Cheikh => {73 804 francs: 36 902 for Ibou, 36 902 for Cheikh}
-      Ibou owes 25 000 F => {25 000 francs}
-      Cheikh owes 18 451 F => {18 451 francs}
-      settle up => {36 925 francs in cash: 18 475 for Ibou (earned 36 902, still owes 6 573), 18 450 for Cheikh (earned 36 902, is due 1)}
-      `,
-    prices: with_limit + "\nsmallest coin = 25 F",
-  )
-}
-
-test "a division that only subtracts a pay is refused" with scenarios {
-  expect_run(
-    `
-      proceeds = 100 000 F
-      Divide 60% of proceeds equally among boat => {60 000 francs: 60 000 for boat}
-      Divide proceeds - boat pay equally among Ibou and Awa => {40 000 francs: 20 000 for Ibou, 20 000 for Awa}
-      Settle up => {error: line 3 subtracts a pay: write its amount without that pay}
-      `,
-    exit_code: 1,
-  )
-}
-
-test "a subtracted pay is found through definitions, even if it's exceeded" with scenarios {
-  expect_run(
-    `
-      proceeds = 100 000 F
-      Divide 25% of proceeds equally among boat => {25 000 francs: 25 000 for boat}
-      costs = 5 000 F + boat pay
-      rest = proceeds minus costs => {70 000 francs}
-      Divide round(rest) equally among Ibou and Awa => {70 000 francs: 35 000 for Ibou, 35 000 for Awa}
-      Settle up => {error: line 5 subtracts a pay: write its amount without that pay}
-      `,
-    exit_code: 1,
-  )
-}
-
-test "the rest is divided by name, and the price file's old coin raises no doubt" with scenarios {
-  expect_run(
-    `
-      proceeds = 100 000 F
-      boat part = 40% of proceeds
-      Divide boat part equally among boat => {40 000 francs: 40 000 for boat}
-      Divide proceeds - boat part equally among crew => {60 000 francs: 60 000 for crew}
-      dues = 2% of crew pay
-      Divide crew pay - dues equally among Ibou and Awa => {58 800 francs: 29 400 for Ibou, 29 400 for Awa}
-      Settle up => {100 000 francs in cash: 40 000 for boat, 1 200 for crew, 29 400 for Ibou, 29 400 for Awa}
-      `,
-    prices: `
-      pump price = 990 F/L
-      agreed shares = 60% for crew, 25% for boat and 15% for engine
-      # last year the repayment limit = 25%
-      old smallest coin = 5 F
-      spare change = old smallest coin × 2
-      `,
-  )
-}
-
 test "a receipt's number doesn't hide its line" with scenarios {
   expect_run(`
     Trip #12: pump price = 1 050 F/L
@@ -514,30 +292,6 @@ test "a line that reads two ways is a formula only if its names are defined" wit
       Awa owes - 500 F => {200 francs} after today
       Ibou owes - 500 F => {error: a debt has to be whole francs, and not below 0}
       Ibou owes food for crew => {500 francs}
-      `,
-    exit_code: 1,
-  )
-}
-
-test "two parties' pay is refused ahead of a pay that's subtracted" with scenarios {
-  expect_run(
-    `
-      Divide 100 000 F by agreed shares => {100 000 francs: 60 000 for crew, 25 000 for boat, 15 000 for engine}
-      Divide crew pay + boat pay - engine pay equally among Ibou and Awa => {70 000 francs: 35 000 for Ibou, 35 000 for Awa}
-      Settle up => {error: line 2 divides the pay of two parties: divide each on its own line}
-      `,
-    exit_code: 1,
-  )
-}
-
-test "each settlement refuses a total of two pays that's subtracted" with scenarios {
-  expect_run(
-    `
-      Settle up => {error: line 4 subtracts a pay: write its amount without that pay}
-      Divide 100 000 F by agreed shares => {100 000 francs: 60 000 for crew, 25 000 for boat, 15 000 for engine}
-      owners = boat pay + engine pay
-      Divide crew pay - owners equally among Ibou and Awa => {20 000 francs: 10 000 for Ibou, 10 000 for Awa}
-      Settle up => {error: line 4 subtracts a pay: write its amount without that pay}
       `,
     exit_code: 1,
   )

@@ -315,110 +315,6 @@ test "an owes that's no debt is read as any other word is" {
     `)
 }
 
-// The answer of a settlement on line 1, if line 2 pays 60 francs to the crew and 40 to the boat.
-fn settled(rest: Str, prices: Str) -> Text {
-  answers("settle up =>\ndivide 100 F by 3 for crew and 2 for boat =>\n{rest}", prices)[0]
-}
-
-const untouched = "100 francs in cash: 60 for crew, 40 for boat"
-const subtracts_pay = "error: line 3 subtracts a pay: write its amount without that pay"
-const stray_divide = "error: line 3 may be a division: give it a line and a marker of its own"
-
-test settled {
-  // Whose pay a division comes out of.
-  "divide rest equally among Awa =>", "rest = crew pay - 10% of crew pay" => "100 francs in cash: 6 for crew, 40 for boat, 54 for Awa"
-  "divide cook pay equally among Awa =>", "divide crew pay equally among cook, Ibou =>" => "100 francs in cash: 30 for crew, 40 for boat, 30 for Awa"
-  "divide cook pay equally among Awa =>", "divide 7 F equally among cook =>" => "107 francs in cash: 60 for crew, 40 for boat, 7 for Awa"
-  "divide cook pay equally among Awa =>\ncook pay = 7 F", "" => "107 francs in cash: 60 for crew, 40 for boat, 7 for Awa"
-  "divide 7 F by crew pay / boat pay for Awa =>", ""         => "107 francs in cash: 60 for crew, 40 for boat, 7 for Awa"
-  "divide crew pay by 1 for sea pay =>\ndivide sea pay pay by 1 for Awa =>", "" => "100 francs in cash: 40 for boat, 60 for Awa"
-
-  // A pay that's only subtracted is refused, unless two others are divided.
-  "divide crew pay - boat pay equally among Awa =>", ""      => subtracts_pay
-  "divide 200 F - crew pay - boat pay equally among Awa =>", "" => subtracts_pay
-  "divide 9 F - (50 F - boat pay) equally among Awa =>", ""  => subtracts_pay
-  "divide crew pay + boat pay - crew pay equally among Awa =>", "" => "error: line 3 divides the pay of two parties: divide each on its own line"
-  "divide 9 F - cook pay equally among Awa =>", "cook pay = 7 F" => "102 francs in cash: 60 for crew, 40 for boat, 2 for Awa"
-  "crew owes 45 F - boat pay =>", ""                         => "95 francs in cash: 55 for crew (earned 60, still owes 0), 40 for boat"
-
-  // Only the errors of what it covers stop it.
-  "loop = loop + crew pay + boat pay =>", "divide 9 kg by a =>\nAwa owes 1 kg =>" => untouched
-  "divide 9 F => paid", ""                                   => "error: depends on line 3: expected a line like: divide proceeds by agreed shares"
-  "divide a = 9 F by b =>", ""                               => `error: depends on line 3: expected an operator such as + or × before "by"`
-  "divide Awa pay equally among Awa =>", ""                  => `error: depends on line 3: circular definition: "Awa pay" needs itself`
-  "crew owes 1 kg =>", ""                                    => "error: depends on line 3: a debt has to be whole francs, and not below 0"
-  "crew owes 1 F + => rice", ""                              => "error: depends on line 3: expected a number or a name at the end"
-
-  // The limit is needed even if nobody owes anything.
-  "repayment limit = half", ""                               => `error: depends on line 3: "half" isn't defined`
-  "repayment limit = 1%\nrepayment limit = 1%", ""           => `error: "repayment limit" is defined twice, on line 3 and line 4`
-  "repayment limit = 1 for a, 1 for b", ""                   => `error: "repayment limit" has to be from 0% to 100%`
-  "new repayment limit = 9%", "repayment limit = 50%"        => `error: line 3 may be setting "repayment limit": put just that name before its equals sign`
-  "repayment limit (today) = 9%. Settle up =>", "repayment limit = 50%" => `error: line 3 may be setting "repayment limit": put just that name before its equals sign`
-  "settle up => with repayment limit = 9%", "repayment limit = 50%" => `error: line 3 may be setting "repayment limit": put just that name before its equals sign`
-  "repayment limit = 10%\ncrew owes repayment =>", "repayment = 9 F" => "94 francs in cash: 54 for crew (earned 60, still owes 3), 40 for boat"
-
-  // It can be in doubt even if neither file defines it, with the usual excuses.
-  "Today the repayment limit = 9%", ""                       => `error: line 3 may be setting "repayment limit": put just that name before its equals sign`
-  "Crew = 8. Today: repayment limit = 9%", ""                => `error: line 3 may be setting "repayment limit": put that on a line of its own`
-  "old repayment limit = 9%\nold repayment limit =>", ""     => untouched
-  "# repayment limit = 9%", ""                               => untouched
-  "# repayment limit = 9%", "Today the repayment limit = 9%" => `error: line 1 of the price file may be setting "repayment limit": put just that name before its equals sign`
-  "old repayment limit =>", "old repayment limit = 9%"       => untouched
-  "smallest coin (Kayar) = 5 F", "Today the repayment limit = 9%" => `error: line 3 may be setting "smallest coin": put just that name before its equals sign`
-
-  // The coin is found as the limit is.
-  "The Smallest Coin = 20 F", "smallest coin = 1 kg"         => untouched
-  "smallest coin = coin", "coin = 25 F"                      => "100 francs in cash: 50 for crew (earned 60, is due 10), 50 for boat (earned 40, still owes 10)"
-  "smallest coin = 20 F\ncrew owes coin =>", "coin = 0 F"    => untouched
-  "", "smallest coin = boat pay"                             => "120 francs in cash: 80 for crew (earned 60, still owes 20), 40 for boat"
-  "", "smallest coin = 5 F + 1 kg"                           => "error: depends on line 1 of the price file: incompatible units: francs and kg"
-  "smallest coin = smallest coin", ""                        => `error: depends on line 3: circular definition: "smallest coin" needs itself`
-  "smallest coin = 5 F\nsmallest coin = 5 F", ""             => `error: "smallest coin" is defined twice, on line 3 and line 4`
-  "smallest coin = 1 for a, 1 for b", ""                     => `error: "smallest coin" has to be whole francs, and above 0`
-  "new smallest coin = 5 F", "smallest coin = 25 F"          => `error: line 3 may be setting "smallest coin": put just that name before its equals sign`
-  "settle up => with smallest coin = 5 F", ""                => `error: line 3 may be setting "smallest coin": put just that name before its equals sign`
-  "old smallest coin = 7 F\nsmallest coin = 5 F", ""         => untouched
-
-  // Any other "owes" in the clerk's own words.
-  "crew OWES 5 F", ""                                        => "error: line 3 may be a debt: give it a line and a marker of its own"
-  "crew o\u{ad}wes = 5 F", ""                                => "error: line 3 may be a debt: give it a line and a marker of its own"
-  "crew owes 5 F => and boat owes 6 F", ""                   => "error: line 3 may be a debt: give it a line and a marker of its own"
-  "crew owes 5 F. Boat owes 6 F =>", ""                      => "error: line 3 may be a debt: give it a line and a marker of its own"
-  "crew owes - 5 F =>", "crew owes = 9 F"                    => "error: line 3 may be a debt: give it a line and a marker of its own"
-  "\{crew owes 5 F}", "\n\ncrew owes 5 F =>"                 => "error: line 3 may be a debt: give it a line and a marker of its own"
-  "Howes owed 5 F # crew owes 5 F\n2 => \{crew owes}", "crew owes 5 F" => untouched
-
-  // Any "divide" in the clerk's own words that begins no division.
-  "divide 9 F equally among Awa", ""                         => stray_divide
-  "We DI\u{ad}VIDE the rest on Monday.", ""                  => stray_divide
-  "Then divide 9 F equally among Awa =>", ""                 => stray_divide
-  "divide 9 F equally among Awa => then divide 5 F equally among Ibou", "" => stray_divide
-  "We divide the catch. Divide 9 F equally among Awa =>", "" => stray_divide
-  "crew owes 5 F => for rice. Divide 9 F equally among Awa => paid", "" => stray_divide
-  "Kayar - Dakar => by truck. Divide 9 F equally among Awa => paid", "" => stray_divide
-  "sum to divide = 9 F", ""                                  => stray_divide
-  "\{divide 9 F}\ncrew owes 5 F", "\n\ndivide 9 F equally among Awa =>" => stray_divide
-  "She divides, we divided # divide 9 F\n2 => \{divide}", "divide 9 F" => untouched
-}
-
-test "every settlement in a note has the same answer" {
-  answer = "6 francs in cash: 6 for Awa (earned 9, still owes 0)"
-  text = """
-    settle up => \{{answer}}
-    divide 9 F equally among Awa => \{9 francs: 9 for Awa}
-    We settle up => on Monday
-    Awa owes 3 F => \{3 francs}
-    Kayar => Dakar: settle up => \{{answer}} paid
-    """
-  expect_filled(text, "settle up =>")
-  expect_filled(
-    text
-      .replace("Awa owes", "Ibou owes")
-      .replace(answer, `error: line 4 has a debt for "Ibou", who has no share`)
-  )
-}
-
 const example_trip: Str = embed "../examples/trip.txt"
 const example_prices: Str = embed "../examples/prices.txt"
 
