@@ -1,3 +1,6 @@
+import server/scenarios
+import ./whole_note { expect_run }
+
 fn figure(text: Str) -> Text {
   read_figure(text).written() catch mistake { mistake.message() }
 }
@@ -87,4 +90,19 @@ test "each word has its value" {
   expect "{ones} {teens}".words().filter_map(word_value) == List.filled_by(20, n => n)
   expect "twenty thirty forty fifty sixty seventy eighty ninety".words().filter_map(word_value)
     == [20, 30, 40, 50, 60, 70, 80, 90]
+}
+
+test "three digits after a comma or a full stop are refused in a long figure too" with scenarios {
+  expect_run(
+    `
+      sales = 1500,000 F => {error: write 1 500 000 if you mean thousands, or 1 500.0000 if you mean decimals}
+      sales / 2 => {error: depends on line 1: write 1 500 000 if you mean thousands, or 1 500.0000 if you mean decimals}
+      1 500.000 F => {error: write 1 500 000 if you mean thousands, or 1 500.0000 if you mean decimals}
+      12345.678 kg => {error: write 12 345 678 if you mean thousands, or 12 345.6780 if you mean decimals}
+      1 500 000 F + 1 500.0000 F => {1 501 500 francs}
+      1500,25 F => {1 500.25 francs}
+      0,125 kg × 8 => {1 kg}
+      `,
+    exit_code: 1,
+  )
 }

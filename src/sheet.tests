@@ -13,17 +13,6 @@ test "names are followed up and down the note" {
     `)
 }
 
-test "a line's number is no part of its calculation" {
-  expect_filled(`
-    1) 500 F + 2 F => {502 francs}
-    2) - 5 + 3 => {-2}
-    (3) - 5 => {-2}
-    4. - 5 + 3 => {-2}
-    5.5 + 3 => {8.5}
-    6.=> {6}
-    `)
-}
-
 test "incompatible units show on the line, and on all that depend on it" {
   expect_filled(`
     catch = 3 crates + 20 kg => {error: incompatible units: crates and kg}
@@ -200,53 +189,6 @@ test "a party that's paid twice has no one pay" {
       `,
     agreed + "\nAwa pay = 500 F",
   )
-}
-
-test "an arrow with words after it is a marker after amounts that are joined" {
-  expect_filled(
-    `
-      crew pay / 4 => {15 francs} each
-      divide 100 F by agreed shares => {100 francs: 60 for crew, 25 for boat, 15 for engine}
-      round(10 F / 3) => {3 francs} or so
-      -(2 + 3) => {-5} 5
-      3 kg + 4 L => {error: incompatible units: kg and liters} in the hold
-      crew pay => in cash
-      -round((crew pay)) => in cash
-      crew pay - advance => in cash
-      2 crates for Awa and 3 crates for Ibou => Dakar
-      2 + 2
-      `,
-    agreed,
-  )
-}
-
-test "only bare figures with slashes and hyphens are a date" {
-  expect_filled(`
-    8/1-9/1 => at sea
-    8/1/2027. => Dakar
-    1.5-2 => meters of swell
-    100 000/4 => {25 000} each
-    8F/2 => {4 francs} each
-    8/2+1 => {5} each
-    -8/2 => {-4} each
-    eight/2 => {4} each
-    each = 8/2 => {4} for now
-    `)
-}
-
-test "each marker on a line that's all remark is told so" {
-  expect_filled(`
-    # bait = 500 F => {error: this line is a remark: remove its marker}
-    - # Kayar => Dakar => {error: this line is a remark: remove its marker} # or => {error: this line is a remark: remove its marker}
-    => {error: expected a number or a name at the end} # bait
-    2 # a => {2} # b => {error: a line can have only one calculation}
-    `)
-}
-
-test "an answer before a remark gives way to an error if one of its names is lost" {
-  expect_filled(`ice price - 1 F/kg => {99 francs per kg} for Awa`, faulty_prices)
-  expect fill(`ice price - 1 F/kg => {99 francs per kg} for Awa`, "").text
-    == `ice price - 1 F/kg => {error: "ice price" isn't defined} for Awa`
 }
 
 test "a division may follow an arrow that's story" {

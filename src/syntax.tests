@@ -1,4 +1,6 @@
+import server/scenarios
 import ./fraction { Fraction }
+import ./whole_note { expect_run }
 
 // Works out a formula in which every name stands for 7.
 fn answer(text: Str) -> Text {
@@ -59,4 +61,20 @@ test name_key {
   "2 sales"         => none
   "fuel plus ice"   => none
   ""                => none
+}
+
+test "a fraction before a percent sign, a scale or a unit is refused" with scenarios {
+  expect_run(
+    `
+      sales = 400 000 F
+      dues = 1/2% of sales => {error: can't read 1/2: write a number like 1 500 000 or 12.5}
+      proceeds = sales - dues => {error: depends on line 2: can't read 1/2: write a number like 1 500 000 or 12.5}
+      loan = 3/4 million => {error: can't read 3/4: write a number like 1 500 000 or 12.5}
+      bait = 9 000 F × 1/2 crate => {error: can't read 1/2: write a number like 1 500 000 or 12.5}
+      half = 1/2 of sales => {200 000 francs}
+      box price = 108 000 F/12 crates => {9 000 francs per crate}
+      fee = 0.5% of sales => {2 000 francs}
+      `,
+    exit_code: 1,
+  )
 }
