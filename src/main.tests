@@ -1,11 +1,9 @@
-// These tests run the real main on a simulated machine.
+// Files, exit codes, crashes and runs at the same time, with the real main on a simulated machine.
 import sim
 import server/scenarios {
   CommandResult, check_all_or_nothing, check_concurrent, read_file, read_file_bytes, run_command,
   write_file,
 }
-import ./price_files { with_crew_pay }
-import ./whole_note { expect_run }
 
 const trip = "Calm sea.\nfuel = 40 L * pump price =>\npump price = 990 F/L\n"
 
@@ -123,53 +121,4 @@ test "an edit during a run is kept, but for one instant" with scenarios {
     endings.dedup()
     expect endings == [some(filled_trip + "More."), some(filled_trip), some(trip + "More.")]
   })
-}
-
-test "a division may follow a label" with scenarios {
-  expect_run(
-    `
-      proceeds = 100 000 F
-      We landed at 5. Today: divide the proceeds by the agreed shares => {100 000 francs: 60 000 for crew, 25 000 for boat, 15 000 for engine}
-      All agreed. Divide crew pay by 2 for Moussa and 1 for Ibou => {60 000 francs: 40 000 for Moussa, 20 000 for Ibou} paid
-      Moussa pay => {40 000 francs}
-      `,
-    prices: with_crew_pay,
-  )
-}
-
-test "no old answer outlives a circle, a clash of units or a name that's defined twice"
-    with scenarios {
-  expect_run(
-    `
-      tax = 5% of profit => {error: circular definition: "profit" needs itself}
-      profit = 9 000 F - tax => {error: circular definition: "tax" needs itself}
-      catch = 3 crates + 20 kg => {error: incompatible units: crates and kg}
-      sales = catch × 400 F/kg => {error: depends on line 3: incompatible units: crates and kg}
-      ice = 500 F
-      Ice = 600 F
-      ice × 2 => {error: "ice" is defined twice, on line 5 and line 6}
-      Fuel equals forty-five liters times the pump price => {44 550 francs}
-      fuel / 7 => {about 6 364.29 francs}
-      `,
-    exit_code: 1,
-    old_answer: ` {99 francs}`,
-  )
-}
-
-test "a line that reads two ways is a formula only if its names are defined" with scenarios {
-  expect_run(
-    `
-      hands = 3
-      custom = hands for crew and 1 for boat => {75% for crew, 25% for boat}
-      food for crew = 500 F
-      tea for crew and boat = 200 F
-      tea for crew and boat + food for crew => {700 francs}
-      Divide 1 001 F by custom => {1 001 francs: 751 for crew, 250 for boat}
-      Awa owes = 700 F
-      Awa owes - 500 F => {200 francs} after today
-      Ibou owes - 500 F => {error: a debt has to be whole francs, and not below 0}
-      Ibou owes food for crew => {500 francs}
-      `,
-    exit_code: 1,
-  )
 }

@@ -1,9 +1,28 @@
-// Whole notes that are settled. More are in payer.tests, stray_word.tests, limit_and_coin.tests and
-// doubt_limit_and_coin.tests.
+// Whole notes with debts and settlements. More are in payer.tests, stray_word.tests,
+// limit_and_coin.tests and doubt_limit_and_coin.tests.
 import server/scenarios
 import ./helpers { answers, expect_filled }
-import ./price_files { usual_prices, with_limit }
+import ./price_files { faulty_prices, usual_prices, with_limit }
 import ./whole_note { expect_run }
+
+test "a debt's answer is its amount, in whole francs" {
+  expect_filled(
+    `
+      Ibou owes 5 L × pump price => {4 950 francs}
+      - The crew OWES advance. => {0 francs} for rice
+      Since Monday: hand 2 owes 2 F / 2 # Kayar => Dakar => {1 franc}
+      Kayar => Dakar. Awa owes 9 F => {9 francs}
+      advance = 0 F
+      Ibou owes 0.5 F => {error: a debt has to be whole francs, and not below 0}
+      Ibou owes -1 F => {error: a debt has to be whole francs, and not below 0}
+      Ibou owes 500 => {error: a debt has to be whole francs, and not below 0}
+      Ibou owes 2 crates => {error: a debt has to be whole francs, and not below 0} of ice
+      Ibou owes rice => {error: "rice" isn't defined} since Monday
+      Ibou owes 500 F for rice => {error: expected an operator such as + or × before "for"} today
+      `,
+    faulty_prices,
+  )
+}
 
 test "a trip is settled" with scenarios {
   expect_run(
