@@ -18,12 +18,11 @@ None.
 
 ## Other rules
 Lines
-- The marker is `=>`, and the answer goes in braces after it, so that it can be told from anything that the clerk typed there. Only plain spaces and tabs may stand between the two. With anything else there, even a no-break space, the old answer is the clerk's text, and is never updated.
-- An arrow with the clerk's words after it, as in `Kayar => Dakar`, is story, unless it already has an answer, or follows a definition, a division, or a calculation that can be read, joins two or more amounts and uses only defined names. A list of shares isn't such a calculation. A figure typed after an arrow is the clerk's own, and is never updated.
+- Only plain spaces and tabs may stand between a marker and its answer. With anything else there, even a no-break space, the old answer is the clerk's text, and is never updated. So is a figure that's typed after an arrow.
+- An arrow with the clerk's words after it is story, unless it already has an answer, or follows a definition, a division, a debt, `settle up`, or a calculation that can be read, joins two or more amounts and uses only defined names. A list of shares isn't such a calculation. So `Kayar - Dakar => by truck` is story. After an arrow, `#12` counts as words.
 - Such an arrow, with words after it and no old answer, is always story in a `#` remark. It's story too after a date: figures joined by `/` or `-`, with no space even inside a figure, after any bullet and before any full stop. So `5-6 => at sea` is story, and `100 000/4 => each` isn't.
-- After an arrow, `#12` counts as words, so `Kayar => #12` is story.
 - A bare marker or an old answer in a remark is the line's marker, even if story arrows come before it there. If the line has nothing but a remark, after any bullet, each one gets `error: this line is a remark: remove its marker`.
-- A name is all that stands before the first `=` or `equals`, back to a colon, a full stop or the line's start. So `Today: pump price = …` defines `pump price`, and `Today the pump price = …` only puts it in doubt, as README.md says.
+- A `#` that follows a bullet begins its line. `#12` may stand in a label or in story, but `ice = 9 000 F #12` can't be read.
 - A dash or a star, and then a space, at the start of a line is a bullet and not a minus sign. That dash is `-`, or any from U+2010 to U+2015. Digits, a `)` or a full stop, and a space there are a bullet too. A tab or a no-break space counts as a space. A line has only one bullet, so `-` or `–` after it is a minus sign. The other dashes in that range can't be read in a calculation.
 - Invisible characters, such as soft hyphens and direction marks, are kept in the note, and are passed over in reading a calculation.
 - A second marker on a line gets an error.
@@ -35,52 +34,48 @@ Lines
 - A line without a marker is never written to. Its mistake is listed on the terminal and gives exit code 1, unless the line may be story: it can't be read, uses an unknown name or repeats a name. Lines that use it show the error either way. If it only depends on an error, even one in the price file, it isn't listed.
 
 Names
+- A name is all that stands before the first `=` or `equals`, back to a colon, a full stop or the line's start. A line defines one name at most.
 - Case and a leading "the" don't matter, but accents do. A hyphen between letters is part of a name, and not a minus sign.
 - A name can't begin with a number, or hold `equals`, `plus`, `minus`, `times`, `x`, `divided` or `multiplied`. After a name, `of`, `at` and `per` are more of that name, so use signs there.
-- A name may hold `for` and `and`, so `hands for crew and 1 for boat` reads both as a name and as a list of shares. Such a line is a list, unless all its names that hold `for` are defined.
-- A name may hold `owes` too. If `Ibou owes` is defined, `Ibou owes - 500 F =>` is a calculation with that name, and no debt. A settlement refuses that `owes`.
+- A name may hold `for`, `and` and `owes`, so `hands for crew and 1 for boat` and `Ibou owes - 500 F` each read two ways. Such a line is a list of shares or a debt, unless all its names that hold `for`, or `owes`, are defined.
 - A name that's defined twice in one file is an error wherever it's used. That includes the pay of a party to two divisions.
 - The note's definition hides the price file's, even if it can't be read, and the price file's own formulas use it too.
 - In a division, the first `equally among`, or `by` that isn't part of `divided by` or `multiplied by`, ends the amount, so a name such as `fuel paid by Awa` can't be used there.
 - A mistake in the price file only shows on the lines that use it, or on a settlement whose limit or coin it puts in doubt. If that file can't be read, the note is left as it is.
 
 Doubts
-- The `=` of an arrow isn't an equals sign. So `The pump price rose => we rowed` raises no doubt, and `Kayar => Dakar: pump price = …`, which defines nothing, does.
-- A calculation only uses the names that are written in it, and none if it can't be read. What follows a later equals sign is no calculation, so `Crew = 8. Today: pump price = pump price + 10 F/L` raises a doubt.
-- A division's or a debt's use of a name only excuses the equals signs after its marker. `settle up` excuses none on its line, but counts as another line that uses `repayment limit` and `smallest coin`.
-- If neither file defines one of those two names, the same lines, in either file, put it in doubt as if the price file defined it, but only for `settle up`. Any other line that uses it is told that it isn't defined.
-- The place of a later sign's name runs back over an arrow. So `fuel = 10 L × Mbour pump price => paid, balance = 0` puts `pump price` in doubt, and with a full stop after `paid` it doesn't.
-- A doubt's error names the first line that raises it. It says `put that on a line of its own` if only a later sign on that line does.
-- A settlement names the note's line ahead of the price file's, even if one is about the limit and the other about the coin.
-- The other line that uses a longer name may be in the price file. Story doesn't count.
+- A name from the price file is in doubt when the note doesn't define it, but has it, as whole words, where a line's name stands: before any `=` or `equals`, even after the marker, back to a colon, a full stop, the equals sign before it or the line's start. So `pump price (Kayar) = …` and `Crew = 8. Today: pump price = …` raise a doubt. If nothing uses that name, nothing changes.
+- The `=` of an arrow isn't an equals sign, and the place of a name runs back over an arrow. So `The pump price rose => we rowed` raises no doubt, and `Kayar => Dakar: pump price = …`, which defines nothing, does. `fuel = 10 L × Mbour pump price => paid, balance = 0` puts `pump price` in doubt, and with a full stop after `paid` it doesn't.
+- A line whose own calculation uses a name raises no doubt about it, as with `total ice price = 6 crates × ice price`. A calculation only uses the names that are written in it, and none if it can't be read. What follows a later equals sign is no calculation, so `Crew = 8. Today: pump price = pump price + 10 F/L` raises a doubt.
+- A division's or a debt's use of a name only excuses the equals signs after its marker, so `pump price (Kayar) = …. Divide …` raises a doubt. `settle up` excuses none on its line.
+- The first equals sign of a line that defines a longer name, such as `Mbour pump price`, raises no doubt if another line uses that name. That line may be in the price file, and story doesn't count. `settle up` counts as a line that uses `repayment limit` and `smallest coin`.
+- A `#` remark raises no doubt.
+- If neither file defines the limit or the coin, the same lines, in either file, put it in doubt, but only for `settle up`. Any other line that uses it is told that it isn't defined. The price file raises no other doubts.
 - While a division in the note can't be read, or its shares can't be found or are in doubt, it may be meant to pay anyone. So each name that ends in `pay`, and that only the price file defines, is in doubt. Its error gives the first such division's mistake.
+- A doubt's error names the first line that raises it. It says `put that on a line of its own` if only a later sign on that line does. A settlement names the note's line ahead of the price file's, even if one is about the limit and the other about the coin.
 - A line that uses a name in doubt shows that before any other mistake, for the first such name, spelled as on that line. It's listed on the terminal even if it has no marker.
 
 Amounts
 - A figure with exactly three digits after its comma or full stop, such as `1,500` or `1 500.000`, is an error and never a guess, since French and English writers read it differently. One that begins with 0, such as `0,125`, is read as decimals.
 - Crates never turn into kilograms unless a line multiplies them by a weight per crate, since that depends on the fish.
-- Arithmetic is exact. An answer shows at most two decimals, and says "about" if that hides some. Other lines use the exact value.
+- An answer shows at most two decimals, and says "about" if that hides some. Other lines use the exact value.
 - `round(…)` gives the nearest whole number, and takes a half away from zero.
 - A line's value is a plain number, a percentage, one unit, or one unit per another. Anything else, such as crates times francs per kg, is an error.
 - Two plain numbers in figures, joined by a `/` with no space beside it, can't be read if `%`, `percent`, `thousand`, `million` or a unit follows. As with any calculation that can't be read, `1/2% of sales => paid` is story. With a space beside it the `/` divides, so `1 / 2%` is 50.
 - A percentage can only be added to another, so `200 + 10%` is an error.
 - One word after a unit and `of` only describes it, as in `12 crates of sardinella`. After a rate, such as `F per kg`, `of` multiplies.
 - `/ crate` after an amount is a unit. `/ crates` and `/ crate weight` divide by a name.
-- If any share is a percentage, or all are below 1, they have to add up to 100%. Otherwise they're proportions. A share may be 0, but not negative.
-- The odd francs of a division go to those who lost most by rounding down, and on a tie to whoever is named first.
+- Shares that needn't add up to 100% are proportions. A share may be 0, but not negative.
 - A loss is divided too, by the same shares, as negative amounts.
 - An amount to divide that isn't whole francs is an error. The clerk decides, by writing `round(…)`.
 - Results of more than about 1,200 digits, and about 200 brackets inside each other, are errors, so that no note can exhaust the memory or the stack.
 
 Settling
-- Every `settle up` in a note has the same answer.
 - A division comes wholly out of a pay that its amount names outside what it subtracts, whatever else is in the amount. A pay that only its shares use doesn't count.
 - What follows a minus is subtracted, even under a second minus, as in `a - (b - boat pay)`. So is a whole product with a minus sign on one factor, as in `-50% of boat pay`. Only the written signs count, so a name whose value is below 0 subtracts nothing.
 - `crew pay - boat pay` is refused for subtracting a pay. An amount is only refused as the pay of two parties if both stand outside what it subtracts, and then that error comes first.
 - A pay is followed through the definitions of both files. A division in the price file is in no settlement, but is followed as the definition of its pay names.
 - What's divided out of one pay is added up, losses included, before it's compared with that pay. The error spells the party as its division does.
 - A debtor with no share is refused even if the debt is 0. A share of 0 is a share.
-- The limit has to be a percentage, so `0.5` and `1/2` are refused.
-- A party that gets cash and still owes is already at the limit, so its cash goes up to the next coin, even if the one below is nearer.
-- Francs that are due to a party repay no debt, so they don't count as kept back. A party that owes nothing more gets the nearest coin, whatever the limit.
+- Francs that are due to a party repay no debt, so they don't count as kept back.
 - A stray `divide` or `owes` is that whole word, even in a name or after a division's marker. The error names the first line that has either.

@@ -1,23 +1,52 @@
 # catchnotes
 
-Fills in the answers in a fishing cooperative's trip notes, and leaves the written story intact. End a line with the marker `=>`, run the command, and the answer appears after it in braces:
+catchnotes does the arithmetic in a fishing cooperative's trip notes. The clerk writes up a trip in ordinary sentences, and ends each calculation with the marker `=>`. The command writes each answer after its marker, divides the proceeds by the agreed shares, and works out each person's cash. It leaves the written story as it is.
 
-    Friday 8 January. The Ndèye Fatou left Kayar at 5, on a calm sea.
+## From prices to each person's cash
 
-    Fuel equals forty liters times the pump price => {39 600 francs} paid by Awa
-    proceeds = sales - fuel - ice - dues => {246 012 francs}
-    Divide the proceeds by the agreed shares => {246 012 francs: 147 607 for crew, 61 503 for boat, 36 902 for engine}
+The cooperative keeps its prices and shares in one file, such as examples/prices.txt:
 
-Braces directly after a marker belong to the command, which rewrites them on every run. All the rest is yours.
+    Prices agreed by the cooperative on 3 January.
 
-## Running it
+    pump price = 990 francs per liter
+    ice price = 1 500 francs per crate
+    sardinella price = 425 francs per kg
+    thiof price = 4 500 francs per kg
+    crate weight = 25 kg per crate  # for sardinella
+
+    agreed shares = 60% for the crew, 25% for the boat and 15% for the engine
+    repayment limit = 50%
+
+Each trip has its own note, such as examples/trip.txt. Build the command once, and then run it on that note, from the project's folder:
 
     stet build
     tmp/main examples/trip.txt --prices examples/prices.txt --print
 
-That prints the filled note. Without `--print`, the answers are saved in the note itself, which has to be UTF-8 text. The price file is optional, and is written like a note.
+It prints this. The clerk typed all of it but the answers in braces, and the last line gives the cash to hand over.
 
-It exits with 0 if all is well, with 1 if some lines have errors, and with 2 if a file can't be read or saved or the command line is wrong. An error takes the place of its line's answer, and is listed on the terminal too.
+    Friday 8 January. The Ndèye Fatou left Kayar at 5, on a calm sea.
+
+    Fuel equals forty liters times the pump price => {39 600 francs} paid by Awa
+    ice = 6 crates at ice price => {9 000 francs}
+
+    Moussa found the shoal near noon, and they were home by dark.
+
+    sardinella = 23 crates × crate weight => {575 kg}
+    sales = sardinella × sardinella price + 12.5 kg × thiof price => {300 625 francs}
+    proceeds = sales - fuel - ice - dues => {246 012 francs}
+
+    Divide the proceeds by the agreed shares => {246 012 francs: 147 607 for crew, 61 503 for boat, 36 902 for engine}
+    Divide crew pay by 2 for Moussa, 1 for Ibou and 1 for Cheikh => {147 607 francs: 73 803 for Moussa, 36 902 for Ibou, 36 902 for Cheikh}
+
+    dues = round(2% of sales) => {6 013 francs}
+
+    Ibou owes 25 000 F => {25 000 francs} for rice
+    Cheikh owes 5 L × pump price => {4 950 francs}
+    Settle up => {222 611 francs in cash: 61 503 for boat, 36 902 for engine, 73 803 for Moussa, 18 451 for Ibou (earned 36 902, still owes 6 549), 31 952 for Cheikh (earned 36 902, still owes 0)}
+
+Without `--print`, the command saves the answers in the note itself, which has to be UTF-8 text. If you change a figure, run it again, and it rewrites every answer. The price file is optional, and is written like a note.
+
+An error takes the place of its line's answer, and is listed on the terminal too. The command exits with 0 if all is well, with 1 if some lines have errors, and with 2 if a file can't be read or saved or the command line is wrong.
 
 ## Writing a note
 
@@ -41,13 +70,11 @@ Put one calculation on a line. It may use names from above it, from below it or 
 | A list | `- ice = 9 000 F`, `— ice = 9 000 F`, `1) ice = 9 000 F` or `1. ice = 9 000 F` |
 | A remark | `ice = 9 000 F  # from Awa's shop`, or any words after the answer |
 
-An arrow with words after it is a marker if it follows a definition, a division, a debt, `settle up`, or a calculation that joins two or more amounts and whose names are all defined. So `40 L × pump price => paid by Awa` gets an answer, and `Kayar - Dakar => by truck` is story. So is such an arrow after a date, as in `8/1/2027 => Dakar`, or in a `#` remark. A bare marker or an old answer is always answered, so take it off a line that you put behind a `#`.
+You may write words after a marker, as in `40 L × pump price => paid by Awa`. An arrow that follows no calculation, as in `Kayar => Dakar`, is story. A bare marker or an old answer is always answered, so take it off a line that you put behind a `#`. A `#` before a number in a label is no remark, so `Receipt #12: Ibou owes 5 000 F =>` is a debt.
 
-A `#` directly before a digit begins no remark, so `Receipt #12: Ibou owes 5 000 F =>` is a debt. It may stand in a label or in story, but `ice = 9 000 F #12` can't be read. **Any other `#` hides the rest of its line, and so does one that begins the line, after any bullet.** So `Receipt # 12: Ibou owes … => for rice` and `#12: Ibou owes … => for rice` are left out of a settlement, with no warning.
+To replace a price from the price file, put just its name before the equals sign, as in `pump price = 1 050 F/L` or `Today: pump price = 1 050 F/L`. With `Today the pump price = …` you might mean that price or another. So the price is in doubt, and each line that uses it gets an error that says what to mend.
 
-**`Then divide …` pays nobody, and neither does a division with no marker,** or one on a line that defines a name or has another calculation before it. If the price file has a `crew pay`, it stays in use, so check that each division got its answer. A settlement refuses such a note.
-
-NOTES.md has the finer rules.
+NOTES.md has the finer rules, including those on doubts.
 
 ## Settling up
 
@@ -62,7 +89,7 @@ NOTES.md has the finer rules.
 
 - A party earns its shares, less what's divided out of its pay, directly or through definitions. So the food money stays with `crew`.
 - Its debts are kept back, up to `repayment limit` of its earnings, rounded down to a franc. Negative earnings give no cash, and add to the debt.
-- `Ibou pay` is still his share before debts.
+- The name `Ibou pay` stands for his share before debts.
 
 If either file defines `smallest coin`, each party's cash is rounded to the nearest multiple of it, and a half goes up. Francs paid over are added to what it still owes, and francs paid short are due to it. The total is that of the rounded cash.
 
@@ -73,9 +100,9 @@ If either file defines `smallest coin`, each party's cash is rounded to the near
     Ibou owes 400 F => {400 francs}
     Settle up => {1 775 francs in cash: 1 000 for Moussa (earned 1 010, still owes 5), 500 for Awa (earned 505, is due 5), 275 for Ibou (earned 505, still owes 170)}
 
-**If the limit leaves some of a party's debt unpaid, its cash is never rounded down,** since that would keep back more than the limit. So Ibou's 253 francs become 275, and not 250.
+If the limit leaves some of a party's debt unpaid, its cash is never rounded down, since that would keep back more than the limit. So Ibou's 253 francs become 275, and not 250.
 
-If neither file defines them, the limit is 100% and nothing is rounded. Even then, a slip such as `Today the repayment limit = 50%` or `smallest coin (Kayar) = 50 F` in either file puts that name in doubt for the settlement. The price file raises no other doubts.
+If neither file defines those two names, the limit is 100% and nothing is rounded.
 
 The settlement shows an error if a division, a debt, the limit or the coin has one or is in doubt. It also refuses:
 - a debtor who is party to no division, as a misspelled one is
@@ -86,7 +113,7 @@ The settlement shows an error if a division, a debt, the limit or the coin has o
 - a limit that isn't from 0% to 100%
 - a coin that isn't whole francs above 0
 
-**To divide the rest, give the first part a name, and subtract that.** `proceeds - boat pay` doesn't say whose money it is, so a settlement refuses it. `crew pay - 2% of crew pay` is fine, and comes out of the crew's pay.
+To divide the rest, give the first part a name, and subtract that. `proceeds - boat pay` doesn't say whose money it is, so a settlement refuses it. `crew pay - 2% of crew pay` is fine, and comes out of the crew's pay.
 
     proceeds = 100 000 F
     boat part = 60% of proceeds
@@ -94,32 +121,37 @@ The settlement shows an error if a division, a debt, the limit or the coin has o
     Divide proceeds - boat part equally among Ibou and Awa => {40 000 francs: 20 000 for Ibou, 20 000 for Awa}
     Settle up => {100 000 francs in cash: 60 000 for boat, 20 000 for Ibou, 20 000 for Awa}
 
-## Setting today's price
+## Slips that can cost money
 
-To replace a price from the price file, put just its name before the equals sign: `pump price = 1 050 F/L`, or `Today: pump price = 1 050 F/L`. With `Today the pump price = …` or `pump price (Kayar) = …` you might mean that price or another, so the command refuses to guess:
+The command may give no warning of these, so look for them before you pay.
 
-    Today the pump price equals 1 050 francs per liter.
-    fuel = 40 L × pump price => {error: line 1 may be setting "pump price": put just that name before its equals sign}
+Divisions and debts:
+- A division that's pasted twice can count twice, and a loss that's divided twice becomes cash. A second `settle up` repeats the first, so don't pay it again.
+- `owe`, `owed` and `Divided` don't stop a settlement, which leaves those lines out.
+- `A. Diop owes …` is charged to `Diop`. A debt of a party whose pay is all divided comes off nobody's cash.
+- `Then divide …` pays nobody. Nor does a division with no marker, or one on a line that defines a name or has another calculation before it. A settlement refuses such a note, but other lines go on using a `crew pay` from the price file.
+- A `#` hides the rest of its line, unless it's directly before a digit and doesn't begin the line. So `Receipt # 12: Ibou owes … => for rice` and `#12: Ibou owes … => for rice` are left out of a settlement.
 
-A name from the price file is in doubt when the note doesn't define it, but has it, as whole words, where a line's name stands: before any `=` or `equals`, even after the marker, back to a colon, a full stop, the equals sign before it or the line's start. A line defines one name at most, so `Crew = 8. Today: pump price = …` only raises a doubt. Each line that uses it gets that error, and so does all that depends on those lines. If nothing uses it, nothing changes. No doubt is raised by:
-- a line whose own calculation uses that name, as `total ice price = 6 crates × ice price` does. So `fuel = 40 L × pump price => paid. Today: pump price = …` changes no price, and gets no warning. But a division or a debt excuses no equals sign before it, so `pump price (Kayar) = …. Divide …` does raise a doubt
-- the first equals sign of a line that defines a longer name, such as `Mbour pump price`, which another line uses
-- a `#` remark
+Prices:
+- `Last year: pump price = …` sets today's price, and `pump_price = …` doesn't.
+- The old price also stays in use after `the pump price was 1 050`, `pump price: 1 100 F/L`, `pump price (St. Louis) = …`, `pump price at 5:30 = …` and `fuel = 40 L × pump price => paid. Today: pump price = …`.
+- A second `--prices` replaces the first.
 
-A division whose parties can't be found puts the price file's pay names, such as `crew pay`, in doubt too, until it's mended.
-
-**A sentence with no `=` or `equals`, such as "the pump price was 1 050", is story.** It changes no price, and gets no warning. The same goes for `pump price: 1 100 F/L`, and for `pump price (St. Louis) = …` and `pump price at 5:30 = …`, where a full stop or a colon parts the name from its equals sign.
+Figures and saving:
+- `60 000 F ÷ 1/2` divides twice, so write `60 000 F ÷ (1/2)`. `round(5% / 2)` is 0, since `5% / 2` is the plain number 0.025.
+- An old answer that's wrapped over two lines stays beside the new one. Your own braces directly after a marker are overwritten.
+- If an editor saves the note in the instant that the command replaces it, that edit is lost. So save first, then run the command, and then reload the note.
 
 ## What's proved, and what's only tested
 
-**The proofs cover the working out. Reading your words, and wording the answers, are only tested.** So each rule below holds for the note as the command has read it. These steps are only tested:
+**The proofs cover the working out. Reading your words, and wording the answers, are only tested.** `stet prove` checks the proofs, and `stet test --scripts` runs the tests. Each rule below holds for the note as the command has read it. These steps are only tested:
 - finding the lines, the markers and the old answers, and telling a calculation, a division or a debt from story
 - reading numbers, units, names and lists of shares
 - finding a name's definition, with the note's ahead of the price file's, and finding the doubts
 - handing each line's own figures to the arithmetic, the division or the settlement, and taking a formula's steps in order
 - writing out each answer, with its figures, and the text on the terminal
 
-Proved, for every run that finishes:
+These rules are proved for every run that finishes:
 - **Your text.** It's kept byte for byte and in order, with answers put in after markers. All that's ever dropped is braces directly after a marker, with what's in them and the blanks before them.
 - **Answers.** Each old answer that's found is replaced, and each bare marker that's found is answered. The answer is that line's own value, or else `error: …`.
 - **Today's figures.** A line is worked out from the final values of its names. A name stands for its definition's amount, and `crew pay` for the crew's own francs.
@@ -146,12 +178,10 @@ Proved, for every run that finishes:
 
 Three things that those proofs rest on are checked on every run, which stops before saving if one is false: that the lines are worked out in a sound order, that reducing a fraction leaves no remainder, and that no answer has a brace or a line break in it. That a run never stops in that way is only tested.
 
-Also only tested:
+These are only tested too:
 - that an amount such as `200 F / 2` counts as whole francs, and that only very long numbers are refused as too long
 - that a bullet or a label before a division or a debt changes nobody's share or cash
 - that a second run changes nothing
 - that a crash, a power cut or a second run at the same time leaves the old note or the new one
 
 Slow models check the answers to generated notes, with names, doubts, units, quotients, percentages, `round`, shares, divisions, pay names, debts, settlements and coins.
-
-If an editor saves the note in the instant that the command replaces it, that edit is lost. So save first, then run the command, and then reload the note.
