@@ -91,7 +91,7 @@ spec fn Sheet.is_sure_of(self, name: Name) -> Bool {
   not @doubts.has(name.key) and @definitions.get(name.key) is some([_])
 }
 
-// So is each name that the statement uses. If it's a settlement, the limit and the coin aren't in
+// Each name that the statement uses is sure. If it's a settlement, the limit and the coin aren't in
 // doubt either, whether or not they're defined.
 spec fn Sheet.is_sure_of_all(self, at: Size) -> Bool {
   (every name in @names_used(at) { @is_sure_of(name) })

@@ -19,8 +19,9 @@ pub fn Source.place(self, line: Int) -> Text {
   }
 }
 
-// `name` is what it defines. If it has a marker, `answer_at` is the passage that its answer
-// follows. One that `is_tentative` is story after all, unless every name in it is defined.
+// A calculation that was found on a line. `name` is what it defines. If it has a marker,
+// `answer_at` is the passage that its answer follows. One that `is_tentative` is story after all,
+// unless every name in it is defined.
 pub data Found<B> {
   source: Source,
   line: Int,
